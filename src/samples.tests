@@ -1,7 +1,7 @@
 // Trees for tests: a short way to write them, and random ones.
 import random
 import scan
-import ./tree { Tree }
+import ./tree { Group, Tree }
 
 const name_bytes = ascii_set_where(c => c is not '(' | ')' | ',')
 
@@ -32,6 +32,9 @@ pub fn written(branch: Tree) -> Text {
   }
 }
 
+// The group whose species are these letters.
+pub fn group(letters: Str) -> Group { letters.char_list().map(letter => "{letter}") }
+
 pub type SpeciesCount = Int where 3 <= it <= 12
 
 // A tree of the species s0, s1 and so on, whose forks have from two to `widest` branches.
@@ -53,4 +56,33 @@ pub fn flipped(edit rng: random.Rng, branch: Tree) -> Tree {
   var shuffled = branches.map(inner => flipped(edit rng, inner))
   rng.shuffle(edit shuffled)
   :fork(shuffled)
+}
+
+// The same tree after its root has wandered to another fork, or onto a branch.
+pub fn rerooted(edit rng: random.Rng, whole: Tree) -> Tree {
+  :fork(branches) = whole else return whole
+  var others = copy branches
+  ahead = others.remove(rng.below(others.size))
+  behind = if others.size == 1 { others[0] } else { Tree.fork(others) }
+  :fork(onward) = ahead else return :fork([ahead, behind])
+  match rng.below(4) {
+    0 => :fork([ahead, behind])
+    1 => :fork(onward + [behind])
+    else => rerooted(edit rng, :fork(onward + [behind]))
+  }
+}
+
+// The tree with `graft` joined to a random fork or branch.
+pub fn grafted(edit rng: random.Rng, stock: Tree, graft: Tree) -> Tree {
+  :fork(branches) = stock else return :fork([stock, graft])
+  match rng.below(8) {
+    0 => :fork([stock, graft])
+    1 => :fork(branches + [graft])
+    else => {
+      var changed = copy branches
+      at = rng.below(branches.size)
+      changed[at] = grafted(edit rng, branches[at], graft)
+      :fork(changed)
+    }
+  }
 }

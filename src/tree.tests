@@ -1,7 +1,5 @@
 import random
-import ./samples { SpeciesCount, flipped, parse, random_tree }
-
-fn group(letters: Str) -> Group { letters.char_list().map(letter => "{letter}") }
+import ./samples { SpeciesCount, flipped, group, parse, random_tree }
 
 test "each fork claims one group, however many branches it has" {
   expect parse("(d,(c,a,b))").groups() == [group("abc"), group("abcd")]
