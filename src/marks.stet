@@ -1,0 +1,134 @@
+// Splits one row of a drawing into pieces of line and labels.
+import unicode
+
+const tab_width = 8
+
+// Text after a gap this wide is a separate label, such as a note in the margin.
+const label_gap = 3
+
+// Whether a piece of line reaches one side of its cell. ASCII's `+` and `|` don't show which sides
+// they reach, so their neighbors decide.
+pub type Arm = absent | possible | drawn
+
+pub table Shape | left: Arm | right: Arm | up: Arm   | down: Arm | characters: Str {
+  dash          | :drawn    | :drawn     | :absent   | :absent   | "-=?–—―−─━═┄┅┈┉╌╍╴╶╸╺╼╾"
+  underscore    | :drawn    | :drawn     | :absent   | :absent   | "_"
+  upright       | :possible | :possible  | :possible | :possible | "|!:¦│┃║┆┇┊┋╎╏╽╿"
+  plus          | :possible | :possible  | :possible | :possible | "+"
+  slash         | :absent   | :drawn     | :absent   | :drawn    | "/"
+  backslash     | :absent   | :drawn     | :drawn    | :absent   | "\\"
+  top_left      | :absent   | :drawn     | :absent   | :drawn    | ",.┌┍┎┏╒╓╔╭"
+  bottom_left   | :absent   | :drawn     | :drawn    | :absent   | "`'└┕┖┗╘╙╚╰"
+  top_right     | :drawn    | :absent    | :absent   | :drawn    | "┐┑┒┓╕╖╗╮"
+  bottom_right  | :drawn    | :absent    | :drawn    | :absent   | "┘┙┚┛╛╜╝╯"
+  tee_right     | :absent   | :drawn     | :drawn    | :drawn    | "├┝┞┟┠┡┢┣╞╟╠"
+  tee_left      | :drawn    | :absent    | :drawn    | :drawn    | "┤┥┦┧┨┩┪┫╡╢╣"
+  tee_down      | :drawn    | :drawn     | :absent   | :drawn    | "┬┭┮┯┰┱┲┳╤╥╦"
+  tee_up        | :drawn    | :drawn     | :drawn    | :absent   | "┴┵┶┷┸┹┺┻╧╨╩"
+  cross         | :drawn    | :drawn     | :drawn    | :drawn    | "┼┽┾┿╀╁╂╃╄╅╆╇╈╉╊╋╪╫╬"
+}
+
+const shapes: Map<Char, Shape> = Map.of_pairs(
+  Shape.all.flat_map(shape => shape.characters.char_list().map(character => (character, shape)))
+)
+
+pub fn Shape.is_level(self) -> Bool { self is :dash | :underscore }
+
+pub type Content = stroke(Shape) | label(Text)
+
+// A label or a piece of line, which fills the columns from `start` up to `end` as a screen shows
+// them. A run of dashes is one mark.
+pub data Mark { start: Int, end: Int, content: Content }
+
+pub fn split_row(row: Str) -> List<Mark> {
+  characters = row.char_list().filter(character => not is_invisible(character))
+  columns = screen_columns(characters)
+  var marks = List<Mark>(), at = 0
+  while at < characters.size {
+    first = at
+    at += 1
+    if characters[first].is_space() { continue }
+
+    if stroke_at(characters, first) is some(shape) {
+      while shape.is_level() and stroke_at(characters, at) == shape { at += 1 }
+      marks.push(Mark { start: columns[first], end: columns[at], content: :stroke(shape) })
+    } else {
+      at = label_end(characters, columns, first)
+      var text = ""
+      for character in characters[first..at] { text.push_char(character) }
+      marks.push(Mark { start: columns[first], end: columns[at], content: :label(text) })
+    }
+  }
+
+  marks
+}
+
+// Web pages leave such characters in copied text. Dropping them also keeps a drawing from sending
+// commands to the reader's terminal.
+fn is_invisible(character: Char) -> Bool {
+  if character is '\t' | ' '..='~' { return false }
+  character.is_unsafe_to_print() or unicode.is_default_ignorable(character)
+}
+
+// The column of each character, and then the column after the last.
+fn screen_columns(characters: [Char]) -> List<Int> {
+  var columns: List<Int> = [0], column = 0
+  for character in characters {
+    column += if character == '\t' {
+      tab_width - column % tab_width
+    } else {
+      unicode.char_width(character)
+    }
+
+    columns.push(column)
+  }
+
+  columns
+}
+
+fn shape_at(characters: [Char], at: Int) -> Shape? { shapes.get(try characters.get(at)) }
+
+fn is_punctuation(character: Char) -> Bool {
+  character is ',' | '.' | '`' | '\'' | '/' | '\\' | '?'
+}
+
+// Punctuation is only a piece of line if a line goes on from it.
+fn stroke_at(characters: [Char], at: Int) -> Shape? {
+  shape = try shape_at(characters, at)
+  if not is_punctuation(characters[at]) { return shape }
+  next = try shape_at(characters, at + 1)
+  if (next.is_level() or next == :plus) and not is_punctuation(characters[at + 1]) {
+    shape
+  } else {
+    none
+  }
+}
+
+// The position after the last character of the label that begins at `first`.
+fn label_end(characters: [Char], columns: [Int], first: Int) -> Int {
+  var end = first, open_brackets = 0
+  for at in first..characters.size {
+    character = characters[at]
+    if character.is_space() { continue }
+    if columns[at] - columns[end] >= label_gap { break }
+
+    // Wiki links and templates have a `|` that's no part of the drawing.
+    if character is '[' | '{' { open_brackets += 1 }
+    if character is ']' | '}' and open_brackets > 0 { open_brackets -= 1 }
+    if open_brackets == 0 and interrupts_label(characters, at) { break }
+    end = at + 1
+  }
+
+  end
+}
+
+// Whether a line begins here, in the middle of text. A name may have a lone hyphen, plus or colon.
+fn interrupts_label(characters: [Char], at: Int) -> Bool {
+  character = characters[at]
+  shape = stroke_at(characters, at) else return false
+  if character is '|' | '─'..='╿' { return true }
+  if is_punctuation(character) { return characters[at - 1].is_space() }
+
+  next = stroke_at(characters, at + 1) else return false
+  if shape.is_level() { next.left != :absent } else { shape == :plus and next.is_level() }
+}

@@ -1,0 +1,47 @@
+// Each mark as its first column and then its shape, or its text in angle brackets.
+fn described(row: Str) -> Text {
+  marks = split_row(row).map(mark => match mark.content {
+    :stroke(shape) => "{mark.start}:{shape.name}"
+    :label(text) => "{mark.start}:<{text}>"
+  })
+
+  marks.join(" ")
+}
+
+test "lines and labels are told apart" {
+  expect described("│  └── Homo sapiens ") == "0:upright 3:bottom_left 4:dash 7:<Homo sapiens>"
+  expect described("`--+--Pan") == "0:bottom_left 1:dash 3:plus 4:dash 6:<Pan>"
+  expect described("|?-Pan") == "0:upright 1:dash 3:<Pan>"
+  expect described("") == ""
+}
+
+test "punctuation in a name isn't a line" {
+  name = each("Aye-aye", "''Homo'' sp.", "?Pan", "CD4+ cell", "A/Ohio/1", "a_b: c", "[[Pan|chimp]]")
+  expect described("--{name}") == "0:dash 2:<{name}>"
+}
+
+test "a line may go on after a label" {
+  expect described("--Aves--+") == "0:dash 2:<Aves> 6:dash 8:plus"
+  expect described("─ Aves ┤") == "0:dash 2:<Aves> 7:tee_left"
+  expect described("-sp.-|") == "0:dash 1:<sp.> 4:dash 5:upright"
+  expect described("95 ,-a") == "0:<95> 3:top_left 4:dash 5:<a>"
+}
+
+test "a wide gap ends a label" {
+  expect described("Homo  sapiens   apes") == "0:<Homo  sapiens> 16:<apes>"
+}
+
+test "columns are counted as a screen shows them" {
+  expect described("鳥類─┐") == "0:<鳥類> 4:dash 5:top_right"
+  expect described("e\u{301}─") == "0:<e\u{301}> 1:dash"
+  expect described(" \t|\u{a0}\u{200e}|") == "8:upright 10:upright"
+  expect described("a\u{1b}b") == "0:<ab>"
+}
+
+test "marks come in order and never overlap" (picks: List<u8>) {
+  alphabet = " -+|`.?_[]a─┬鳥\t".char_list()
+  marks = split_row(picks.map(pick => "{alphabet[Int(pick) % alphabet.size]}").join(""))
+  for at in 1..marks.size {
+    expect marks[at - 1].start < marks[at - 1].end <= marks[at].start
+  }
+}
