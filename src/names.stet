@@ -1,0 +1,31 @@
+// Decides when two labels name the same species.
+import unicode
+import ./tree { Species }
+
+// A label as a reader of the article sees it: without wiki italics and links, and with single
+// spaces between its words.
+pub fn plain(label: Str) -> Text {
+  text = without_links(label).replace("'''", "").replace("''", "").replace("_", " ")
+  unicode.words(text).join(" ")
+}
+
+// The species that a plain name stands for, or none if it has no letter or digit. The signs for
+// "extinct" and "uncertain" say something about a species, and don't make it another one.
+pub fn species(name: Str) -> Species? {
+  if not name.chars.any(c => unicode.is_letter(c) or unicode.is_digit(c)) { return none }
+  unicode.name_key(unicode.words(name.replace("†", " ").replace("?", " ")).join(" "))
+}
+
+// Replaces each [[page]] with its page, and each [[page|words]] with its words.
+fn without_links(label: Str) -> Text {
+  var text = "", rest = label
+  while rest.cut_text("[[") is (before, some(opened))
+      and opened.cut_text("]]") is (link, some(after)) {
+    (page, words) = link.cut('|')
+    text.add(before)
+    text.add(words else page)
+    rest = after
+  }
+
+  text + rest
+}

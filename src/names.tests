@@ -1,0 +1,17 @@
+test "markup is no part of a name" {
+  expect plain("''[[Homo  sapiens]]''") == "Homo sapiens"
+  expect plain("'''''[[Panthera leo|Lion]]s''''' and [[tiger]]s") == "Lions and tigers"
+  expect plain("Grévy's_zebra") == "Grévy's zebra"
+  expect plain("[[unclosed") == "[[unclosed"
+}
+
+test "case, daggers and question marks don't make another species" {
+  expect species(each("Homo erectus", "†Homo Erectus", "? homo erectus †")) == "homo erectus"
+  expect species("Gre\u{301}vy") == species("Grévy")
+  expect species("H. erectus") != species("Homo erectus")
+}
+
+test "a name needs a letter or a digit" {
+  expect species(each("", "?", "†", "...")) is none
+  expect species("鳥") == "鳥" and species("7") == "7"
+}
