@@ -1,0 +1,128 @@
+// Follows the lines of a drawing from its root to its species.
+import ./grid { Grid, Piece }
+import ./names
+import ./tree { Species, Tree }
+
+// Both count from 1.
+pub data Place { line: Int, column: Int }
+
+pub data StrayText { place: Place, text: Text }
+
+pub data Drawing {
+  tree: Tree,
+  spellings: Map<Species, Text>,
+  stray_text: List<StrayText>,  // The labels that no line reaches, such as a caption.
+}
+
+pub type Problem =
+  | no_tree
+  | loose_end
+  | detached
+  | second_stem
+  | nameless_tip
+  | repeated_species(Text)
+
+pub fn Problem.message(self) -> Text {
+  match self {
+    :no_tree => "there's no drawn tree here"
+    :loose_end => "this line leads nowhere"
+    :detached => "this part isn't joined to the tree that begins before it"
+    :second_stem => "a second line leads into this fork from the left"
+    :nameless_tip => "this tip's name has no letter or digit"
+    :repeated_species(name) => "\"{name}\" is at more than one tip"
+  }
+}
+
+pub data Unreadable { place: Place, problem: Problem }
+
+// A label, a level line or a whole upright line. It's known by the position of its top piece.
+type Node { stem: Int? = none, branches: List<Int> = [] }
+
+pub fn read_drawing(text: Str) -> Drawing {
+  layout = Grid.new(text)
+  nodes = connect(layout)
+  var root: Int? = none, stray_text = List<StrayText>()
+  for top, node in nodes {
+    if node.stem is not none { continue }
+    piece = layout.pieces[top]
+    if piece.mark.content is :label(label) and node.branches.is_empty() {
+      stray_text.push(StrayText { place: place_of(piece), text: label })
+    } else if root is none {
+      root = top
+    } else {
+      fail unreadable(piece, :detached)
+    }
+  }
+
+  start = root else fail Unreadable { place: Place { line: 1, column: 1 }, problem: :no_tree }
+  var spellings = Map<Species, Text>()
+  traced = follow(layout, nodes, start, edit spellings)
+  Drawing { tree: traced, spellings, stray_text }
+}
+
+fn place_of(piece: Piece) -> Place { Place { line: piece.row + 1, column: piece.mark.start + 1 } }
+
+fn unreadable(piece: Piece, take problem: Problem) -> Unreadable {
+  Unreadable { place: place_of(piece), problem }
+}
+
+fn connect(layout: Grid) -> Map<Int, Node> {
+  refuse_loose_ends(layout)
+  var nodes = Map<Int, Node>(), tops = List<Int>()
+  for at, piece in layout.pieces {
+    tops.push(if piece.above is some(upper) { tops[upper] } else { at })
+    if piece.above is none { nodes[at] = Node {} }
+  }
+
+  for at, piece in layout.pieces {
+    source = piece.source else continue
+    if nodes[tops[at]].stem is not none { fail unreadable(piece, :second_stem) }
+    nodes[tops[at]].stem = tops[source]
+    nodes[tops[source]].branches.push(tops[at])
+  }
+
+  nodes
+}
+
+// A line that stops short means that a row is missing or has slipped sideways. What's left might
+// still trace as a tree, but not as the one that was meant.
+fn refuse_loose_ends(layout: Grid) {
+  sources = Set.of(layout.pieces.filter_map(piece => piece.source))
+  for at, piece in layout.pieces {
+    shape = piece.shape() else continue
+    is_bare = piece.source is none and not sources.has(at)
+    is_loose_right = shape.right == :drawn and not sources.has(at)
+    is_loose_below = piece.below is none and (is_bare or shape.down == :drawn)
+
+    // A line with no stem is the root, which may come down from nowhere.
+    is_loose_above = piece.above is none
+      and (is_bare or shape.up == :drawn)
+      and layout.bar(at).any(part => layout.pieces[part].source is not none)
+    if is_loose_right or is_loose_below or is_loose_above { fail unreadable(piece, :loose_end) }
+  }
+}
+
+// The tree beyond a node. It adds each species that it reaches to `spellings`.
+fn follow(
+  layout: Grid,
+  nodes: Map<Int, Node>,
+  start: Int,
+  edit spellings: Map<Species, Text>,
+) -> Tree {
+  // Bends, and names along a branch, aren't forks.
+  var at = start
+  while nodes[at].branches is [only] { at = only }
+  if nodes[at].branches.is_empty() { return :tip(add_species(layout.pieces[at], edit spellings)) }
+
+  :fork(nodes[at].branches.map(branch => follow(layout, nodes, branch, edit spellings)))
+}
+
+fn add_species(tip: Piece, edit spellings: Map<Species, Text>) -> Species {
+  :label(label) = tip.mark.content else fail unreadable(tip, :loose_end)
+  name = names.plain(label)
+  species = names.species(name) else fail unreadable(tip, :nameless_tip)
+  if spellings.has(species) { fail unreadable(tip, :repeated_species(name)) }
+
+  spellings[species] = name
+  species
+}
