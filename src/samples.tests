@@ -1,6 +1,7 @@
 // Trees for tests: a short way to write them, and random ones.
 import random
 import scan
+import ./picture
 import ./tree { Group, Tree }
 
 const name_bytes = ascii_set_where(c => c is not '(' | ')' | ',')
@@ -30,6 +31,10 @@ pub fn written(branch: Tree) -> Text {
     :tip(species) => species
     :fork(branches) => "({branches.map(inner => written(inner)).join(",")})"
   }
+}
+
+pub fn drawn(whole: Tree) -> Text {
+  picture.draw(whole, Map.of(whole.tips(), species => (species, species)))
 }
 
 // The group whose species are these letters.
