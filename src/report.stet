@@ -1,0 +1,51 @@
+// Words a comparison for a reviewer.
+import ./comparison { Comparison, Verdict }
+import ./picture
+import ./tree { Group, Species }
+
+table headline(verdict: Verdict) -> Str {
+  :same     => "Unchanged: both drawings claim the same groups."
+  :rerooted => "Rerooted: the branches join up as before, and only the root has moved."
+  :changed  => "Changed: the drawings claim different relationships."
+}
+
+type Report { spellings: read Map<Species, Text>, text: Text = "" }
+
+pub fn write(found: Comparison, spellings: Map<Species, Text>) -> Text {
+  var report = Report { spellings }
+  report.text.add("{headline(found.verdict())}\n")
+  report.text.add("Compared on {found.shared.size.with_commas()} shared species.\n")
+  report.add_species("Species only in the old drawing", found.lost.species)
+  report.add_species("Species only in the new drawing", found.gained.species)
+  report.add_groups("Lost groups", "-", found.lost.groups)
+  report.add_groups("Gained groups", "+", found.gained.groups)
+  report.add_groups("Groups lost only by moving the root", "-", found.lost.root_groups)
+  report.add_groups("Groups gained only by moving the root", "+", found.gained.root_groups)
+  report.text.add("\nWhat both drawings agree on:\n")
+  report.text + picture.draw(found.agreement, spellings)
+}
+
+fn Report.add_species(edit self, title: Str, listed: [Species]) {
+  @add_section(title, listed.map(species => @name(species)))
+}
+
+fn Report.add_groups(edit self, title: Str, sign: Str, groups: [Group]) {
+  smallest_first = groups.sorted_by(group => group.size)
+  @add_section(title, smallest_first.map(group => "{sign} {@names(group)}"))
+}
+
+fn Report.add_section(edit self, title: Str, lines: [Text]) {
+  if lines.is_empty() { return }
+  @text.add("\n{title} ({lines.size.with_commas()}):\n")
+  for line in lines { @text.add("  {line}\n") }
+}
+
+fn Report.names(self, listed: [Species]) -> Text {
+  listed.map(species => @name(species)).join(", ")
+}
+
+// A name with a comma is quoted, or it would read as two.
+fn Report.name(self, species: Species) -> Text {
+  name = @spellings[species]
+  if name.contains(",") { "\"{name}\"" } else { name }
+}
