@@ -30,6 +30,7 @@ pub fn Grid.new(drawing: Str) -> Grid {
     grid.join_upward(at)
   }
 
+  grid.join_named_forks()
   grid
 }
 
@@ -69,6 +70,69 @@ fn Grid.join_upward(edit self, at: Int) {
   @pieces[at].above = upper
   @pieces[upper].below = at
 }
+
+// An upright line that no other line leads to may belong to a name: one just to its left, or as in
+// an outline, one just above it. Only one line can leave a name.
+fn Grid.join_named_forks(edit self) {
+  var sources = @sources()
+  for top in 0..@pieces.size {
+    if @pieces[top].shape() is none or @pieces[top].above is not none or @has_stem(top) { continue }
+
+    beside = @bar(top).filter(at => @follows_label(at)).map(at => (at - 1, at))
+    overhead: List<(Int, Int)> = if @label_over(top) is some(label) { [(label, top)] } else { [] }
+    for (label, at) in beside + overhead {
+      if not sources.add(label) { continue }
+      @pieces[at].source = label
+      break
+    }
+  }
+}
+
+fn Grid.follows_label(self, at: Int) -> Bool {
+  piece = @pieces[at]
+  label = @pieces.get(at - 1) else return false
+  label.shape() is none
+    and label.row == piece.row
+    and piece.mark.start - label.mark.end <= 1
+    and piece.shape()?.left == :possible
+}
+
+// A line may hang from any letter of a name, or from the space before it.
+fn Grid.label_over(self, at: Int) -> Int? {
+  piece = @pieces[at]
+  if piece.shape()?.up == :absent { return none }
+  upper = try (@find(piece.row - 1, piece.mark.start) else @find(piece.row - 1, piece.mark.end))
+  if @pieces[upper].shape() is none { upper } else { none }
+}
+
+// Whether a fork's first branches could as well hang from the tip above them, and only happen to
+// touch the rest.
+pub fn Grid.has_two_readings(self, top: Int, sources: Set<Int>) -> Bool {
+  label = @label_over(top) else return false
+  if sources.has(label) or @pieces[label].source is none { return false }
+
+  bar = @bar(top)
+  stem = bar.find_where(at => @pieces[at].source is not none) else return false
+  for cut in 1..=stem {
+    if @can_part(bar[cut - 1], bar[cut], sources) {
+      return bar[cut..].count(at => sources.has(at)) >= 2
+    }
+  }
+
+  false
+}
+
+// Whether one fork could end at `upper`, and another begin right under it. ASCII doesn't show that.
+fn Grid.can_part(self, upper: Int, lower: Int, sources: Set<Int>) -> Bool {
+  are_joints = [upper, lower].all(at => sources.has(at) or @pieces[at].source is not none)
+  are_joints and @pieces[upper].shape()?.down == :possible and @pieces[lower].shape() == :plus
+}
+
+// The pieces that lead to another.
+pub fn Grid.sources(self) -> Set<Int> { Set.of(@pieces.filter_map(piece => piece.source)) }
+
+// Whether anything leads to the upright line that begins at `top`.
+pub fn Grid.has_stem(self, top: Int) -> Bool { @bar(top).any(at => @pieces[at].source is not none) }
 
 // The pieces of the upright line that begins at `top`, from there down.
 pub fn Grid.bar(self, top: Int) -> List<Int> {

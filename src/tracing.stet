@@ -19,6 +19,7 @@ pub type Problem =
   | loose_end
   | detached
   | second_stem
+  | two_readings
   | nameless_tip
   | repeated_species(Text)
 
@@ -28,6 +29,7 @@ pub fn Problem.message(self) -> Text {
     :loose_end => "this line leads nowhere"
     :detached => "this part isn't joined to the tree that begins before it"
     :second_stem => "a second line leads into this fork from the left"
+    :two_readings => "this branch could hang from the name above, or belong to the fork below"
     :nameless_tip => "this tip's name has no letter or digit"
     :repeated_species(name) => "\"{name}\" is at more than one tip"
   }
@@ -40,6 +42,9 @@ type Node { stem: Int? = none, branches: List<Int> = [] }
 
 pub fn read_drawing(text: Str) -> Drawing {
   layout = Grid.new(text)
+  refuse_loose_ends(layout)
+  refuse_two_readings(layout)
+
   nodes = connect(layout)
   var root: Int? = none, stray_text = List<StrayText>()
   for top, node in nodes {
@@ -67,7 +72,6 @@ fn unreadable(piece: Piece, take problem: Problem) -> Unreadable {
 }
 
 fn connect(layout: Grid) -> Map<Int, Node> {
-  refuse_loose_ends(layout)
   var nodes = Map<Int, Node>(), tops = List<Int>()
   for at, piece in layout.pieces {
     tops.push(if piece.above is some(upper) { tops[upper] } else { at })
@@ -87,18 +91,27 @@ fn connect(layout: Grid) -> Map<Int, Node> {
 // A line that stops short means that a row is missing or has slipped sideways. What's left might
 // still trace as a tree, but not as the one that was meant.
 fn refuse_loose_ends(layout: Grid) {
-  sources = Set.of(layout.pieces.filter_map(piece => piece.source))
+  sources = layout.sources()
   for at, piece in layout.pieces {
     shape = piece.shape() else continue
+    source_row = if piece.source is some(source) { layout.pieces[source].row } else { piece.row }
+    is_top = piece.above is none and source_row >= piece.row
+    is_bottom = piece.below is none
     is_bare = piece.source is none and not sources.has(at)
     is_loose_right = shape.right == :drawn and not sources.has(at)
-    is_loose_below = piece.below is none and (is_bare or shape.down == :drawn)
+    is_loose_below = is_bottom and (is_bare or shape.down == :drawn)
 
     // A line with no stem is the root, which may come down from nowhere.
-    is_loose_above = piece.above is none
-      and (is_bare or shape.up == :drawn)
-      and layout.bar(at).any(part => layout.pieces[part].source is not none)
+    is_loose_above = is_top and (is_bare or shape.up == :drawn) and layout.has_stem(at)
     if is_loose_right or is_loose_below or is_loose_above { fail unreadable(piece, :loose_end) }
+  }
+}
+
+fn refuse_two_readings(layout: Grid) {
+  sources = layout.sources()
+  for at, piece in layout.pieces {
+    is_top = piece.shape() is not none and piece.above is none
+    if is_top and layout.has_two_readings(at, sources) { fail unreadable(piece, :two_readings) }
   }
 }
 

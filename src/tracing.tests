@@ -43,6 +43,49 @@ test "bends and names along a branch aren't forks" {
   expect traced("-+".repeat(5000) + "-a") == "a"
 }
 
+test "an outline, whose forks hang from their names" {
+  drawing = """
+    Hominidae
+    ├── Pongo
+    │   └── P. abelii
+    └── Homininae
+       │
+       ├── Gorilla
+       └── Hominini
+             ├── Pan
+             └── Homo
+    """
+  expect traced(drawing) == "(p. abelii,(gorilla,(pan,homo)))"
+  expect read_drawing(drawing).stray_text.is_empty()
+}
+
+test "named and unnamed forks together" {
+  drawing = """
+    --o Dinosauria
+      |--Ornithischia
+      |  +--Stegosaurus
+      |  +--Triceratops
+      `--+--Diplodocus
+         |?-Eoraptor
+         `--Theropoda +--Allosaurus
+                      `--Aves
+    """
+
+  // Only a corner shows that the line from Ornithischia ends before the next fork begins.
+  expect traced(drawing)
+    == "3:6: this branch could hang from the name above, or belong to the fork below"
+  expect traced(drawing.replace("+--Triceratops", "`--Triceratops"))
+    == "((stegosaurus,triceratops),(diplodocus,eoraptor,(allosaurus,aves)))"
+}
+
+test "a fork with its own stem doesn't hang from the tip above it" {
+  expect traced("+--aaaa\n`---+-b\n    `-c") == "(aaaa,(b,c))"
+}
+
+test "two lines can't leave one name" {
+  expect traced("root--a\n`-b") == "2:1: this part isn't joined to the tree that begins before it"
+}
+
 test "lines may be packed tightly" {
   expect traced("┬┬a\n│└b\n└c") == "((a,b),c)"
   expect traced(" ┌─a ┌─b\n─┴───┴─c") == "(a,(b,c))"
