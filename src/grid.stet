@@ -30,6 +30,7 @@ pub fn Grid.new(drawing: Str) -> Grid {
     grid.join_upward(at)
   }
 
+  for at in 0..grid.pieces.size { grid.join_at_corner(at) }
   grid.join_named_forks()
   grid
 }
@@ -69,6 +70,32 @@ fn Grid.join_upward(edit self, at: Int) {
 
   @pieces[at].above = upper
   @pieces[upper].below = at
+}
+
+// `_`, `/` and `\` begin in a corner of their cell, where they can meet the end of an upright line
+// in the next row.
+fn Grid.join_at_corner(edit self, at: Int) {
+  piece = @pieces[at]
+  if piece.source is not none or piece.above is not none or piece.below is not none { return }
+  (row, column) = (piece.row, piece.mark.start)
+  touched = match piece.shape() {
+    some(:underscore) => @upright_top(row + 1, column) else @upright_top(row + 1, column - 1)
+    some(:slash) => @upright_top(row + 1, column - 1)
+    some(:backslash) => @upright_bottom(row - 1, column - 1)
+    else => none
+  }
+
+  @pieces[at].source = touched
+}
+
+fn Grid.upright_top(self, row: Int, column: Int) -> Int? {
+  at = try @find(row, column)
+  if @pieces[at].shape() == :upright and @pieces[at].above is none { at } else { none }
+}
+
+fn Grid.upright_bottom(self, row: Int, column: Int) -> Int? {
+  at = try @find(row, column)
+  if @pieces[at].shape() == :upright and @pieces[at].below is none { at } else { none }
 }
 
 // An upright line that no other line leads to may belong to a name: one just to its left, or as in

@@ -96,7 +96,7 @@ fn refuse_loose_ends(layout: Grid) {
     shape = piece.shape() else continue
     source_row = if piece.source is some(source) { layout.pieces[source].row } else { piece.row }
     is_top = piece.above is none and source_row >= piece.row
-    is_bottom = piece.below is none
+    is_bottom = piece.below is none and source_row <= piece.row
     is_bare = piece.source is none and not sources.has(at)
     is_loose_right = shape.right == :drawn and not sources.has(at)
     is_loose_below = is_bottom and (is_bare or shape.down == :drawn)

@@ -86,6 +86,36 @@ test "two lines can't leave one name" {
   expect traced("root--a\n`-b") == "2:1: this part isn't joined to the tree that begins before it"
 }
 
+test "branches of underscores" {
+  drawing = """
+             ______ Homo_sapiens
+      ______|
+     |      |______ Pan
+    _|
+     |_____________ Gorilla
+     |    _________ Pongo
+     |____|
+          |________ Sivapithecus
+    """
+  expect traced(drawing) == "((homo sapiens,pan),gorilla,(pongo,sivapithecus))"
+}
+
+test "slashes for corners, beside the upright line or on it" {
+  drawing = """
+          /-a
+       /-|
+      |  |--b
+    --|  |
+      |   \\-c
+      |
+      |  /--d
+       \\-+
+         \\--e
+    """
+  expect traced(drawing) == "((a,b,c),(d,e))"
+  expect traced("    /-a\n--|\n   \\-b") == "1:5: this line leads nowhere"
+}
+
 test "lines may be packed tightly" {
   expect traced("┬┬a\n│└b\n└c") == "((a,b),c)"
   expect traced(" ┌─a ┌─b\n─┴───┴─c") == "(a,(b,c))"
