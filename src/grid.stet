@@ -31,6 +31,7 @@ pub fn Grid.new(drawing: Str) -> Grid {
   }
 
   for at in 0..grid.pieces.size { grid.join_at_corner(at) }
+  grid.part_stacked_forks()
   grid.join_named_forks()
   grid
 }
@@ -96,6 +97,45 @@ fn Grid.upright_top(self, row: Int, column: Int) -> Int? {
 fn Grid.upright_bottom(self, row: Int, column: Int) -> Int? {
   at = try @find(row, column)
   if @pieces[at].shape() == :upright and @pieces[at].below is none { at } else { none }
+}
+
+// In ASCII, a fork whose first `+` is right under another fork seems to continue that fork's line.
+// This parts them if there's just one way to give each a stem and at least two branches. There is,
+// when cutting as high as possible and as low as possible come to the same.
+fn Grid.part_stacked_forks(edit self) {
+  sources = @sources()
+  for top in 0..@pieces.size {
+    if @pieces[top].above is not none { continue }
+    bar = @bar(top)
+    highest = @earliest_cuts(bar, sources) else continue
+    if @earliest_cuts(bar.reversed(), sources) != highest.reversed() { continue }
+
+    for (upper, lower) in highest {
+      @pieces[upper].below = none
+      @pieces[lower].above = none
+    }
+  }
+}
+
+// Goes along a bar in either direction, and cuts it as soon as it has passed a whole fork. Each cut
+// is the pieces above and below it. The result is none if some part is left that isn't one fork.
+fn Grid.earliest_cuts(self, bar: [Int], sources: Set<Int>) -> List<(Int, Int)>? {
+  var cuts = List<(Int, Int)>(), stems = 0, branches = 0
+  for step, at in bar {
+    if stems == 1 and branches >= 2 {
+      (upper, lower) = (min(bar[step - 1], at), max(bar[step - 1], at))
+      if @can_part(upper, lower, sources) {
+        cuts.push((upper, lower))
+        stems = 0
+        branches = 0
+      }
+    }
+
+    if @pieces[at].source is not none { stems += 1 }
+    if sources.has(at) { branches += 1 }
+  }
+
+  if stems == 1 and branches >= 2 { cuts } else { none }
 }
 
 // An upright line that no other line leads to may belong to a name: one just to its left, or as in

@@ -3,9 +3,10 @@ import unicode
 import ./tree { Species }
 
 // A label as a reader of the article sees it: without wiki italics and links, and with single
-// spaces between its words.
+// spaces between its words. An arrowhead or a scrap of line before it is no part of it.
 pub fn plain(label: Str) -> Text {
-  text = without_links(label).replace("'''", "").replace("''", "").replace("_", " ")
+  (_, name) = unicode.split_prefix_where(label, c => c is '>' | '/' | '\\' | '`')
+  text = without_links(name).replace("'''", "").replace("''", "").replace("_", " ")
   unicode.words(text).join(" ")
 }
 

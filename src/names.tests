@@ -15,3 +15,7 @@ test "a name needs a letter or a digit" {
   expect species(each("", "?", "†", "...")) is none
   expect species("鳥") == "鳥" and species("7") == "7"
 }
+
+test "the end of a line is no part of a name" {
+  expect plain(each("> Pan", "\\ Pan", "`Pan")) == "Pan"
+}

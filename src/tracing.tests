@@ -1,4 +1,5 @@
-import ./samples { written }
+import random
+import ./samples { SpeciesCount, drawn, random_tree, written }
 
 fn traced(drawing: Str) -> Text {
   found = read_drawing(drawing) catch e {
@@ -116,6 +117,40 @@ test "slashes for corners, beside the upright line or on it" {
   expect traced("    /-a\n--|\n   \\-b") == "1:5: this line leads nowhere"
 }
 
+test "forks that touch are parted, if there's only one way" {
+  expect traced("+-+-a\n| +-b\n+-+-c\n  +-d") == "((a,b),(c,d))"
+  drawing = """
+      +-a
+    +-+
+    | +-b
+    | +-c
+    +-+
+    | +-d
+    | +-e
+    +-+
+      +-f
+    """
+  expect traced(drawing) == "((a,b),(c,d),(e,f))"
+
+  // Either fork could have x.
+  expect traced("+-+-a\n| +-b\n| +-x\n+-+-c\n  +-d")
+    == "4:3: a second line leads into this fork from the left"
+}
+
+test "with a plus at every joint, a tree is read right or refused" (seed: Int, size: SpeciesCount) {
+  var rng = random.new(seed)
+  widest = each(2, 4)
+  whole = random_tree(edit rng, size, widest)
+  var drawing = drawn(whole).replace("─", "-").replace("│", "|")
+  for joint in ["┬", "├", "└"] { drawing = drawing.replace(joint, "+") }
+  found = read_drawing(drawing) catch e {
+    expect widest > 2 and e.problem == :second_stem
+    return
+  }
+
+  expect found.tree == whole
+}
+
 test "lines may be packed tightly" {
   expect traced("┬┬a\n│└b\n└c") == "((a,b),c)"
   expect traced(" ┌─a ┌─b\n─┴───┴─c") == "(a,(b,c))"
@@ -140,4 +175,21 @@ test "a broken drawing is refused, with the place" {
   expect traced("┬─┬─a\n└─┴─b") == "2:3: a second line leads into this fork from the left"
   expect traced("┬─a\n└─ ...") == "2:4: this tip's name has no letter or digit"
   expect traced("┬─pan\n└─''Pan''") == "2:3: \"Pan\" is at more than one tip"
+}
+
+test "with one piece of line damaged, a drawing is read right or refused" (
+  seed: Int,
+  size: SpeciesCount,
+) {
+  var rng = random.new(seed)
+  whole = random_tree(edit rng, size)
+  original = drawn(whole).char_list()
+  damage = " -+|/\\_`─│┬┴├┤└┌┼┐┘".char_list()
+  for at, character in original {
+    if character is not '─'..='╿' { continue }
+    var damaged = copy original
+    damaged[at] = damage[rng.below(damage.size)]
+    found = read_drawing(damaged.map(c => "{c}").join("")) catch _ { continue }
+    expect found.tree.groups().sorted() == whole.groups().sorted()
+  }
 }
