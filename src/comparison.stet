@@ -16,7 +16,13 @@ pub data Difference {
   root_groups: List<Group>,  // The groups that the other tree would have with another root.
 }
 
-pub data Comparison { shared: Group, lost: Difference, gained: Difference, agreement: Tree }
+pub data Comparison {
+  root: Root,
+  shared: Group,
+  lost: Difference,
+  gained: Difference,
+  agreement: Tree,
+}
 
 pub data TooFewShared { count: Int }
 
@@ -29,6 +35,7 @@ pub fn compare(before: Tree, after: Tree, root: Root) -> Comparison {
   groups_before = Set.of(trimmed_before.groups())
   groups_after = Set.of(trimmed_after.groups())
   Comparison {
+    root,
     shared: shared.keys().sorted(),
     lost: difference(before, shared, groups_before, groups_after, root),
     gained: difference(after, shared, groups_after, groups_before, root),

@@ -3,6 +3,7 @@ import cli
 import io
 import system
 import ./comparison { Verdict }
+import ./moves
 import ./report
 import ./tracing { Drawing, Place }
 
@@ -58,7 +59,8 @@ fn run(options: Options) -> Verdict {
 
   var spellings = before.spellings
   for species, name in after.spellings { spellings[species] = name }
-  io.with_stdout(add => add(report.write(found, spellings))) catch e {
+  text = report.write(found, moves.likely_moves(found), spellings)
+  io.with_stdout(add => add(text)) catch e {
     fail Trouble { message: "the report is incomplete: {e.text()}" }
   }
 

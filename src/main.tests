@@ -44,6 +44,9 @@ test "a moved species is a change" with scenarios {
     Changed: the drawings claim different relationships.
     Compared on 5 shared species.
 
+    Likely moved species (1):
+      Gibbon
+
     Lost groups (2):
       - Chimp, Human
       - Chimp, Gorilla, Human
@@ -68,6 +71,14 @@ test "a moved species is a change" with scenarios {
     """
   with_tool(() => {
     expect run_on(picture_of(apes), redrawn) == CommandResult { exit_code: 1, stdout }
+  })
+}
+
+test "a tie for the moved species is reported" with scenarios {
+  redrawn = picture_of("((((Human,Gorilla),Chimp),Orangutan),Gibbon)")
+  with_tool(() => {
+    expect run_on(picture_of(apes), redrawn).stdout
+      .contains("  Chimp (or equally Gorilla or Human)\n")
   })
 }
 

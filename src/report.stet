@@ -1,5 +1,6 @@
 // Words a comparison for a reviewer.
 import ./comparison { Comparison, Verdict }
+import ./moves { Move }
 import ./picture
 import ./tree { Group, Species }
 
@@ -11,12 +12,13 @@ table headline(verdict: Verdict) -> Str {
 
 type Report { spellings: read Map<Species, Text>, text: Text = "" }
 
-pub fn write(found: Comparison, spellings: Map<Species, Text>) -> Text {
+pub fn write(found: Comparison, moved: [Move], spellings: Map<Species, Text>) -> Text {
   var report = Report { spellings }
   report.text.add("{headline(found.verdict())}\n")
   report.text.add("Compared on {found.shared.size.with_commas()} shared species.\n")
   report.add_species("Species only in the old drawing", found.lost.species)
   report.add_species("Species only in the new drawing", found.gained.species)
+  report.add_moves(moved)
   report.add_groups("Lost groups", "-", found.lost.groups)
   report.add_groups("Gained groups", "+", found.gained.groups)
   report.add_groups("Groups lost only by moving the root", "-", found.lost.root_groups)
@@ -27,6 +29,19 @@ pub fn write(found: Comparison, spellings: Map<Species, Text>) -> Text {
 
 fn Report.add_species(edit self, title: Str, listed: [Species]) {
   @add_section(title, listed.map(species => @name(species)))
+}
+
+fn Report.add_moves(edit self, moved: [Move]) {
+  lines = moved.map(move => {
+    others = move.alternatives.map(species => @name(species)).join(" or ")
+    if others.is_empty() {
+      @name(move.species)
+    } else {
+      "{@name(move.species)} (or equally {others})"
+    }
+  })
+
+  @add_section("Likely moved species", lines)
 }
 
 fn Report.add_groups(edit self, title: Str, sign: Str, groups: [Group]) {
