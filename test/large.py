@@ -1,0 +1,50 @@
+#!/usr/bin/env python3
+"""Runs the built program on trees far larger than an article's. The argument is their size."""
+import os
+import random
+import subprocess
+import sys
+import time
+
+SIZE = int(sys.argv[1]) if len(sys.argv) > 1 else 1000
+
+
+def ladder(names):
+    """The deepest tree there is: each fork has one species and all the rest."""
+    rows = ["-+-" + names[0]]
+    for depth, name in enumerate(names[1:-1]):
+        rows.append(" " * (2 * depth + 1) + "`-+-" + name)
+    return rows + [" " * (2 * len(names) - 3) + "`-" + names[-1]]
+
+
+def balanced(names):
+    if len(names) == 1:
+        return ["─" + names[0]]
+    upper, lower = balanced(names[: len(names) // 2]), balanced(names[len(names) // 2 :])
+    margin = ["─┬"] + [" │"] * (len(upper) - 1) + [" └"] + ["  "] * (len(lower) - 1)
+    return [left + row for left, row in zip(margin, upper + lower)]
+
+
+def check(title, before, after, exit_code, expected):
+    for name, rows in ("old", before), ("new", after):
+        with open(name, "w", encoding="utf-8") as file:
+            file.write("\n".join(rows))
+    start = time.monotonic()
+    run = subprocess.run([os.environ["PROGRAM"], "old", "new"], capture_output=True, encoding="utf-8")
+    print(f"{title}: {time.monotonic() - start:.2f} s")
+    assert (run.returncode, run.stderr) == (exit_code, ""), (title, run.returncode, run.stderr)
+    assert expected in run.stdout, (title, run.stdout[:500])
+
+
+names = [f"Species {number}" for number in range(SIZE)]
+third = SIZE // 3
+moved = names[:third] + names[third + 1 :] + [names[third]]
+shuffled = random.Random(1).sample(names, SIZE)
+traded = [names[min(number ^ 1, SIZE - 1)] for number in range(SIZE)]
+
+check("same", balanced(names), balanced(names), 0, "Unchanged")
+check("rerooted", ladder(names), ladder(names[::-1]), 0, "Rerooted")
+check("one move", ladder(names), ladder(moved), 1, f"moved species (1):\n  {names[third]}\n")
+check("neighbors traded", ladder(names), ladder(traded), 1, "Changed")
+check("shuffled", balanced(names), balanced(shuffled), 1, "Changed")
+check("shuffled ladder", ladder(names), ladder(shuffled), 1, "Changed")
