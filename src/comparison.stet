@@ -1,5 +1,5 @@
 // Compares the groups of two trees, on the species that they share.
-import ./tree { Group, Species, Tree }
+import ./tree { Group, Species, Tree, has_group, has_kept_group, is_group_of, kept_tips, tips_of }
 
 // It takes three species to say that two of them are the closer relatives.
 pub const min_shared_species = 3
@@ -26,14 +26,78 @@ pub data Comparison {
 
 pub data TooFewShared { count: Int }
 
+spec fn has_no_repeats(drawn: Tree) -> Bool {
+  every species in tips_of(drawn) { tips_of(drawn).count_of(species) == 1 }
+}
+
+spec fn Difference.lists(self, group: Group) -> Bool {
+  @groups.has(group) or @root_groups.has(group)
+}
+
+fn shared_species(before: Tree, after: Tree) -> Set<Species> {
+  claim every species: Species {
+    result.has(species) == (tips_of(before).has(species) and tips_of(after).has(species))
+  }
+
+  Set.of(before.tips()).intersection(Set.of(after.tips()))
+}
+
 pub fn compare(before: Tree, after: Tree, root: Root) -> Comparison {
-  shared = Set.of(before.tips()).intersection(Set.of(after.tips()))
+  spec kept = shared_species(before, after)
+  claim fails == (kept.size < 3)
+
+  // The lost and gained groups are exactly those in just one trimmed tree.
+  claim if succeeds {
+    every group: Group {
+      result.lost.lists(group)
+        == (has_kept_group(before, kept, group) and not has_kept_group(after, kept, group))
+    }
+  }
+
+  claim if succeeds {
+    every group: Group {
+      result.gained.lists(group)
+        == (has_kept_group(after, kept, group) and not has_kept_group(before, kept, group))
+    }
+  }
+
+  // No change passes as "unchanged".
+  claim if succeeds {
+    (result.verdict() == :same) == every group: Group {
+      has_kept_group(before, kept, group) == has_kept_group(after, kept, group)
+    }
+  }
+
+  claim if succeeds and root == :fixed { result.verdict() != :rerooted }
+
+  // The agreement tree has the shared species, and exactly the groups in both trimmed trees.
+  claim if succeeds { tips_of(result.agreement) == kept_tips(before, kept) }
+  claim if succeeds and has_no_repeats(before) and has_no_repeats(after) {
+    every group: Group {
+      has_group(result.agreement, group)
+        == (has_kept_group(before, kept, group) and has_kept_group(after, kept, group))
+    }
+  }
+
+  shared = shared_species(before, after)
   if shared.size < min_shared_species { fail TooFewShared { count: shared.size } }
 
   trimmed_before = before.trimmed(shared) else panic("the old tree has the shared species")
   trimmed_after = after.trimmed(shared) else panic("the new tree has the shared species")
   groups_before = Set.of(trimmed_before.groups())
   groups_after = Set.of(trimmed_after.groups())
+
+  // Collapsing keeps the first fork, so both trees have to have its group.
+  prove if has_no_repeats(before) and has_no_repeats(after) {
+    every group: Group {
+      if is_group_of(group, kept_tips(before, shared)) {
+        is_group_of(group, kept_tips(after, shared))
+      }
+    }
+  } by {
+    prove is_permutation(kept_tips(before, shared), kept_tips(after, shared))
+  }
+
   Comparison {
     root,
     shared: shared.keys().sorted(),
@@ -50,9 +114,24 @@ fn difference(
   other: Set<Group>,
   root: Root,
 ) -> Difference {
+  claim every group: Group {
+    result.lists(group) == (own.has(group) and not other.has(group))
+  }
+
+  claim if result.groups.size + result.root_groups.size > 0 {
+    any group: Group { own.has(group) and not other.has(group) }
+  }
+
+  claim if root == :fixed { result.root_groups.is_empty() }
+
   everyone = shared.keys().sorted()
   var groups = List<Group>(), root_groups = List<Group>()
-  for group in own.difference(other).keys().sorted() {
+  missing = own.difference(other).keys().sorted()
+  for at, group in missing {
+    invariant every done: Group {
+      (groups.has(done) or root_groups.has(done)) == missing[..at].has(done)
+    }
+
     if root == :movable and rerooting_gives(group, everyone, other) {
       root_groups.push(group)
     } else {
@@ -60,6 +139,8 @@ fn difference(
     }
   }
 
+  prove if not groups.is_empty() { groups.has(groups[0]) }
+  prove if not root_groups.is_empty() { root_groups.has(root_groups[0]) }
   species = drawn.tips().filter(tip => not shared.has(tip)).sorted()
   Difference { species, groups, root_groups }
 }
