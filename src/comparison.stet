@@ -1,4 +1,6 @@
 // Compares the groups of two trees, on the species that they share.
+part flips
+
 import ./tree { Group, Species, Tree, has_group, has_kept_group, is_group_of, kept_tips, tips_of }
 
 // It takes three species to say that two of them are the closer relatives.

@@ -30,7 +30,7 @@ pub spec fn has_group(tree: Tree, group: [Species]) -> Bool {
   is_group_of(group, tips_of(tree)) or any branch in branches { has_group(branch, group) }
 }
 
-spec fn all_tips(branches: [Tree]) -> [Species] { branches.flat_map(branch => tips_of(branch)) }
+pub spec fn all_tips(branches: [Tree]) -> [Species] { branches.flat_map(branch => tips_of(branch)) }
 
 spec fn any_has_group(branches: [Tree], group: [Species]) -> Bool {
   any branch in branches { has_group(branch, group) }
