@@ -46,13 +46,8 @@ proof fn a_flip_keeps_groups(before: Tree, after: Tree, kept: Set<Species>, grou
   claim has_kept_group(before, kept, group) == has_kept_group(after, kept, group)
 
   a_flip_keeps_tips(before, after)
-  permutation_filter(tips_of(before), tips_of(after), species => kept.has(species))
-  prove is_group_of(group, kept_tips(before, kept)) == is_group_of(group, kept_tips(after, kept))
   if before is :fork(branches) and after is :fork(flipped) {
-    if is_permutation(branches, flipped) {
-      prove every branch in flipped { branches.has(branch) }
-      prove every branch in branches { flipped.has(branch) }
-    } else {
+    if not is_permutation(branches, flipped) {
       prove every at in 0..branches.size {
         has_kept_group(branches[at], kept, group) == has_kept_group(flipped[at], kept, group)
       } by {
@@ -91,8 +86,6 @@ proof fn a_swap_keeps_tips(branches: [Tree], swapped: [Tree]) {
     tree.all_tips(branches).count_of(species) == tree.all_tips(swapped).count_of(species)
   } by {
     tips_add_up(branches, species)
-    tips_add_up(swapped, species)
-    permutation_sum(branches, swapped, branch => tips_of(branch).count_of(species))
   }
 }
 

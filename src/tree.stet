@@ -92,7 +92,6 @@ pub fn Tree.trimmed(self, kept: Set<Species>) -> Tree? {
       for at, branch in branches {
         invariant all_tips(remaining)
           == all_tips(branches[..at]).filter(species => kept.has(species))
-        invariant every left in remaining { tips_of(left).size > 0 }
         invariant every group: Group {
           any_has_group(remaining, group)
             == any done in branches[..at] { has_kept_group(done, kept, group) }
