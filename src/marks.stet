@@ -115,7 +115,8 @@ fn label_end(characters: [Char], columns: [Int], first: Int) -> Int {
     // Wiki links and templates have a `|` that's no part of the drawing.
     if character is '[' | '{' { open_brackets += 1 }
     if character is ']' | '}' and open_brackets > 0 { open_brackets -= 1 }
-    if open_brackets == 0 and interrupts_label(characters, at) { break }
+    is_markup = character == '|' and open_brackets > 0
+    if not is_markup and interrupts_label(characters, at) { break }
     end = at + 1
   }
 

@@ -27,6 +27,11 @@ test "a line may go on after a label" {
   expect described("95 ,-a") == "0:<95> 3:top_left 4:dash 5:<a>"
 }
 
+test "an unclosed bracket doesn't swallow a line" {
+  expect described("a [1──┬") == "0:<a [1> 4:dash 6:tee_down"
+  expect described("a [1--+") == "0:<a [1> 4:dash 6:plus"
+}
+
 test "a wide gap ends a label" {
   expect described("Homo  sapiens   apes") == "0:<Homo  sapiens> 16:<apes>"
 }
