@@ -54,9 +54,22 @@ pub spec fn has_kept_group(tree: Tree, kept: Set<Species>, group: [Species]) -> 
 pub fn Tree.tips(self) -> List<Species> {
   claim result == tips_of(self)
 
+  var tips = List<Species>()
+  @add_tips(edit tips)
+  tips
+}
+
+// Joining a list for each branch would copy a deep tree's tips at every level.
+fn Tree.add_tips(self, edit tips: List<Species>) {
+  claim tips == old tips + tips_of(self)
+
   match self {
-    :tip(species) => [species]
-    :fork(branches) => branches.flat_map(branch => branch.tips())
+    :tip(species) => tips.push(species)
+    :fork(branches) => for at, branch in branches {
+      invariant tips == old tips + all_tips(branches[..at])
+
+      branch.add_tips(edit tips)
+    }
   }
 }
 
