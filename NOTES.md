@@ -22,3 +22,17 @@
 6. A drawing is read as it's drawn, or refused with the place of the trouble. Text that no line
    leads to is never dropped in silence.
 7. Without the species that are named as moved, the two trees don't contradict each other.
+
+## Other rules
+- Resolving a fork, or collapsing one, is a change, but names no moved species.
+- When several species could equally be the one that moved, one is named, with the others beside it.
+- A species is shown as the new drawing spells it. A group's species are sorted, and smaller groups
+  come first. The agreement tree keeps the old drawing's order.
+- A tip that the edit turned into a named fork, such as a genus that's now split into species, is
+  listed as only in the old drawing.
+- A fork with no line into it belongs to the name just left of it, or else just above it, as in an
+  outline. So a name or a number can't stand in place of a `+` in the middle of a fork's line.
+- A gap of three spaces ends a name. Two dashes are a line, so the species in `Homo -- humans` is
+  "humans".
+- Columns are counted as a terminal shows them, with a tab stop every eight. Invisible characters
+  are dropped.

@@ -1,0 +1,10 @@
+            ┌─ Pigeon
+         ┌──┤
+      ┌──┤  └─ Crocodile
+      │  └──── Turtle
+   ┌──┤  ┌──── Tuatara
+   │  └──┤  ┌─ Snake
+┌──┤     └──┴─ Lizard
+│  │  ┌─────── Platypus
+┤  └──┴─────── Human
+└───────────── Frog
