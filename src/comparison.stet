@@ -90,15 +90,7 @@ pub fn compare(before: Tree, after: Tree, root: Root) -> Comparison {
   groups_after = Set.of(trimmed_after.groups())
 
   // Collapsing keeps the first fork, so both trees have to have its group.
-  prove if has_no_repeats(before) and has_no_repeats(after) {
-    every group: Group {
-      if is_group_of(group, kept_tips(before, shared)) {
-        is_group_of(group, kept_tips(after, shared))
-      }
-    }
-  } by {
-    prove is_permutation(kept_tips(before, shared), kept_tips(after, shared))
-  }
+  proof first_forks_agree(before, after, shared)
 
   Comparison {
     root,
@@ -107,6 +99,28 @@ pub fn compare(before: Tree, after: Tree, root: Root) -> Comparison {
     gained: difference(after, shared, groups_after, groups_before, root),
     agreement: trimmed_before.collapsed(groups_after),
   }
+}
+
+proof fn first_forks_agree(before: Tree, after: Tree, shared: Set<Species>) {
+  require every species: Species {
+    shared.has(species) == (tips_of(before).has(species) and tips_of(after).has(species))
+  }
+
+  claim if has_no_repeats(before) and has_no_repeats(after) {
+    every group: Group {
+      is_group_of(group, kept_tips(before, shared)) == is_group_of(group, kept_tips(after, shared))
+    }
+  }
+
+  if has_no_repeats(before) and has_no_repeats(after) {
+    groups_ignore_order(kept_tips(before, shared), kept_tips(after, shared))
+  }
+}
+
+proof fn groups_ignore_order(species: [Species], reordered: [Species]) {
+  require is_permutation(species, reordered)
+
+  claim every group: Group { is_group_of(group, species) == is_group_of(group, reordered) }
 }
 
 fn difference(

@@ -65,11 +65,7 @@ fn Tree.add_tips(self, edit tips: List<Species>) {
 
   match self {
     :tip(species) => tips.push(species)
-    :fork(branches) => for at, branch in branches {
-      invariant tips == old tips + all_tips(branches[..at])
-
-      branch.add_tips(edit tips)
-    }
+    :fork(branches) => for branch in branches { branch.add_tips(edit tips) }
   }
 }
 
