@@ -1,7 +1,9 @@
 // Compares the groups of two trees, on the species that they share.
 part flips
 
-import ./tree { Group, Species, Tree, has_group, has_kept_group, is_group_of, kept_tips, tips_of }
+import ./tree {
+  Group, Species, Tree, has_group, has_kept_group, has_no_repeats, is_group_of, kept_tips, tips_of,
+}
 
 // It takes three species to say that two of them are the closer relatives.
 pub const min_shared_species = 3
@@ -27,10 +29,6 @@ pub data Comparison {
 }
 
 pub data TooFewShared { count: Int }
-
-spec fn has_no_repeats(drawn: Tree) -> Bool {
-  every species in tips_of(drawn) { tips_of(drawn).count_of(species) == 1 }
-}
 
 spec fn Difference.lists(self, group: Group) -> Bool {
   @groups.has(group) or @root_groups.has(group)

@@ -6,6 +6,13 @@ import ./comparison { Verdict }
 import ./moves
 import ./report
 import ./tracing { Drawing, Place }
+import ./tree { has_no_repeats }
+
+// Some of the comparison's claims are only about trees with no species at two tips. It gets no
+// others.
+claim before comparison.compare(before, after, _) {
+  has_no_repeats(before) and has_no_repeats(after)
+}
 
 // Compares two evolutionary trees that are drawn sideways in text. Exits with 0 if the branches
 // were only flipped, reordered or rerooted, 1 if the relationships changed, and 2 if it can't tell.

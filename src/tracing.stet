@@ -1,18 +1,21 @@
 // Follows the lines of a drawing from its root to its species.
 import ./grid { Grid, Piece }
 import ./names
-import ./tree { Species, Tree }
+import ./tree { Species, Tree, all_tips, has_no_repeats, tips_of }
 
 // Both count from 1.
 pub data Place { line: Int, column: Int }
 
 pub data StrayText { place: Place, text: Text }
 
-pub data Drawing {
-  tree: Tree,
-  spellings: Map<Species, Text>,
-  stray_text: List<StrayText>,  // The labels that no line reaches, such as a caption.
+pub type Drawing {
+  pub readonly tree: Tree,
+  pub readonly spellings: Map<Species, Text>,
+  pub readonly stray_text: List<StrayText>,  // The labels that no line reaches, such as a caption.
 }
+  // No species is at two tips, and each has a spelling for the report.
+  claim has_no_repeats(@tree)
+  claim every species: Species { @spellings.has(species) == tips_of(@tree).has(species) }
 
 pub type Problem =
   | no_tree
@@ -62,6 +65,10 @@ pub fn read_drawing(text: Str) -> Drawing {
   start = root else fail Unreadable { place: Place { line: 1, column: 1 }, problem: :no_tree }
   var spellings = Map<Species, Text>()
   traced = follow(layout, nodes, start, edit spellings)
+  prove every species in tips_of(traced) { tips_of(traced).count_of(species) == 1 } by {
+    tree.tip_is_species(traced, species)
+  }
+
   Drawing { tree: traced, spellings, stray_text }
 }
 
@@ -122,12 +129,33 @@ fn follow(
   start: Int,
   edit spellings: Map<Species, Text>,
 ) -> Tree {
+  claim if succeeds { adds_each_once(tips_of(result), old spellings, spellings) }
+
   // Bends, and names along a branch, aren't forks.
   var at = start
   while nodes[at].branches is [only] { at = only }
   if nodes[at].branches.is_empty() { return :tip(add_species(layout.pieces[at], edit spellings)) }
 
-  :fork(nodes[at].branches.map(branch => follow(layout, nodes, branch, edit spellings)))
+  var branches = List<Tree>()
+  for branch in nodes[at].branches {
+    invariant adds_each_once(all_tips(branches), old spellings, spellings)
+
+    branches.push(follow(layout, nodes, branch, edit spellings))
+  }
+
+  :fork(branches)
+}
+
+// Whether `after` has the species of `before` and those in `added`, which are all new and
+// different.
+spec fn adds_each_once(
+  added: [Species],
+  before: Map<Species, Text>,
+  after: Map<Species, Text>,
+) -> Bool {
+  every species: Species {
+    Int(after.has(species)) == Int(before.has(species)) + added.count_of(species)
+  }
 }
 
 fn add_species(tip: Piece, edit spellings: Map<Species, Text>) -> Species {

@@ -1,4 +1,5 @@
 import random
+import ./picture
 import ./samples { SpeciesCount, drawn, random_tree, written }
 
 fn traced(drawing: Str) -> Text {
@@ -175,6 +176,20 @@ test "a broken drawing is refused, with the place" {
   expect traced("┬─┬─a\n└─┴─b") == "2:3: a second line leads into this fork from the left"
   expect traced("┬─a\n└─ ...") == "2:4: this tip's name has no letter or digit"
   expect traced("┬─pan\n└─''Pan''") == "2:3: \"Pan\" is at more than one tip"
+}
+
+test "a species at any two tips is refused, however it's spelled" (seed: Int, size: SpeciesCount) {
+  var rng = random.new(seed)
+  whole = random_tree(edit rng, size)
+  tips = whole.tips()
+  second = 1 + rng.below(size - 1)
+  var spellings = Map.of(tips, species => (species, species))
+  spellings[tips[rng.below(second)]] = "Homo erectus"
+  spellings[tips[second]] = each("Homo erectus", "†''HOMO_erectus''", "[[Java Man|Homo  erectus]]?")
+  expect read_drawing(picture.draw(whole, spellings)) fails Unreadable {
+    place,
+    problem: :repeated_species(_),
+  } and place.line == second + 1
 }
 
 test "with one piece of line damaged, a drawing is read right or refused" (

@@ -15,6 +15,17 @@ pub spec fn tips_of(tree: Tree) -> [Species] {
   }
 }
 
+// A proof's texts can be any bytes. This says that `every species: Species` covers a tree's tips.
+pub proof fn tip_is_species(tree: Tree, tip: Species) {
+  require tips_of(tree).has(tip)
+
+  claim any species: Species { species == tip }
+}
+
+pub spec fn has_no_repeats(tree: Tree) -> Bool {
+  every species in tips_of(tree) { tips_of(tree).count_of(species) == 1 }
+}
+
 // Whether `group` lists these species, in sorted order.
 pub spec fn is_group_of(group: [Species], species: [Species]) -> Bool {
   opaque
