@@ -30,6 +30,10 @@ pub data Comparison {
 
 pub data TooFewShared { count: Int }
 
+spec fn only_in(own: Tree, other: Tree) -> [Species] {
+  tips_of(own).filter(species => not tips_of(other).has(species))
+}
+
 spec fn Difference.lists(self, group: Group) -> Bool {
   @groups.has(group) or @root_groups.has(group)
 }
@@ -39,12 +43,20 @@ fn shared_species(before: Tree, after: Tree) -> Set<Species> {
     result.has(species) == (tips_of(before).has(species) and tips_of(after).has(species))
   }
 
+  claim only_in(before, after) == tips_of(before).filter(tip => not result.has(tip))
+  claim only_in(after, before) == tips_of(after).filter(tip => not result.has(tip))
+
   Set.of(before.tips()).intersection(Set.of(after.tips()))
 }
 
 pub fn compare(before: Tree, after: Tree, root: Root) -> Comparison {
   spec kept = shared_species(before, after)
   claim fails == (kept.size < 3)
+
+  // Each species is listed as shared, or as only in the tree that has it.
+  claim if succeeds { is_group_of(result.shared, kept.keys()) }
+  claim if succeeds { is_group_of(result.lost.species, only_in(before, after)) }
+  claim if succeeds { is_group_of(result.gained.species, only_in(after, before)) }
 
   // The lost and gained groups are exactly those in just one trimmed tree.
   claim if succeeds {
@@ -137,6 +149,7 @@ fn difference(
   }
 
   claim if root == :fixed { result.root_groups.is_empty() }
+  claim is_group_of(result.species, tips_of(drawn).filter(tip => not shared.has(tip)))
 
   everyone = shared.keys().sorted()
   var groups = List<Group>(), root_groups = List<Group>()

@@ -28,6 +28,12 @@ test "a new root is a change only if the root is fixed" {
   expect compared("(((a,b),c),d)", "(a,(b,(c,d)))", :fixed).verdict() == :changed
 }
 
+test "each species is listed as shared, or as only in its own tree" {
+  found = compared("((y,c),(a,(x,b)))", "(w,(b,(c,(z,a))))")
+  expect found.shared == group("abc")
+  expect found.lost.species == group("xy") and found.gained.species == group("wz")
+}
+
 test "two shared species are too few, and three are enough" {
   expect compared("((a,b),c)", "((a,b),d)") fails TooFewShared { count: 2 }
   expect compared("(a,b)", "(c,d)") fails TooFewShared { count: 0 }
