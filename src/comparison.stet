@@ -1,6 +1,7 @@
 // Compares the groups of two trees, on the species that they share.
-part flips
+part flips, roots
 
+import ./sides { all_but, are_among, includes, is_full_roster, parts, separates, sets_apart }
 import ./tree {
   Group, Species, Tree, has_group, has_kept_group, has_no_repeats, is_group_of, kept_tips, tips_of,
 }
@@ -38,6 +39,26 @@ spec fn Difference.lists(self, group: Group) -> Bool {
   @groups.has(group) or @root_groups.has(group)
 }
 
+spec fn Difference.blames_root_rightly(
+  self,
+  other: Tree,
+  kept: Set<Species>,
+  everyone: [Species],
+  root: Root,
+) -> Bool {
+  (every group in @root_groups {
+    root == :movable and is_branch(other, kept, all_but(everyone, group))
+  })
+    and every group in @groups {
+      root == :fixed or not is_branch(other, kept, all_but(everyone, group))
+    }
+}
+
+// Whether a branch of the trimmed tree leads to just these species.
+spec fn is_branch(whole: Tree, kept: Set<Species>, members: [Species]) -> Bool {
+  members.size == 1 or has_kept_group(whole, kept, members)
+}
+
 fn shared_species(before: Tree, after: Tree) -> Set<Species> {
   claim every species: Species {
     result.has(species) == (tips_of(before).has(species) and tips_of(after).has(species))
@@ -73,6 +94,17 @@ pub fn compare(before: Tree, after: Tree, root: Root) -> Comparison {
     }
   }
 
+  // Which of them are put down to the root. roots.stet proves that this excuses just a new root.
+  claim if succeeds {
+    result.lost.blames_root_rightly(after, kept, result.shared, root)
+  }
+
+  claim if succeeds {
+    result.gained.blames_root_rightly(before, kept, result.shared, root)
+  }
+
+  claim if succeeds { result.root == root }
+
   // No change passes as "unchanged".
   claim if succeeds {
     (result.verdict() == :same) == every group: Group {
@@ -98,15 +130,16 @@ pub fn compare(before: Tree, after: Tree, root: Root) -> Comparison {
   trimmed_after = after.trimmed(shared) else panic("the new tree has the shared species")
   groups_before = Set.of(trimmed_before.groups())
   groups_after = Set.of(trimmed_after.groups())
+  everyone = shared.keys().sorted()
 
   // Collapsing keeps the first fork, so both trees have to have its group.
   proof first_forks_agree(before, after, shared)
 
   Comparison {
     root,
-    shared: shared.keys().sorted(),
-    lost: difference(before, shared, groups_before, groups_after, root),
-    gained: difference(after, shared, groups_after, groups_before, root),
+    shared: everyone,
+    lost: difference(before, shared, everyone, groups_before, groups_after, root),
+    gained: difference(after, shared, everyone, groups_after, groups_before, root),
     agreement: trimmed_before.collapsed(groups_after),
   }
 }
@@ -136,6 +169,7 @@ proof fn groups_ignore_order(species: [Species], reordered: [Species]) {
 fn difference(
   drawn: Tree,
   shared: Set<Species>,
+  everyone: Group,
   own: Set<Group>,
   other: Set<Group>,
   root: Root,
@@ -149,9 +183,13 @@ fn difference(
   }
 
   claim if root == :fixed { result.root_groups.is_empty() }
+  claim every group in result.root_groups { leaves_a_branch(group, everyone, other) }
+  claim every group in result.groups {
+    root == :fixed or not leaves_a_branch(group, everyone, other)
+  }
+
   claim is_group_of(result.species, tips_of(drawn).filter(tip => not shared.has(tip)))
 
-  everyone = shared.keys().sorted()
   var groups = List<Group>(), root_groups = List<Group>()
   missing = own.difference(other).keys().sorted()
   for at, group in missing {
@@ -176,9 +214,16 @@ fn difference(
 // parts the species in two, and the root only decides which part is called the group. So the tree
 // needs a branch that leads to all the other species.
 fn rerooting_gives(group: Group, everyone: Group, groups: Set<Group>) -> Bool {
+  claim result == leaves_a_branch(group, everyone, groups)
+
   members = Set.of(group)
   others = everyone.filter(species => not members.has(species))
   others.size == 1 or groups.has(others)
+}
+
+spec fn leaves_a_branch(group: [Species], everyone: [Species], groups: Set<Group>) -> Bool {
+  all_but(everyone, group).size == 1
+    or any others: Group { others == all_but(everyone, group) and groups.has(others) }
 }
 
 pub fn Comparison.verdict(self) -> Verdict {
