@@ -19,6 +19,67 @@ pub proof fn only_the_root_is_excused(before: Tree, after: Tree, side: Group, ot
   }
 }
 
+// Each group that counts as a change is separated from the other shared species in just one tree.
+pub proof fn changes_are_real(before: Tree, after: Tree, group: Group) {
+  require has_no_repeats(before), has_no_repeats(after)
+
+  claim if compare(before, after, :movable) returns found and found.lost.groups.has(group) {
+    separates_alone(before, after, group, all_but(found.shared, group))
+  }
+
+  claim if compare(before, after, :movable) returns found and found.gained.groups.has(group) {
+    separates_alone(after, before, group, all_but(found.shared, group))
+  }
+
+  if compare(before, after, :movable) returns found {
+    kept = shared_species(before, after)
+    differences_are_exact(before, after, :movable)
+    if found.lost.groups.has(group) {
+      change_is_real(found.lost, before, after, kept, found.shared, group)
+    }
+
+    if found.gained.groups.has(group) {
+      change_is_real(found.gained, after, before, kept, found.shared, group)
+    }
+  }
+}
+
+spec fn separates_alone(own: Tree, other: Tree, side: [Species], other_side: [Species]) -> Bool {
+  includes(tips_of(own), side + other_side)
+    and includes(tips_of(other), side + other_side)
+    and separates(own, side, other_side)
+    and not separates(other, side, other_side)
+}
+
+// Whether `after` is `before` with its root slid off the first fork and onto that fork's last
+// branch, as from (a, b, c) to ((a, b), c).
+pub spec fn is_slide(before: Tree, after: Tree) -> Bool {
+  :fork(branches) = before else return false
+  :fork([:fork(behind), ahead]) = after else return false
+  branches == behind + [ahead]
+}
+
+// A series of these steps can take the root to any fork or branch.
+pub spec fn is_rerooting_step(before: Tree, after: Tree) -> Bool {
+  is_flip(before, after) or is_slide(before, after) or is_slide(after, before)
+}
+
+pub proof fn rerooting_is_no_change(versions: [Tree]) {
+  require versions.size > 0
+  require every at in 1..versions.size { is_rerooting_step(versions[at - 1], versions[at]) }
+  require every version in versions { has_no_repeats(version) }
+
+  spec last = versions[versions.size - 1]
+  claim if compare(versions[0], last, :movable) returns found { found.verdict() != :changed }
+
+  if compare(versions[0], last, :movable) returns found {
+    if (found.lost.groups.first() else found.gained.groups.first()) is some(group) {
+      changes_are_real(versions[0], last, group)
+      steps_keep_sides(versions, versions.size - 1, group, all_but(found.shared, group))
+    }
+  }
+}
+
 // Whether the tree sets `inside` apart from `outside`, with some root that it may have.
 pub spec fn shows(whole: Tree, root: Root, inside: [Species], outside: [Species]) -> Bool {
   if root == :movable {
@@ -81,6 +142,7 @@ spec fn Difference.is_exact(
   has_no_repeats(own)
     and has_no_repeats(other)
     and is_full_roster(everyone, kept)
+    and includes(tips_of(own), everyone)
     and includes(tips_of(other), everyone)
     and @blames_root_rightly(other, kept, everyone, root)
     and every group: Group {
@@ -157,5 +219,127 @@ proof fn branch_sets_apart(
     sides.tip_is_apart(whole, members[0], inside, outside)
   } else {
     sides.group_sets_apart(whole, kept, members, inside, outside)
+  }
+}
+
+proof fn change_is_real(
+  found: Difference,
+  own: Tree,
+  other: Tree,
+  kept: Set<Species>,
+  everyone: [Species],
+  group: Group,
+) {
+  require found.is_exact(own, other, kept, everyone, :movable),
+    found.groups.has(group),
+    sides.is_real(group)
+
+  spec others = all_but(everyone, group)
+  claim separates_alone(own, other, group, others)
+
+  sides.group_is_roster(own, kept, group)
+  sides.group_sets_apart(own, kept, group, group, others)
+  sides.rest_of_roster(everyone, kept, group)
+  prove includes(everyone, group)
+  prove includes(everyone, others)
+  prove includes(everyone, group + others)
+  prove includes(tips_of(own), group + others)
+  prove includes(tips_of(other), group + others)
+  prove includes(tips_of(other), group)
+  if sets_apart(other, group, others) {
+    sides.side_is_group(other, kept, group, others)
+  } else if sets_apart(other, others, group) and others.size >= 2 {
+    sides.side_is_group(other, kept, others, group)
+  }
+}
+
+proof fn steps_keep_sides(versions: [Tree], last: Int, side: [Species], other_side: [Species]) {
+  require 0 <= last < versions.size
+  require every at in 1..versions.size { is_rerooting_step(versions[at - 1], versions[at]) }
+  require every version in versions { has_no_repeats(version) }
+  require includes(tips_of(versions[0]), side + other_side)
+  decreases last
+
+  claim is_permutation(tips_of(versions[0]), tips_of(versions[last]))
+  claim separates(versions[0], side, other_side) == separates(versions[last], side, other_side)
+
+  if last > 0 {
+    steps_keep_sides(versions, last - 1, side, other_side)
+    (before, after) = (versions[last - 1], versions[last])
+    if is_flip(before, after) {
+      a_flip_keeps_tips(before, after)
+      a_flip_keeps_sides(before, after, side, other_side)
+      a_flip_keeps_sides(before, after, other_side, side)
+    } else if is_slide(before, after) {
+      a_slide_keeps_tips(before, after)
+      a_slide_keeps_sides(before, after, side, other_side)
+    } else {
+      a_slide_keeps_tips(after, before)
+      a_slide_keeps_sides(after, before, side, other_side)
+    }
+  }
+}
+
+proof fn a_slide_keeps_tips(before: Tree, after: Tree) {
+  require is_slide(before, after)
+
+  claim tips_of(before) == tips_of(after)
+}
+
+proof fn a_slide_keeps_sides(before: Tree, after: Tree, side: [Species], other_side: [Species]) {
+  require is_slide(before, after),
+    has_no_repeats(before),
+    includes(tips_of(before), side + other_side)
+
+  claim separates(before, side, other_side) == separates(after, side, other_side)
+
+  if after is :fork([behind, ahead]) {
+    prove tips_of(before) == tips_of(behind) + tips_of(ahead)
+    prove tips_of(after) == tips_of(behind) + tips_of(ahead)
+    a_slide_adds_one_side(before, behind, ahead, after, side, other_side)
+    a_slide_adds_one_side(before, behind, ahead, after, other_side, side)
+    halves_mirror(tips_of(behind), tips_of(ahead), side, other_side)
+    halves_mirror(tips_of(behind), tips_of(ahead), other_side, side)
+  }
+}
+
+proof fn a_slide_adds_one_side(
+  before: Tree,
+  behind: Tree,
+  ahead: Tree,
+  after: Tree,
+  inside: [Species],
+  outside: [Species],
+) {
+  require is_slide(before, after), after is :fork(halves) and halves == [behind, ahead]
+
+  claim sets_apart(after, inside, outside)
+    == (sets_apart(before, inside, outside) or parts(tips_of(behind), inside, outside))
+  claim if parts(tips_of(ahead), inside, outside) { sets_apart(before, inside, outside) }
+
+  a_slide_keeps_tips(before, after)
+}
+
+proof fn halves_mirror(first: [Species], second: [Species], inside: [Species], outside: [Species]) {
+  require every species in first + second { (first + second).count_of(species) == 1 }
+  require includes(first + second, outside)
+
+  claim if parts(first, inside, outside) { parts(second, outside, inside) }
+}
+
+proof fn a_flip_keeps_sides(before: Tree, after: Tree, inside: [Species], outside: [Species]) {
+  require is_flip(before, after)
+
+  claim sets_apart(before, inside, outside) == sets_apart(after, inside, outside)
+
+  a_flip_keeps_tips(before, after)
+  if before is :fork(branches) and after is :fork(flipped) {
+    if not is_permutation(branches, flipped) {
+      prove every at in 0..branches.size {
+        sets_apart(branches[at], inside, outside) == sets_apart(flipped[at], inside, outside)
+      } by {
+        a_flip_keeps_sides(branches[at], flipped[at], inside, outside)
+      }
+    }
   }
 }

@@ -184,6 +184,14 @@ proof fn part_of_roster(everyone: [Species], kept: Set<Species>, is_chosen: fn(S
   claim is_real(everyone.filter(is_chosen))
 }
 
+pub proof fn rest_of_roster(everyone: [Species], kept: Set<Species>, members: [Species]) {
+  require is_full_roster(everyone, kept)
+
+  claim is_roster(all_but(everyone, members), kept)
+
+  part_of_roster(everyone, kept, species => not members.has(species))
+}
+
 // A branch that leads to two or more species has a group that holds them.
 pub proof fn side_is_in_group(
   whole: Tree,
