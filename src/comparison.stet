@@ -59,7 +59,7 @@ spec fn is_branch(whole: Tree, kept: Set<Species>, members: [Species]) -> Bool {
   members.size == 1 or has_kept_group(whole, kept, members)
 }
 
-fn shared_species(before: Tree, after: Tree) -> Set<Species> {
+pub fn shared_species(before: Tree, after: Tree) -> Set<Species> {
   claim every species: Species {
     result.has(species) == (tips_of(before).has(species) and tips_of(after).has(species))
   }

@@ -130,6 +130,15 @@ pub proof fn changes_are_listed(
   }
 }
 
+pub proof fn changes_are_drawn(before: Tree, after: Tree, root: Root) {
+  claim if compare(before, after, root) returns found
+      and shared_species(before, after) returns kept {
+    are_among(found.shared, kept)
+      and (every group in found.lost.groups { has_kept_group(before, kept, group) })
+      and every group in found.gained.groups { has_kept_group(after, kept, group) }
+  }
+}
+
 // What `compare` claims of either difference.
 spec fn Difference.is_exact(
   self,

@@ -248,3 +248,52 @@ pub proof fn sides_are_disjoint(whole: Tree, inside: [Species], outside: [Specie
     }
   }
 }
+
+pub proof fn fewer_are_apart(
+  whole: Tree,
+  inside: [Species],
+  outside: [Species],
+  fewer_inside: [Species],
+  fewer_outside: [Species],
+) {
+  require includes(inside, fewer_inside), includes(outside, fewer_outside)
+
+  claim if sets_apart(whole, inside, outside) { sets_apart(whole, fewer_inside, fewer_outside) }
+
+  :fork(branches) = whole else return
+  branch = branches.first_where(each => sets_apart(each, inside, outside)) else return
+  fewer_are_apart(branch, inside, outside, fewer_inside, fewer_outside)
+}
+
+// A tree never contradicts itself.
+pub proof fn pairs_one_way(whole: Tree, a: Species, b: Species, c: Species) {
+  require has_no_repeats(whole)
+
+  claim not (sets_apart(whole, [a, b], [c]) and sets_apart(whole, [a, c], [b]))
+
+  if not (sets_apart(whole, [a, b], [c]) and sets_apart(whole, [a, c], [b])) { return }
+  sides_are_disjoint(whole, [a, b], [c])
+  sides_are_disjoint(whole, [a, c], [b])
+  :fork(branches) = whole else return
+  with_b = branches.find_where(branch => sets_apart(branch, [a, b], [c])) else return
+  with_c = branches.find_where(branch => sets_apart(branch, [a, c], [b])) else return
+  if with_b == with_c {
+    branch_is_part(whole, branches[with_b])
+    pairs_one_way(branches[with_b], a, b, c)
+  } else {
+    sides_are_disjoint(branches[with_b], [a, b], [c])
+    sides_are_disjoint(branches[with_c], [a, c], [b])
+    two_branches_count(branches, min(with_b, with_c), max(with_b, with_c), a)
+  }
+}
+
+proof fn two_branches_count(branches: [Tree], first: Int, second: Int, species: Species) {
+  require 0 <= first < second < branches.size
+  require tips_of(branches[first]).has(species), tips_of(branches[second]).has(species)
+
+  claim all_tips(branches).count_of(species) >= 2
+
+  branch_counts(branches[..second], first, species)
+  branch_counts(branches[second..], 0, species)
+  prove all_tips(branches) == all_tips(branches[..second]) + all_tips(branches[second..])
+}
