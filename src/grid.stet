@@ -15,6 +15,9 @@ pub fn Piece.shape(self) -> Shape? {
   if @mark.content is :stroke(shape) { shape } else { none }
 }
 
+// Each piece that leads to others, with how many. A `|` can lead to a corner as well as rightward.
+pub type Sources = Map<Int, Int>
+
 pub type Grid {
   pub readonly pieces: List<Piece>,  // In reading order.
 }
@@ -119,7 +122,7 @@ fn Grid.part_stacked_forks(edit self) {
 
 // Goes along a bar in either direction, and cuts it as soon as it has passed a whole fork. Each cut
 // is the pieces above and below it. The result is none if some part is left that isn't one fork.
-fn Grid.earliest_cuts(self, bar: [Int], sources: Set<Int>) -> List<(Int, Int)>? {
+fn Grid.earliest_cuts(self, bar: [Int], sources: Sources) -> List<(Int, Int)>? {
   var cuts = List<(Int, Int)>(), stems = 0, branches = 0
   for step, at in bar {
     if stems == 1 and branches >= 2 {
@@ -132,7 +135,7 @@ fn Grid.earliest_cuts(self, bar: [Int], sources: Set<Int>) -> List<(Int, Int)>? 
     }
 
     if @pieces[at].source is not none { stems += 1 }
-    if sources.has(at) { branches += 1 }
+    branches += sources.get(at) else 0
   }
 
   if stems == 1 and branches >= 2 { cuts } else { none }
@@ -141,7 +144,7 @@ fn Grid.earliest_cuts(self, bar: [Int], sources: Set<Int>) -> List<(Int, Int)>? 
 // An upright line that no other line leads to may belong to a name: one just to its left, or as in
 // an outline, one just above it. Only one line can leave a name.
 fn Grid.join_named_forks(edit self) {
-  var sources = @sources()
+  var sources = Set.of(@sources().keys())
   for top in 0..@pieces.size {
     if @pieces[top].shape() is none or @pieces[top].above is not none or @has_stem(top) { continue }
 
@@ -174,7 +177,7 @@ fn Grid.label_over(self, at: Int) -> Int? {
 
 // Whether a fork's first branches could as well hang from the tip above them, and only happen to
 // touch the rest.
-pub fn Grid.has_two_readings(self, top: Int, sources: Set<Int>) -> Bool {
+pub fn Grid.has_two_readings(self, top: Int, sources: Sources) -> Bool {
   label = @label_over(top) else return false
   if sources.has(label) or @pieces[label].source is none { return false }
 
@@ -182,7 +185,7 @@ pub fn Grid.has_two_readings(self, top: Int, sources: Set<Int>) -> Bool {
   stem = bar.find_where(at => @pieces[at].source is not none) else return false
   for cut in 1..=stem {
     if @can_part(bar[cut - 1], bar[cut], sources) {
-      return bar[cut..].count(at => sources.has(at)) >= 2
+      return bar[cut..].sum(at => sources.get(at) else 0) >= 2
     }
   }
 
@@ -190,13 +193,19 @@ pub fn Grid.has_two_readings(self, top: Int, sources: Set<Int>) -> Bool {
 }
 
 // Whether one fork could end at `upper`, and another begin right under it. ASCII doesn't show that.
-fn Grid.can_part(self, upper: Int, lower: Int, sources: Set<Int>) -> Bool {
+fn Grid.can_part(self, upper: Int, lower: Int, sources: Sources) -> Bool {
   are_joints = [upper, lower].all(at => sources.has(at) or @pieces[at].source is not none)
   are_joints and @pieces[upper].shape()?.down == :possible and @pieces[lower].shape() == :plus
 }
 
-// The pieces that lead to another.
-pub fn Grid.sources(self) -> Set<Int> { Set.of(@pieces.filter_map(piece => piece.source)) }
+pub fn Grid.sources(self) -> Sources {
+  var sources = Map<Int, Int>()
+  for piece in @pieces {
+    if piece.source is some(source) { sources.increment(source) }
+  }
+
+  sources
+}
 
 // Whether anything leads to the upright line that begins at `top`.
 pub fn Grid.has_stem(self, top: Int) -> Bool { @bar(top).any(at => @pieces[at].source is not none) }

@@ -138,6 +138,20 @@ test "forks that touch are parted, if there's only one way" {
     == "4:3: a second line leads into this fork from the left"
 }
 
+test "two branches that leave one piece both count when forks are parted" {
+  drawing = """
+         __a
+     ___|_ b
+    -|  +-- x
+     |__+-- c
+        +-d
+    """
+
+  // Either fork could have x.
+  expect traced(drawing) == "4:5: a second line leads into this fork from the left"
+  expect traced("     __a\n ___|_ b\n-|__+-- c\n    +-d") == "((a,b),(c,d))"
+}
+
 test "with a plus at every joint, a tree is read right or refused" (seed: Int, size: SpeciesCount) {
   var rng = random.new(seed)
   widest = each(2, 4)
