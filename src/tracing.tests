@@ -1,6 +1,7 @@
 import random
 import ./picture
 import ./samples { SpeciesCount, drawn, random_tree, written }
+import ./sketches { Style, sketch }
 
 fn traced(drawing: Str) -> Text {
   found = read_drawing(drawing) catch e {
@@ -220,5 +221,27 @@ test "with one piece of line damaged, a drawing is read right or refused" (
     damaged[at] = damage[rng.below(damage.size)]
     found = read_drawing(damaged.map(c => "{c}").join("")) catch _ { continue }
     expect found.tree.groups().sorted() == whole.groups().sorted()
+  }
+}
+
+type Styles = List<Style> where 1 <= it.size <= 4
+
+test "a tree in any layout is read as it's drawn, or refused if it's crowded" (
+  seed: Int,
+  size: SpeciesCount,
+  styles: Styles,
+) {
+  var rng = random.new(seed)
+  for _ in 0..10 {
+    whole = random_tree(edit rng, size)
+    page = sketch(edit rng, whole, styles)
+    found = read_drawing(page.rows.join("\n")) catch e {
+      expect page.is_crowded and e.problem is :second_stem | :two_readings | :loose_end
+      expect sketches.cells(page.rows[e.place.line - 1])[e.place.column - 1] is "+" | "|" | "!"
+        | ":"
+      continue
+    }
+
+    expect found.tree == whole and found.stray_text.is_empty()
   }
 }
