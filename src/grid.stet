@@ -192,6 +192,23 @@ pub fn Grid.has_two_readings(self, top: Int, sources: Sources) -> Bool {
   false
 }
 
+// The label that has taken in a branch of the upright line that ends at this piece, if there is
+// one.
+pub fn Grid.label_hiding_branch(self, at: Int) -> Int? {
+  piece = @pieces[at]
+  if piece.shape() is not some(:upright | :plus) { return none }
+  for row in [piece.row - 1, piece.row + 1] {
+    for column in [piece.mark.start, piece.mark.end] {
+      label = @find(row, column) else continue
+      if @pieces[label].source is none and @pieces[label].mark.hides_branch_at(column) {
+        return label
+      }
+    }
+  }
+
+  none
+}
+
 // Whether one fork could end at `upper`, and another begin right under it. ASCII doesn't show that.
 fn Grid.can_part(self, upper: Int, lower: Int, sources: Sources) -> Bool {
   are_joints = [upper, lower].all(at => sources.has(at) or @pieces[at].source is not none)

@@ -40,6 +40,14 @@ pub type Content = stroke(Shape) | label(Text)
 // them. A run of dashes is one mark.
 pub data Mark { start: Int, end: Int, content: Content }
 
+// Whether a label has what could be the start of a branch in this column, as `95,- Pan` has.
+pub fn Mark.hides_branch_at(self, column: Int) -> Bool {
+  :label(text) = @content else return false
+  characters = (" ".repeat(@start) + text).char_list()
+  at = screen_columns(characters).find(column) else return false
+  stroke_at(characters, at) is some(shape) and shape != :dash and shape.right == :drawn
+}
+
 pub fn split_row(row: Str) -> List<Mark> {
   characters = row.char_list().filter(character => not is_invisible(character))
   columns = screen_columns(characters)

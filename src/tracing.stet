@@ -23,6 +23,7 @@ pub type Problem =
   | detached
   | second_stem
   | two_readings
+  | text_on_branch
   | nameless_tip
   | repeated_species(Text)
 
@@ -33,6 +34,7 @@ pub fn Problem.message(self) -> Text {
     :detached => "this part isn't joined to the tree that begins before it"
     :second_stem => "a second line leads into this fork from the left"
     :two_readings => "this branch could hang from the name above, or belong to the fork below"
+    :text_on_branch => "this text seems to run into a branch"
     :nameless_tip => "this tip's name has no letter or digit"
     :repeated_species(name) => "\"{name}\" is at more than one tip"
   }
@@ -47,6 +49,7 @@ pub fn read_drawing(text: Str) -> Drawing {
   layout = Grid.new(text)
   refuse_loose_ends(layout)
   refuse_two_readings(layout)
+  refuse_text_on_branches(layout)
 
   nodes = connect(layout)
   var root: Int? = none, stray_text = List<StrayText>()
@@ -119,6 +122,15 @@ fn refuse_two_readings(layout: Grid) {
   for at, piece in layout.pieces {
     is_top = piece.shape() is not none and piece.above is none
     if is_top and layout.has_two_readings(at, sources) { fail unreadable(piece, :two_readings) }
+  }
+}
+
+// A support value that touches a short branch reads as one stray label, with the species in it.
+fn refuse_text_on_branches(layout: Grid) {
+  sources = layout.sources()
+  for at in 0..layout.pieces.size {
+    label = layout.label_hiding_branch(at) else continue
+    if not sources.has(label) { fail unreadable(layout.pieces[label], :text_on_branch) }
   }
 }
 

@@ -179,6 +179,14 @@ test "text that no line reaches is noted, and is no species" {
     == ["2:1 95", "2:4 90", "4:1 Figure 1"]
 }
 
+test "text that would hide a branch is refused" {
+  expect traced("  ,- a\n--+- b\n95`- c") == "3:1: this text seems to run into a branch"
+  expect traced("95 _ a\n  |_ b\n__|_ c") == "1:1: this text seems to run into a branch"
+  expect traced("95/-a\n-|--b\n  \\-c") == "1:1: this text seems to run into a branch"
+  expect traced("---+- a\n   +- b\n" + each("Fig. 1", "Aye-aye", "See tree_1")) == "(a,b)"
+  expect traced("My_tree\n  |- a\n  `- b") == "(a,b)"
+}
+
 test "a broken drawing is refused, with the place" {
   expect traced(each("", "just words")) == "1:1: there's no drawn tree here"
   expect traced("─┬─a\n └──") == "2:3: this line leads nowhere"
