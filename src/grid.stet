@@ -179,9 +179,15 @@ fn Grid.label_over(self, at: Int) -> Int? {
 // touch the rest.
 pub fn Grid.has_two_readings(self, top: Int, sources: Sources) -> Bool {
   label = @label_over(top) else return false
-  if sources.has(label) or @pieces[label].source is none { return false }
+  if @pieces[label].source is none { return false }
 
   bar = @bar(top)
+  if sources.has(label) {
+    return @pieces[top].source == label
+      and not @pieces[label].mark.is_number()
+      and @runs_into_number(bar[bar.size - 1])
+  }
+
   stem = bar.find_where(at => @pieces[at].source is not none) else return false
   for cut in 1..=stem {
     if @can_part(bar[cut - 1], bar[cut], sources) {
@@ -190,6 +196,13 @@ pub fn Grid.has_two_readings(self, top: Int, sources: Sources) -> Bool {
   }
 
   false
+}
+
+// PHYLIP writes a number in place of a fork's `+`, which cuts the upright line in two.
+fn Grid.runs_into_number(self, bottom: Int) -> Bool {
+  piece = @pieces[bottom]
+  lower = @pieces[@find(piece.row + 1, piece.mark.start) else return false]
+  piece.shape()?.down == :possible and lower.mark.is_number() and lower.source is not none
 }
 
 // The label that has taken in a branch of the upright line that ends at this piece, if there is

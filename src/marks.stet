@@ -40,6 +40,10 @@ pub type Content = stroke(Shape) | label(Text)
 // them. A run of dashes is one mark.
 pub data Mark { start: Int, end: Int, content: Content }
 
+pub fn Mark.is_number(self) -> Bool {
+  @content is :label(text) and text.bytes.all(byte => byte.is_digit())
+}
+
 // Whether a label has what could be the start of a branch in this column, as `95,- Pan` has.
 pub fn Mark.hides_branch_at(self, column: Int) -> Bool {
   :label(text) = @content else return false

@@ -25,14 +25,14 @@ const clade_names: List<Text> = [
   "A", "Aves", "''Homo'' group", "Non-avian taxa", "[[Aves|birds]]", "鳥類",
 ]
 
-// Each fork gets one of `styles`.
-pub fn sketch(edit rng: Rng, whole: Tree, styles: [Style]) -> Sketch {
-  with_arm(sketch_branch(edit rng, whole, styles), "-".repeat(1 + rng.below(3)))
+// Each fork gets one of `styles`. `room` makes each branch longer, and further from the next.
+pub fn sketch(edit rng: Rng, whole: Tree, styles: [Style], room: Size = 0) -> Sketch {
+  with_arm(sketch_branch(edit rng, whole, styles, room), "-".repeat(1 + rng.below(3)))
 }
 
 fn pick<T: Copy>(edit rng: Rng, choices: [T]) -> T { choices[rng.below(choices.size)] }
 
-fn sketch_branch(edit rng: Rng, branch: Tree, styles: [Style]) -> Sketch {
+fn sketch_branch(edit rng: Rng, branch: Tree, styles: [Style], room: Size) -> Sketch {
   branches = match branch {
     :tip(name) => return Sketch { rows: [" ".repeat(pick(edit rng, [0, 1, 1, 6])) + name], stem: 0 }
     :fork(inner) => inner
@@ -43,9 +43,12 @@ fn sketch_branch(edit rng: Rng, branch: Tree, styles: [Style]) -> Sketch {
   var rows = List<Text>(), arms = List<Int>(), is_crowded = false
   for inner in branches {
     // An upright line between two slashes needs a row of its own.
-    if not rows.is_empty() { rows.grow_by(Int(style == :slashes) + rng.below(4) / 3, "") }
-    beyond = sketch_branch(edit rng, inner, styles)
-    var arm = "{pen[0]}".repeat(pick(edit rng, [1, 2, 2, 2, 5]))
+    if not rows.is_empty() {
+      rows.grow_by(room + Int(style == :slashes) + rng.below(4) / 3, "")
+    }
+
+    beyond = sketch_branch(edit rng, inner, styles, room)
+    var arm = "{pen[0]}".repeat(room + pick(edit rng, [1, 2, 2, 2, 5]))
     if inner is :fork(_) and rng.below(5) == 0 {
       arm += " {pick(edit rng, clade_names)} {pen[0]}{pen[0]}"
     }
@@ -169,4 +172,18 @@ fn slashed(edit rng: Rng, rows: [Text], arms: [Int]) -> Sketch {
     some(:last) => " \\"
     some(:between) => "| "
   })
+}
+
+// The row with ASCII text in place of whatever it had from this column on.
+pub fn overwritten(row: Str, column: Size, text: Str) -> Text {
+  var columns = cells(row)
+  columns.grow_to(max(columns.size, column + text.size), " ")
+  for at, character in text.char_list() { columns[column + at] = "{character}" }
+  columns.join("")
+}
+
+// What a row has in these columns, which may reach past its ends.
+pub fn between(row: Str, start: Int, end: Int) -> List<Text> {
+  columns = cells(row)
+  copy columns[start.clamp(0, columns.size)..end.clamp(0, columns.size)]
 }

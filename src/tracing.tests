@@ -1,7 +1,8 @@
 import random
+import unicode
 import ./picture
 import ./samples { SpeciesCount, drawn, random_tree, written }
-import ./sketches { Style, sketch }
+import ./sketches { Style, between, cells, overwritten, sketch }
 
 fn traced(drawing: Str) -> Text {
   found = read_drawing(drawing) catch e {
@@ -83,6 +84,20 @@ test "named and unnamed forks together" {
 
 test "a fork with its own stem doesn't hang from the tip above it" {
   expect traced("+--aaaa\n`---+-b\n    `-c") == "(aaaa,(b,c))"
+}
+
+test "a number in place of a plus doesn't pass for an outline" {
+  drawing = """
+    +--Gibbon
+    |  +--a
+    +--1
+       +--b
+    """
+  expect traced(drawing)
+    == "2:4: this branch could hang from the name above, or belong to the fork below"
+  expect traced(drawing.replace("Gibbon", "2")) == "(a,b)"
+  expect traced(drawing.replace("+--a", "`--a")) == "(a,b)"
+  expect traced("--Apes\n  +--a\n  +--b\n  95") == "(a,b)"
 }
 
 test "two lines can't leave one name" {
@@ -245,11 +260,125 @@ test "a tree in any layout is read as it's drawn, or refused if it's crowded" (
     page = sketch(edit rng, whole, styles)
     found = read_drawing(page.rows.join("\n")) catch e {
       expect page.is_crowded and e.problem is :second_stem | :two_readings | :loose_end
-      expect sketches.cells(page.rows[e.place.line - 1])[e.place.column - 1] is "+" | "|" | "!"
-        | ":"
+      expect cells(page.rows[e.place.line - 1])[e.place.column - 1] is "+" | "|" | "!" | ":"
       continue
     }
 
     expect found.tree == whole and found.stray_text.is_empty()
+  }
+}
+
+// The rows of a drawing that has to be read, with a blank one before and after.
+fn uncrowded_rows(edit rng: random.Rng, whole: Tree, styles: [Style]) -> List<Text> {
+  loop {
+    page = sketch(edit rng, whole, styles)
+    if not page.is_crowded { return [""] + page.rows + [""] }
+  }
+}
+
+fn is_blank(columns: [Text]) -> Bool { columns.all(cell => cell == " ") }
+
+test "notes in any layout are all reported, and change nothing" (
+  seed: Int,
+  size: SpeciesCount,
+  styles: Styles,
+) {
+  var rng = random.new(seed), notes = List<StrayText>()
+  whole = random_tree(edit rng, size)
+  var rows = uncrowded_rows(edit rng, whole, styles)
+  for _ in 0..2 * rows.size {
+    (row, column) = (rng.below(rows.size), rng.below(40))
+    text = rng.choice(["95", "0.98", "*", "?", "Fig. 1: apes", "non-avian", "(see [[a|b]])"])
+      else continue
+    if not is_blank(between(rows[row], column - 3, column + text.size + 3)) { continue }
+
+    rows[row] = overwritten(rows[row], column, text)
+    notes.push(StrayText { place: Place { line: row + 1, column: column + 1 }, text })
+  }
+
+  found = read_drawing(rows.join("\n"))
+  expect found.tree == whole
+  expect found.stray_text == notes.sorted_by(note => (note.place.line, note.place.column))
+}
+
+// Whether text here would be part of a name, or have a level line lead to it.
+fn would_be_name(row: Str, column: Int) -> Bool {
+  is_after_line = ["-", "=", "_", "─", "━", "═"].any(
+    line => between(row, 0, column).join("").trim_end().ends_with(line)
+  )
+  nearby = between(row, column - 4, column + 4).join("")
+  is_after_line
+    or nearby.contains("''")
+    or nearby.chars.any(c => unicode.is_letter(c) or c is '0'..='9' | '[' | ']')
+}
+
+test "a note that touches the lines is reported, or the drawing is refused" (
+  seed: Int,
+  styles: Styles,
+) {
+  var rng = random.new(seed)
+  whole = random_tree(edit rng, 5)
+  rows = uncrowded_rows(edit rng, whole, styles)
+  for _ in 0..30 {
+    row = rng.below(rows.size)
+    column = rng.below(cells(rows[row]).size + 4)
+    if not is_blank(between(rows[row], column, column + 1)) or would_be_name(rows[row], column) {
+      continue
+    }
+
+    found = read_with_row(rows, row, overwritten(rows[row], column, "*")) else continue
+    expect found.tree == whole
+    expect found.stray_text is [note] and note.text.contains("*") and note.place.line == row + 1
+  }
+}
+
+fn read_with_row(rows: [Text], at: Int, row: Str) -> Drawing? {
+  var edited = copy rows
+  edited[at] = row
+  read_drawing(edited.join("\n")) catch _ { return none }
+}
+
+test "a row that has slipped onto another line is read as it's now drawn" {
+  drawing = """
+     __a
+    | /-- b
+    |_+- c
+      \\-- d
+    """
+  expect traced(drawing) == "(a,(b,c,d))"
+  expect traced(drawing.replace(" \\", "\\")) == "(a,(b,c),d)"
+}
+
+// These drawings have enough room that the row can't land on another line.
+test "with a row that has slipped sideways, any layout is read right or refused" (
+  seed: Int,
+  styles: Styles,
+) {
+  var rng = random.new(seed)
+  whole = random_tree(edit rng, 5)
+  rows = sketch(edit rng, whole, styles, room: 1).rows.map(row => " {row}")
+  for at, row in rows {
+    for slipped in [" {row}", "{row[1..]}"] {
+      if read_with_row(rows, at, slipped) is some(found) { expect found.tree == whole }
+    }
+  }
+}
+
+// A gap can take the whole of a short branch, and then no line leads to its species.
+test "a gap in a line loses no species in silence, and regroups none" (seed: Int, styles: Styles) {
+  var rng = random.new(seed)
+  whole = random_tree(edit rng, 5)
+  rows = uncrowded_rows(edit rng, whole, styles)
+  for at, row in rows {
+    for column, cell in cells(row) {
+      if not cell.chars.any(c => c is '─'..='╿' or "-=_|!:+,.`/\\".contains("{c}")) { continue }
+      found = read_with_row(rows, at, overwritten(row, column, " ")) else continue
+      reached = whole.tips().filter(
+        species => not found.stray_text.any(
+          stray => stray.place.line == at + 1 and stray.text.ends_with(species)
+        )
+      )
+      expect found.tree == whole.trimmed(Set.of(reached))
+    }
   }
 }
