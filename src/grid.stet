@@ -228,7 +228,13 @@ fn Grid.can_part(self, upper: Int, lower: Int, sources: Sources) -> Bool {
   are_joints and @pieces[upper].shape()?.down == :possible and @pieces[lower].shape() == :plus
 }
 
+pub spec fn is_source(pieces: [Piece], at: Int) -> Bool {
+  any piece in pieces { piece.source is some(source) and source == at }
+}
+
 pub fn Grid.sources(self) -> Sources {
+  claim every at: Int { result.has(at) == is_source(@pieces, at) }
+
   var sources = Map<Int, Int>()
   for piece in @pieces {
     if piece.source is some(source) { sources.increment(source) }

@@ -38,6 +38,8 @@ fn located(file: cli.File, place: Place, message: Str) -> Text {
 }
 
 fn load(file: cli.File) -> Drawing {
+  claim if succeeds { warn.calls.size == result.stray_text.size }
+
   contents = io.reader(file.path()).read_all() catch e { fail Trouble { message: e.unquoted() } }
   text = contents.utf8() else fail Trouble { message: "{file}: the text isn't UTF-8" }
   drawing = tracing.read_drawing(text) catch e {

@@ -50,3 +50,22 @@ test "marks come in order and never overlap" (picks: List<u8>) {
     expect marks[at - 1].start < marks[at - 1].end <= marks[at].start
   }
 }
+
+test "each character of a row is in a label, or in a piece of line of its own shape" (
+  picks: List<u8>,
+) {
+  alphabet = "  -+|`,'/?_[]:a7─┬".char_list()
+  row = picks.map(pick => "{alphabet[Int(pick) % alphabet.size]}")
+  marks = split_row(row.join(""))
+  for column, character in row {
+    expect character == " " or marks.any(mark => mark.start <= column < mark.end)
+  }
+
+  for mark in marks {
+    covered = row[mark.start..mark.end]
+    expect match mark.content {
+      :label(text) => text == covered.join("")
+      :stroke(shape) => covered.all(character => shape.characters.contains(character))
+    }
+  }
+}

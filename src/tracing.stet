@@ -1,5 +1,5 @@
 // Follows the lines of a drawing from its root to its species.
-import ./grid { Grid, Piece }
+import ./grid { Grid, Piece, is_source }
 import ./names
 import ./tree { Species, Tree, all_tips, has_no_repeats, tips_of }
 
@@ -46,33 +46,64 @@ pub data Unreadable { place: Place, problem: Problem }
 type Node { stem: Int? = none, branches: List<Int> = [] }
 
 pub fn read_drawing(text: Str) -> Drawing {
+  claim if succeeds and Grid.new(text) returns joined {
+    lists_every_stray(result.stray_text, joined.pieces)
+  }
+
   layout = Grid.new(text)
   refuse_loose_ends(layout)
   refuse_two_readings(layout)
   refuse_text_on_branches(layout)
 
   nodes = connect(layout)
-  var root: Int? = none, stray_text = List<StrayText>()
-  for top, node in nodes {
-    if node.stem is not none { continue }
-    piece = layout.pieces[top]
-    if piece.mark.content is :label(label) and node.branches.is_empty() {
-      stray_text.push(StrayText { place: place_of(piece), text: label })
-    } else if root is none {
-      root = top
-    } else {
-      fail unreadable(piece, :detached)
-    }
-  }
-
-  start = root else fail Unreadable { place: Place { line: 1, column: 1 }, problem: :no_tree }
+  start = find_root(layout, nodes)
   var spellings = Map<Species, Text>()
   traced = follow(layout, nodes, start, edit spellings)
   prove every species in tips_of(traced) { tips_of(traced).count_of(species) == 1 } by {
     tree.tip_is_species(traced, species)
   }
 
-  Drawing { tree: traced, spellings, stray_text }
+  Drawing { tree: traced, spellings, stray_text: stray_labels(layout) }
+}
+
+// Whether each label that no line leads to or from is listed, with its place.
+pub spec fn lists_every_stray(listed: [StrayText], pieces: [Piece]) -> Bool {
+  every at, piece in pieces {
+    if piece.mark.content is :label(text) and piece.source is none and not is_source(pieces, at) {
+      any stray in listed {
+        stray.text == text
+          and stray.place.line == piece.row + 1
+          and stray.place.column == piece.mark.start + 1
+      }
+    }
+  }
+}
+
+fn stray_labels(layout: Grid) -> List<StrayText> {
+  claim lists_every_stray(result, layout.pieces)
+
+  sources = layout.sources()
+  var strays = List<StrayText>()
+  for at, piece in layout.pieces {
+    if piece.mark.content is :label(text) and piece.source is none and not sources.has(at) {
+      strays.push(StrayText { place: place_of(piece), text })
+    }
+  }
+
+  strays
+}
+
+// The one node that nothing leads to, apart from stray labels.
+fn find_root(layout: Grid, nodes: Map<Int, Node>) -> Int {
+  var root: Int? = none
+  for top, node in nodes {
+    piece = layout.pieces[top]
+    if node.stem is not none or (piece.shape() is none and node.branches.is_empty()) { continue }
+    if root is not none { fail unreadable(piece, :detached) }
+    root = top
+  }
+
+  root else fail Unreadable { place: Place { line: 1, column: 1 }, problem: :no_tree }
 }
 
 fn place_of(piece: Piece) -> Place { Place { line: piece.row + 1, column: piece.mark.start + 1 } }
