@@ -56,6 +56,12 @@ fn load(file: cli.File) -> Drawing {
 fn warn(message: Str) { Log.line("cladediff: {system.unquoted_line(message)}") }
 
 fn run(options: Options) -> Verdict {
+  // The verdict is the comparison's, and the root is fixed exactly when that's asked for.
+  claim before comparison.compare(_, _, asked) { (asked == :fixed) == options.rooted }
+  claim if succeeds {
+    last comparison.compare returned outcome and result == outcome.verdict()
+  }
+
   before = load(options.before)
   after = load(options.after)
   root: comparison.Root = if options.rooted { :fixed } else { :movable }
@@ -77,6 +83,12 @@ fn run(options: Options) -> Verdict {
 }
 
 fn main() -> u8 {
+  claim every run returned outcome {
+    result == if outcome == :changed { 1 } else { 0 }
+  }
+
+  claim if run failed _ { result == 2 }
+
   options = cli.read<Options>("cladediff") catch e { return cli.report(e) }
   verdict = run(options) catch e {
     warn(e.message)

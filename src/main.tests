@@ -1,6 +1,8 @@
 // These tests run the real main on a simulated machine.
+import random
 import server/scenarios { CommandResult, run_command, write_file }
-import ./samples { drawn, parse }
+import ./samples { SpeciesCount, drawn, grafted, parse, random_tree, rerooted }
+import ./sketches { Style, sketch }
 
 fn with_tool(scene: fn()) { scenarios.run(main, autostart: false, scene) }
 
@@ -130,5 +132,51 @@ test "what can't be compared exits with 2, and has no report" with scenarios {
     write_file("binary", [u8(255)])
     expect run_command("old binary") == refusal("binary: the text isn't UTF-8")
     expect run_command("old").exit_code == 2
+  })
+}
+
+// The lines under a heading of the report, without their indent.
+fn section(printed: Str, title: Str) -> List<Text> {
+  block =
+    printed.split_text("\n\n").first_where(each => each.starts_with("{title} (")) else return []
+  block.lines()[1..].map(line => "{line.trim()}")
+}
+
+fn group_lines(sign: Str, groups: [tree.Group]) -> List<Text> {
+  groups.sorted_by(group => group.size).map(group => "{sign} {group.join(", ")}")
+}
+
+test "in any layout, the report has all that the comparison found" (
+  seed: Int,
+  size: SpeciesCount,
+  root: comparison.Root,
+) with scenarios {
+  var rng = random.new(seed)
+  stock = random_tree(edit rng, size)
+  var before = grafted(edit rng, stock, parse("moved"))
+  var after = grafted(edit rng, stock, parse("moved"))
+  before = grafted(edit rng, before, parse("(x,y)"))
+  after = grafted(edit rng, after, parse("z"))
+  after = rerooted(edit rng, after)
+  old_page = sketch(edit rng, before, Style.all, room: 1).rows.join("\n")
+  new_page = sketch(edit rng, after, Style.all, room: 1).rows.join("\n")
+  found = comparison.compare(before, after, root)
+  with_tool(() => {
+    outcome = run_on(old_page, new_page, if root == :fixed { "--rooted" } else { "" })
+    expect outcome.exit_code == Int(found.verdict() == :changed) and outcome.stderr == ""
+
+    printed = outcome.stdout
+    expect section(printed, "Species only in the old drawing") == ["x", "y"]
+    expect section(printed, "Species only in the new drawing") == ["z"]
+    expect section(printed, "Likely moved species").map(line => "{line.cut(' ').0}")
+      == moves.likely_moves(found).map(move => move.species)
+    expect section(printed, "Lost groups") == group_lines("-", found.lost.groups)
+    expect section(printed, "Gained groups") == group_lines("+", found.gained.groups)
+    expect section(printed, "Groups lost only by moving the root")
+      == group_lines("-", found.lost.root_groups)
+    expect section(printed, "Groups gained only by moving the root")
+      == group_lines("+", found.gained.root_groups)
+    expect printed.cut_text("agree on:\n") is (_, some(agreed))
+      and tracing.read_drawing(agreed).tree == found.agreement
   })
 }

@@ -45,5 +45,10 @@ cat flipped | expect_exit 0 "$PROGRAM" old /dev/stdin
 expect_exit 2 "$PROGRAM" old missing
 expect_text err 'no such file or folder'
 
+if [ -w /dev/full ]; then
+  expect_exit 2 sh -c '"$PROGRAM" old flipped > /dev/full'
+  expect_text err 'the report is incomplete'
+fi
+
 expect_exit 0 "$PROGRAM" --help
 expect_text out usage
