@@ -104,9 +104,7 @@ fn positions(group: Group, shared: Set<Species>) -> BitSet {
   claim stands_for(result, group, shared.keys())
 
   var members = BitSet()
-  for at, species in group {
-    invariant stands_for(members, group[..at], shared.keys())
-
+  for species in group {
     members.add(shared.position(species) else panic("groups are trimmed"))
   }
 
@@ -138,7 +136,6 @@ fn Dispute.unmoved(self, strategy: Strategy, batch_size: Int) -> BitSet {
   var open = @conflicts(kept, batch_size)
   while not open.is_empty() {
     invariant is_subset(kept, @everyone) and every suspect in suspects { @everyone.has(suspect) }
-    invariant if open.is_empty() { @is_settled(kept) }
 
     blamed = best_corner(open, strategy)
     suspects.append(shared_by(blamed, kept).list())
@@ -153,8 +150,6 @@ fn Dispute.unmoved(self, strategy: Strategy, batch_size: Int) -> BitSet {
 
   // A later choice may have settled all that an earlier suspect was blamed for.
   for suspect in suspects {
-    invariant is_subset(kept, @everyone) and @is_settled(kept)
-
     var restored = copy kept
     restored.add(suspect)
     if not @has_conflict(restored) { kept = restored }
@@ -230,7 +225,6 @@ fn conflicts_between(
     for at, group in lost {
       invariant if found.is_empty() { are_clear_until(lost, gained, kept, root, offset, at) }
 
-      proof turn_comes(at, offset, gained.size)
       conflict =
         conflict_between(group, gained[(at + offset) % gained.size], kept, root) else continue
       found.push(conflict)

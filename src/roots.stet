@@ -13,6 +13,7 @@ pub proof fn only_the_root_is_excused(before: Tree, after: Tree, side: Group, ot
 
   if compare(before, after, :movable) returns found {
     if includes(found.shared, side + other_side) {
+      // Either side could be the one that's away from the root.
       changes_are_listed(before, after, :movable, side, other_side)
       changes_are_listed(before, after, :movable, other_side, side)
     }
@@ -277,12 +278,15 @@ proof fn steps_keep_sides(versions: [Tree], last: Int, side: [Species], other_si
     (before, after) = (versions[last - 1], versions[last])
     if is_flip(before, after) {
       a_flip_keeps_tips(before, after)
-      a_flip_keeps_sides(before, after, side, other_side)
+
+      // Either side could be the one that's away from the root.
       a_flip_keeps_sides(before, after, other_side, side)
+      a_flip_keeps_sides(before, after, side, other_side)
     } else if is_slide(before, after) {
       a_slide_keeps_tips(before, after)
       a_slide_keeps_sides(before, after, side, other_side)
     } else {
+      // The root slides back, from a branch to a fork.
       a_slide_keeps_tips(after, before)
       a_slide_keeps_sides(after, before, side, other_side)
     }
@@ -303,8 +307,6 @@ proof fn a_slide_keeps_sides(before: Tree, after: Tree, side: [Species], other_s
   claim separates(before, side, other_side) == separates(after, side, other_side)
 
   if after is :fork([behind, ahead]) {
-    prove tips_of(before) == tips_of(behind) + tips_of(ahead)
-    prove tips_of(after) == tips_of(behind) + tips_of(ahead)
     a_slide_adds_one_side(before, behind, ahead, after, side, other_side)
     a_slide_adds_one_side(before, behind, ahead, after, other_side, side)
     halves_mirror(tips_of(behind), tips_of(ahead), side, other_side)
@@ -325,8 +327,6 @@ proof fn a_slide_adds_one_side(
   claim sets_apart(after, inside, outside)
     == (sets_apart(before, inside, outside) or parts(tips_of(behind), inside, outside))
   claim if parts(tips_of(ahead), inside, outside) { sets_apart(before, inside, outside) }
-
-  a_slide_keeps_tips(before, after)
 }
 
 proof fn halves_mirror(first: [Species], second: [Species], inside: [Species], outside: [Species]) {

@@ -90,22 +90,14 @@ pub proof fn group_sets_apart(
 
   claim sets_apart(whole, inside, outside)
 
-  if is_group_of(group, kept_tips(whole, kept)) {
-    fork_members(whole, kept, group)
-  } else if whole is :fork(branches) {
+  if is_group_of(group, kept_tips(whole, kept)) { return }
+  if whole is :fork(branches) {
     prove every branch in branches {
       if has_kept_group(branch, kept, group) { sets_apart(branch, inside, outside) }
     } by {
       group_sets_apart(branch, kept, group, inside, outside)
     }
   }
-}
-
-proof fn fork_members(whole: Tree, kept: Set<Species>, group: [Species]) {
-  require is_group_of(group, kept_tips(whole, kept))
-
-  claim lists_kept_tips(group, whole, kept)
-  claim if has_no_repeats(whole) { is_roster(group, kept) }
 }
 
 spec fn lists_kept_tips(group: [Species], whole: Tree, kept: Set<Species>) -> Bool {
@@ -118,9 +110,8 @@ pub proof fn group_is_roster(whole: Tree, kept: Set<Species>, group: [Species]) 
 
   claim is_roster(group, kept)
 
-  if is_group_of(group, kept_tips(whole, kept)) {
-    fork_members(whole, kept, group)
-  } else if whole is :fork(branches) {
+  if is_group_of(group, kept_tips(whole, kept)) { return }
+  if whole is :fork(branches) {
     prove every branch in branches {
       if has_kept_group(branch, kept, group) { is_roster(group, kept) }
     } by {
@@ -136,7 +127,6 @@ proof fn roster_of_fork(whole: Tree, kept: Set<Species>, group: [Species]) {
   claim if group.size >= 2 { has_kept_group(whole, kept, group) }
 
   prove is_permutation(group, kept_tips(whole, kept))
-  prove is_group_of(group, kept_tips(whole, kept))
 }
 
 // A branch that sets two or more species apart from all the rest leads to a fork with that group.
@@ -165,16 +155,7 @@ pub proof fn sorted_keys_are_roster(everyone: Group, kept: Set<Species>) {
   claim is_full_roster(everyone, kept)
 
   prove kept.keys().all_distinct(species => species)
-  prove every species in everyone { everyone.count_of(species) == 1 } by {
-    distinct_are_single(kept.keys(), species)
-    permutation_count_of(everyone, kept.keys(), species)
-  }
-}
-
-proof fn distinct_are_single(listed: [Species], species: Species) {
-  require listed.all_distinct(each => each)
-
-  claim listed.count_of(species) <= 1
+  prove every species in everyone { everyone.count_of(species) == 1 }
 }
 
 proof fn part_of_roster(everyone: [Species], kept: Set<Species>, is_chosen: fn(Species) -> Bool) {

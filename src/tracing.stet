@@ -180,11 +180,7 @@ fn follow(
   if nodes[at].branches.is_empty() { return :tip(add_species(layout.pieces[at], edit spellings)) }
 
   var branches = List<Tree>()
-  for branch in nodes[at].branches {
-    invariant adds_each_once(all_tips(branches), old spellings, spellings)
-
-    branches.push(follow(layout, nodes, branch, edit spellings))
-  }
+  for branch in nodes[at].branches { branches.push(follow(layout, nodes, branch, edit spellings)) }
 
   :fork(branches)
 }

@@ -1,4 +1,6 @@
-// The search works on sets of positions. This ties those to the species that they stand for.
+// The proof of `moves_explain_all`. Where two trees contradict each other, a lost group crosses a
+// gained one. Groups cross just when their sets of positions do, and the search misses no such
+// pair.
 part of moves
 
 // Whether no tree of the species in `kept` could have both groups.
@@ -137,6 +139,8 @@ proof fn shows_one_pairing(
   d = outsiders.first() else return
   sides.fewer_are_apart(whole, [a, b], [c] + outsiders, [b, a], [d])
   sides.fewer_are_apart(whole, [b] + outsiders, [a, c], [b, d], [a])
+
+  // Seen from the other end of its branch, the second pairing puts b with d.
   sides.pairs_one_way(whole, b, a, d)
 }
 
@@ -174,7 +178,6 @@ proof fn settled_in_species(
   claim settles(found, rest)
 
   (lost, gained) = (found.lost.groups, found.gained.groups)
-  kept_are_staying(found.shared, moved, dispute.everyone, kept, shared)
   crossings_match(dispute.lost, dispute.gained, kept, lost, gained, rest, shared, found.root)
   crossings_match(dispute.lost, dispute.lost, kept, lost, lost, rest, shared, found.root)
   crossings_match(dispute.gained, dispute.gained, kept, gained, gained, rest, shared, found.root)
@@ -241,19 +244,6 @@ spec fn names_the_rest(moved: [Move], everyone: BitSet, kept: BitSet, shared: [S
       (any move in moved { move.species == shared[at] }) == (everyone.has(at) and not kept.has(at))
     }
   }
-}
-
-proof fn kept_are_staying(
-  listed: [Species],
-  moved: [Move],
-  everyone: BitSet,
-  kept: BitSet,
-  shared: [Species],
-) {
-  require stands_for(everyone, listed, shared), is_subset(kept, everyone)
-  require names_the_rest(moved, everyone, kept, shared)
-
-  claim stands_for(kept, staying(listed, moved), shared)
 }
 
 proof fn crossings_match(
@@ -379,16 +369,6 @@ spec fn turn(lost_at: Int, gained_at: Int, gained_count: Int) -> Int {
   claim if gained_count > 0 { 0 <= result < gained_count }
 
   if gained_count > 0 { (gained_at - lost_at).floor_mod(gained_count) } else { 0 }
-}
-
-proof fn turn_comes(lost_at: Int, offset: Int, gained_count: Int) {
-  require lost_at >= 0, 0 <= offset < gained_count
-
-  claim every gained_at in 0..gained_count {
-    if turn(lost_at, gained_at, gained_count) == offset {
-      gained_at == (lost_at + offset) % gained_count
-    }
-  }
 }
 
 spec fn are_clear_until(
