@@ -11,6 +11,9 @@
   first fork, as from (A, B, C) to ((A, B), C). By default these are "rerooted".
 - **Is adding or removing a species a change?** Not here, since the spec compares the trimmed trees.
   Such species are listed.
+- **Should a name in place of a fork's `+` be refused?** Right under a tip, it has exactly the shape
+  of an outline whose branches all begin with `+`. Here it's read as that outline, so the tip above
+  becomes a fork's name. Refusing it would refuse those outlines too.
 
 ## Rules that must always hold
 1. Swapping the branches at a fork never counts as a change.
@@ -32,7 +35,7 @@
   listed as only in the old drawing.
 - A fork with no line into it belongs to the name just left of it, or else just above it, as in an
   outline. So a name or a number can't stand in place of a `+` in the middle of a fork's line.
-  A number there is refused, even right under a tip. A name there may be read as an outline's.
+  A number there is refused, even right under a tip.
 - Text that touches the start of a short ASCII branch, as in `95,- Pan`, gets the drawing refused.
 - A gap of three spaces ends a name. Two dashes are a line, so the species in `Homo -- humans` is
   "humans".

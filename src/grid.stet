@@ -183,6 +183,7 @@ pub fn Grid.has_two_readings(self, top: Int, sources: Sources) -> Bool {
 
   bar = @bar(top)
   if sources.has(label) {
+    // It does hang from the name, unless it's the top half of a numbered fork.
     return @pieces[top].source == label
       and not @pieces[label].mark.is_number()
       and @runs_into_number(bar[bar.size - 1])

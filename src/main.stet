@@ -83,6 +83,7 @@ fn run(options: Options) -> Verdict {
 }
 
 fn main() -> u8 {
+  claim run called or cli.read failed _
   claim every run returned outcome {
     result == if outcome == :changed { 1 } else { 0 }
   }

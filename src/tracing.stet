@@ -1,7 +1,7 @@
 // Follows the lines of a drawing from its root to its species.
 import ./grid { Grid, Piece, is_source }
 import ./names
-import ./tree { Species, Tree, all_tips, has_no_repeats, tips_of }
+import ./tree { Species, Tree, has_no_repeats, tips_of }
 
 // Both count from 1.
 pub data Place { line: Int, column: Int }

@@ -1,6 +1,5 @@
 // The proof of `moves_explain_all`. Where two trees contradict each other, a lost group crosses a
-// gained one. Groups cross just when their sets of positions do, and the search misses no such
-// pair.
+// gained one. Groups cross just when their sets of positions do, and the search misses none.
 part of moves
 
 // Whether no tree of the species in `kept` could have both groups.
