@@ -48,3 +48,17 @@ check("one move", ladder(names), ladder(moved), 1, f"moved species (1):\n  {name
 check("neighbors traded", ladder(names), ladder(traded), 1, "Changed")
 check("shuffled", balanced(names), balanced(shuffled), 1, "Changed")
 check("shuffled ladder", ladder(names), ladder(shuffled), 1, "Changed")
+
+
+def check_refused(title, rows, expected):
+    """Tracing takes time in step with the text, so even a huge drawing is refused in a moment."""
+    with open("wide", "w", encoding="utf-8") as file:
+        file.write("\n".join(rows))
+    command = [os.environ["PROGRAM"], "wide", "wide"]
+    run = subprocess.run(command, capture_output=True, encoding="utf-8", timeout=30)
+    assert run.returncode == 2 and expected in run.stderr, (title, run.returncode, run.stderr[-500:])
+
+
+WIDTH = 100 * SIZE
+joints = "-+" * WIDTH + "-a"
+check_refused("long caption", ["xx" * WIDTH, joints], "share 1 species")
