@@ -1,5 +1,6 @@
 #!/usr/bin/env python3
 """Runs the built program on trees far larger than an article's. The argument is their size."""
+import itertools
 import os
 import random
 import subprocess
@@ -50,15 +51,20 @@ check("shuffled", balanced(names), balanced(shuffled), 1, "Changed")
 check("shuffled ladder", ladder(names), ladder(shuffled), 1, "Changed")
 
 
-def check_refused(title, rows, expected):
-    """Tracing takes time in step with the text, so even a huge drawing is refused in a moment."""
-    with open("wide", "w", encoding="utf-8") as file:
+def check_ends_soon(title, rows):
+    """Tracing takes time in step with the text, so even a huge drawing takes only a moment."""
+    with open("huge", "w", encoding="utf-8") as file:
         file.write("\n".join(rows))
-    command = [os.environ["PROGRAM"], "wide", "wide"]
-    run = subprocess.run(command, capture_output=True, encoding="utf-8", timeout=30)
-    assert run.returncode == 2 and expected in run.stderr, (title, run.returncode, run.stderr[-500:])
+    print(title)
+    run = subprocess.run([os.environ["PROGRAM"], "huge", os.devnull], capture_output=True, timeout=30)
+    assert run.returncode == 2, (title, run.returncode, run.stderr[-500:])
 
 
-WIDTH = 100 * SIZE
-joints = "-+" * WIDTH + "-a"
-check_refused("long caption", ["xx" * WIDTH, joints], "share 1 species")
+REPEATS = 100 * SIZE
+check_ends_soon("long caption", ["xx" * REPEATS, "-+" * REPEATS + "-a"])
+for text, line in itertools.product(["x,-", "x !", "x   ", "[[|"], ["-+", "_|", "--x"]):
+    note, branch = text * REPEATS, line * REPEATS + "--a"
+    check_ends_soon(f"wide {text} {line}", [note, branch, note])
+
+for row in ["|", "|x", "|-a", "+-+-a", "+-a +-b"]:
+    check_ends_soon(f"tall {row}", [row] * REPEATS + ["`-z"])
