@@ -214,7 +214,7 @@ pub fn Grid.label_hiding_branch(self, at: Int) -> Int? {
   for row in [piece.row - 1, piece.row + 1] {
     for column in [piece.mark.start, piece.mark.end] {
       label = @find(row, column) else continue
-      if @pieces[label].source is none and @pieces[label].mark.hides_branch_at(column) {
+      if @pieces[label].source is none and @pieces[label].mark.hidden_joints.has(column) {
         return label
       }
     }

@@ -38,18 +38,17 @@ pub type Content = stroke(Shape) | label(Text)
 
 // A label or a piece of line, which fills the columns from `start` up to `end` as a screen shows
 // them. A run of dashes is one mark.
-pub data Mark { start: Int, end: Int, content: Content }
+pub data Mark {
+  start: Int,
+  end: Int,
+  content: Content,
+
+  // By column, the characters of a label that could be joints, as the comma in `95,- Pan` could.
+  hidden_joints: Map<Int, Shape> = Map(),
+}
 
 pub fn Mark.is_number(self) -> Bool {
   @content is :label(text) and text.bytes.all(byte => byte.is_digit())
-}
-
-// Whether a label has what could be the start of a branch in this column, as `95,- Pan` has.
-pub fn Mark.hides_branch_at(self, column: Int) -> Bool {
-  :label(text) = @content else return false
-  characters = (" ".repeat(@start) + text).char_list()
-  at = screen_columns(characters).find(column) else return false
-  stroke_at(characters, at) is some(shape) and shape != :dash and shape.right == :drawn
 }
 
 pub fn split_row(row: Str) -> List<Mark> {
@@ -68,11 +67,26 @@ pub fn split_row(row: Str) -> List<Mark> {
       at = label_end(characters, columns, first)
       var text = ""
       for character in characters[first..at] { text.push_char(character) }
-      marks.push(Mark { start: columns[first], end: columns[at], content: :label(text) })
+      marks.push(Mark {
+        start: columns[first],
+        end: columns[at],
+        content: :label(text),
+        hidden_joints: joints_in(characters[first..at], columns[first..at]),
+      })
     }
   }
 
   marks
+}
+
+fn joints_in(label: [Char], columns: [Int]) -> Map<Int, Shape> {
+  var joints = Map<Int, Shape>()
+  for at, column in columns {
+    shape = stroke_at(label, at) else continue
+    if shape != :dash and shape.right == :drawn { joints[column] = shape }
+  }
+
+  joints
 }
 
 // Web pages leave such characters in copied text. Dropping them also keeps a drawing from sending
