@@ -154,6 +154,24 @@ test "forks that touch are parted, if there's only one way" {
     == "4:3: a second line leads into this fork from the left"
 }
 
+test "a name that touches another fork is neither made a species nor lost" {
+  doubt = "this name could be a tip, or lead into the line on its right"
+  stacked = """
+    -+--Apes +--a
+     |       +--b
+     +--Aves +--c
+             +--d
+    """
+  expect traced(stacked) == "3:5: {doubt}"
+  expect traced(stacked.replace("b\n", "b\n |\n")) == "((a,b),(c,d))"
+  expect traced("-+----+--a\n |    +--b\n +--95+--c\n      +--d") == "3:5: {doubt}"
+  expect traced("-+-- Human |\n +-- Chimp |-- Apes\n +-- Gorilla") == "2:6: {doubt}"
+  expect traced("  __ a __ b\n_|____|__ c") == "1:6: {doubt}"
+
+  // One fork of two is all that this can be.
+  expect traced(" +-a +-b\n-+---+-c") == "(a,(b,c))"
+}
+
 test "two branches that leave one piece both count when forks are parted" {
   drawing = """
          __a
