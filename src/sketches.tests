@@ -26,13 +26,26 @@ const clade_names: List<Text> = [
 ]
 
 // Each fork gets one of `styles`. `room` makes each branch longer, and further from the next.
-pub fn sketch(edit rng: Rng, whole: Tree, styles: [Style], room: Size = 0) -> Sketch {
-  with_arm(sketch_branch(edit rng, whole, styles, room), "-".repeat(1 + rng.below(3)))
+// If there are `arm_ends`, each branch to a fork is a short line and then one of those.
+pub fn sketch(
+  edit rng: Rng,
+  whole: Tree,
+  styles: [Style],
+  room: Size = 0,
+  arm_ends: [Text] = [],
+) -> Sketch {
+  with_arm(sketch_branch(edit rng, whole, styles, room, arm_ends), "-".repeat(1 + rng.below(3)))
 }
 
 fn pick<T: Copy>(edit rng: Rng, choices: [T]) -> T { choices[rng.below(choices.size)] }
 
-fn sketch_branch(edit rng: Rng, branch: Tree, styles: [Style], room: Size) -> Sketch {
+fn sketch_branch(
+  edit rng: Rng,
+  branch: Tree,
+  styles: [Style],
+  room: Size,
+  arm_ends: [Text],
+) -> Sketch {
   branches = match branch {
     :tip(name) => return Sketch { rows: [" ".repeat(pick(edit rng, [0, 1, 1, 6])) + name], stem: 0 }
     :fork(inner) => inner
@@ -47,9 +60,11 @@ fn sketch_branch(edit rng: Rng, branch: Tree, styles: [Style], room: Size) -> Sk
       rows.grow_by(room + Int(style == :slashes) + rng.below(4) / 3, "")
     }
 
-    beyond = sketch_branch(edit rng, inner, styles, room)
+    beyond = sketch_branch(edit rng, inner, styles, room, arm_ends)
     var arm = "{pen[0]}".repeat(room + pick(edit rng, [1, 2, 2, 2, 5]))
-    if inner is :fork(_) and rng.below(5) == 0 {
+    if inner is :fork(_) and not arm_ends.is_empty() {
+      arm = "{pen[0]}{pen[0]}{pick(edit rng, arm_ends)}"
+    } else if inner is :fork(_) and rng.below(5) == 0 {
       arm += " {pick(edit rng, clade_names)} {pen[0]}{pen[0]}"
     }
 

@@ -286,6 +286,23 @@ test "a tree in any layout is read as it's drawn, or refused if it's crowded" (
   }
 }
 
+// These are all as wide, so that neighboring forks line up and touch.
+const arm_ends: List<Text> = ["-----", "---95", "-0.9 ", " Aves", "Aves ", "鳥類 "]
+
+test "with names right against their forks, any layout is read right or refused" (
+  seed: Int,
+  size: SpeciesCount,
+  styles: Styles,
+) {
+  var rng = random.new(seed)
+  for _ in 0..10 {
+    whole = random_tree(edit rng, size)
+    page = sketch(edit rng, whole, styles, arm_ends: arm_ends).rows.join("\n")
+    found = read_drawing(page) catch _ { continue }
+    expect found.tree == whole
+  }
+}
+
 // The rows of a drawing that has to be read, with a blank one before and after.
 fn uncrowded_rows(edit rng: random.Rng, whole: Tree, styles: [Style]) -> List<Text> {
   loop {
