@@ -36,6 +36,8 @@
 - A fork with no line into it belongs to the name just left of it, or else just above it, as in an
   outline. So a name or a number can't stand in place of a `+` in the middle of a fork's line.
   A number there is refused, even right under a tip.
+- A tip's name within one space of another fork's `+`, `|` or first `_` could be that fork's name, so
+  the drawing is refused. Beside a fork of just two rows and two branches, it's a tip.
 - Text that touches the start of a short ASCII branch, as in `95,- Pan`, gets the drawing refused.
 - A gap of three spaces ends a name. Two dashes are a line, so the species in `Homo -- humans` is
   "humans".

@@ -76,20 +76,23 @@ fn Grid.join_upward(edit self, at: Int) {
   @pieces[upper].below = at
 }
 
-// `_`, `/` and `\` begin in a corner of their cell, where they can meet the end of an upright line
-// in the next row.
 fn Grid.join_at_corner(edit self, at: Int) {
   piece = @pieces[at]
   if piece.source is not none or piece.above is not none or piece.below is not none { return }
+  @pieces[at].source = @upright_at_corner(at)
+}
+
+// `_`, `/` and `\` begin in a corner of their cell, where they can meet the end of an upright line
+// in the next row.
+fn Grid.upright_at_corner(self, at: Int) -> Int? {
+  piece = @pieces[at]
   (row, column) = (piece.row, piece.mark.start)
-  touched = match piece.shape() {
+  match piece.shape() {
     some(:underscore) => @upright_top(row + 1, column) else @upright_top(row + 1, column - 1)
     some(:slash) => @upright_top(row + 1, column - 1)
     some(:backslash) => @upright_bottom(row - 1, column - 1)
     else => none
   }
-
-  @pieces[at].source = touched
 }
 
 fn Grid.upright_top(self, row: Int, column: Int) -> Int? {
@@ -204,6 +207,27 @@ fn Grid.runs_into_number(self, bottom: Int) -> Bool {
   piece = @pieces[bottom]
   lower = @pieces[@find(piece.row + 1, piece.mark.start) else return false]
   piece.shape()?.down == :possible and lower.mark.is_number() and lower.source is not none
+}
+
+// Whether a name that a line leads to could be a tip, and could as well lead into the line on its
+// right, which has another way in.
+pub fn Grid.is_doubtful_tip(self, at: Int, sources: Sources) -> Bool {
+  if @pieces[at].shape() is not none or @pieces[at].source is none { return false }
+  next = @pieces.get(at + 1) else return false
+  if next.source == at { return @upright_at_corner(at + 1) is not none }
+  not sources.has(at) and @follows_label(at + 1) and not @is_in_smallest_fork(at + 1, sources)
+}
+
+// Whether a piece is one of just two joints, each with a branch, that a line leads to. There's no
+// room there for a second fork.
+fn Grid.is_in_smallest_fork(self, at: Int, sources: Sources) -> Bool {
+  top = @pieces[at].above else at
+  if @pieces[top].above is not none { return false }
+
+  bar = @bar(top)
+  bar.size == 2
+    and bar.all(joint => sources.get(joint) == 1)
+    and bar.any(joint => @pieces[joint].source is some(stem) and @pieces[stem].shape() is not none)
 }
 
 // The label that has taken in a branch of the upright line that ends at this piece, if there is

@@ -23,6 +23,7 @@ pub type Problem =
   | detached
   | second_stem
   | two_readings
+  | doubtful_tip
   | text_on_branch
   | nameless_tip
   | repeated_species(Text)
@@ -34,6 +35,7 @@ pub fn Problem.message(self) -> Text {
     :detached => "this part isn't joined to the tree that begins before it"
     :second_stem => "a second line leads into this fork from the left"
     :two_readings => "this branch could hang from the name above, or belong to the fork below"
+    :doubtful_tip => "this name could be a tip, or lead into the line on its right"
     :text_on_branch => "this text seems to run into a branch"
     :nameless_tip => "this tip's name has no letter or digit"
     :repeated_species(name) => "\"{name}\" is at more than one tip"
@@ -153,6 +155,7 @@ fn refuse_two_readings(layout: Grid) {
   for at, piece in layout.pieces {
     is_top = piece.shape() is not none and piece.above is none
     if is_top and layout.has_two_readings(at, sources) { fail unreadable(piece, :two_readings) }
+    if layout.is_doubtful_tip(at, sources) { fail unreadable(piece, :doubtful_tip) }
   }
 }
 
