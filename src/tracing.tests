@@ -220,6 +220,22 @@ test "text that would hide a branch is refused" {
   expect traced("My_tree\n  |- a\n  `- b") == "(a,b)"
 }
 
+test "a name that would hide a joint is refused" {
+  drawing = """
+    -+--Gibbon
+     |    +--a
+     +--95+
+          +--b
+    """
+  expect traced(drawing.replace("95+", each("95+", "95!", "95:", "A +")))
+    == "3:5: this text seems to run into a branch"
+  expect traced("+--Gibbon\n!    +--a\n! 95 !\n+----+--b")
+    == "3:3: this text seems to run into a branch"
+  expect traced("--95{each(",", ":", "!")}- a\n    `- b")
+    == "1:3: this text seems to run into a branch"
+  expect traced("+--+--a\n|  +--b\n`-{each("x+y", "x: y", "CD4+")}").starts_with("((a,b),")
+}
+
 test "a broken drawing is refused, with the place" {
   expect traced(each("", "just words")) == "1:1: there's no drawn tree here"
   expect traced("─┬─a\n └──") == "2:3: this line leads nowhere"
