@@ -314,8 +314,10 @@ test "with names right against their forks, any layout is read right or refused"
   for _ in 0..10 {
     whole = random_tree(edit rng, size)
     page = sketch(edit rng, whole, styles, arm_ends: arm_ends).rows.join("\n")
-    found = read_drawing(page) catch _ { continue }
-    expect found.tree == whole
+    for joint in ["+", "!", ":", "¦"] {
+      found = read_drawing(page.replace("95+", "95{joint}")) catch _ { continue }
+      expect found.tree == whole
+    }
   }
 }
 
