@@ -38,7 +38,8 @@
   A number there is refused, even right under a tip.
 - A tip's name within one space of another fork's `+`, `|` or first `_` could be that fork's name, so
   the drawing is refused. Beside a fork of just two rows and two branches, it's a tip.
-- Text that touches the start of a short ASCII branch, as in `95,- Pan`, gets the drawing refused.
+- Text that takes in an ASCII joint gets the drawing refused, as `95,- Pan` does, or `Aves +` where no
+  branch leaves that `+`.
 - A gap of three spaces ends a name. Two dashes are a line, so the species in `Homo -- humans` is
   "humans".
 - Columns are counted as a terminal shows them, with a tab stop every eight. Invisible characters

@@ -230,17 +230,20 @@ fn Grid.is_in_smallest_fork(self, at: Int, sources: Sources) -> Bool {
     and bar.any(joint => @pieces[joint].source is some(stem) and @pieces[stem].shape() is not none)
 }
 
-// The label that has taken in a branch of the upright line that ends at this piece, if there is
-// one.
-pub fn Grid.label_hiding_branch(self, at: Int) -> Int? {
+// The label that has taken in a joint of the upright line that ends at this piece, if there is one.
+pub fn Grid.label_hiding_joint(self, at: Int, sources: Sources) -> Int? {
   piece = @pieces[at]
-  if piece.shape() is not some(:upright | :plus) { return none }
-  for row in [piece.row - 1, piece.row + 1] {
+  shape = try piece.shape()
+  for (row, arm) in [(piece.row - 1, shape.up), (piece.row + 1, shape.down)] {
+    if arm == :absent { continue }
     for column in [piece.mark.start, piece.mark.end] {
       label = @find(row, column) else continue
-      if @pieces[label].source is none and @pieces[label].mark.hidden_joints.has(column) {
-        return label
-      }
+      joint = @pieces[label].mark.hidden_joints.get(column) else continue
+
+      // A name that's part of the tree may have underscores, or punctuation beside the line.
+      is_in_line = column == piece.mark.start and joint != :underscore
+      is_stray = @pieces[label].source is none and not sources.has(label)
+      if is_in_line or (is_stray and joint.right == :drawn) { return label }
     }
   }
 

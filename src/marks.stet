@@ -82,11 +82,25 @@ pub fn split_row(row: Str) -> List<Mark> {
 fn joints_in(label: [Char], columns: [Int]) -> Map<Int, Shape> {
   var joints = Map<Int, Shape>()
   for at, column in columns {
-    shape = stroke_at(label, at) else continue
-    if shape != :dash and shape.right == :drawn { joints[column] = shape }
+    if joint_at(label, at) is some(shape) { joints[column] = shape }
   }
 
   joints
+}
+
+fn joint_at(label: [Char], at: Int) -> Shape? {
+  shape = try stroke_at(label, at)
+  is_joint = match shape {
+    :dash => false
+
+    // In `x+y` or `Fig. 1: apes`, it's only punctuation.
+    :upright | :plus => at == label.size - 1
+      or (label.get(at - 1) is some(previous) and previous.is_space())
+      or (stroke_at(label, at + 1) is some(next) and next.is_level())
+    else => shape.right == :drawn
+  }
+
+  if is_joint { shape } else { none }
 }
 
 // Web pages leave such characters in copied text. Dropping them also keeps a drawing from sending

@@ -159,12 +159,13 @@ fn refuse_two_readings(layout: Grid) {
   }
 }
 
-// A support value that touches a short branch reads as one stray label, with the species in it.
+// Text that touches a joint can take it in, along with a short branch and its species.
 fn refuse_text_on_branches(layout: Grid) {
   sources = layout.sources()
   for at in 0..layout.pieces.size {
-    label = layout.label_hiding_branch(at) else continue
-    if not sources.has(label) { fail unreadable(layout.pieces[label], :text_on_branch) }
+    if layout.label_hiding_joint(at, sources) is some(label) {
+      fail unreadable(layout.pieces[label], :text_on_branch)
+    }
   }
 }
 
