@@ -100,6 +100,11 @@ test "a number in place of a plus doesn't pass for an outline" {
   expect traced("--Apes\n  +--a\n  +--b\n  95") == "(a,b)"
 }
 
+test "a support value in place of a plus doesn't pass for an outline" {
+  expect traced("+--Gibbon\n|  +--a\n+--{each("0.9", "95%", "95/100")}\n   +--b")
+    == "2:4: this branch could hang from the name above, or belong to the fork below"
+}
+
 test "two lines can't leave one name" {
   expect traced("root--a\n`-b") == "2:1: this part isn't joined to the tree that begins before it"
 }
