@@ -105,6 +105,18 @@ test "a support value in place of a plus doesn't pass for an outline" {
     == "2:4: this branch could hang from the name above, or belong to the fork below"
 }
 
+test "a fork of two with any number for its plus is refused" (whole: u8, part: u8) {
+  number = each("{whole}", "{whole}.{part}", "0,{part}", "{whole}%", "{whole}/0.{part}")
+  tip = each("Gibbon", "7", "2.3.4")
+  expect read_drawing("+--{tip}\n|  +--a\n+--{number}\n   +--b") fails Unreadable {
+    problem: :two_readings,
+    ..,
+  }
+
+  // With no line going on from it, it's only the next tip of an outline.
+  expect traced("+--Apes\n|  +--a\n|  +--b\n+--{number}") == "((a,b),{number})"
+}
+
 test "two lines can't leave one name" {
   expect traced("root--a\n`-b") == "2:1: this part isn't joined to the tree that begins before it"
 }
