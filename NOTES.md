@@ -35,7 +35,8 @@
   listed as only in the old drawing.
 - A fork with no line into it belongs to the name just left of it, or else just above it, as in an
   outline. So a name or a number can't stand in place of a `+` in the middle of a fork's line.
-  A number there is refused, even right under a tip.
+  A number there, such as `7`, `0.95` or `95%`, is refused even right under a tip, unless that tip is
+  a number too and has several rows of the fork under it.
 - A tip's name within one space of another fork's `+`, `|` or first `_` could be that fork's name, so
   the drawing is refused. Beside a fork of just two rows and two branches, it's a tip.
 - Text that takes in an ASCII joint gets the drawing refused, as `95,- Pan` does, or `Aves +` where no

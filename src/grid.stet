@@ -186,10 +186,11 @@ pub fn Grid.has_two_readings(self, top: Int, sources: Sources) -> Bool {
 
   bar = @bar(top)
   if sources.has(label) {
-    // It does hang from the name, unless it's the top half of a numbered fork.
+    // It does hang from the name, unless it's the top half of a numbered fork. A number over
+    // several rows shows that this is an outline whose forks are named by their support.
     return @pieces[top].source == label
-      and not @pieces[label].mark.is_number()
-      and @runs_into_number(bar[bar.size - 1])
+      and not (bar.size > 1 and @pieces[label].mark.is_number())
+      and @runs_into_number(bar[bar.size - 1], sources)
   }
 
   stem = bar.find_where(at => @pieces[at].source is not none) else return false
@@ -203,10 +204,11 @@ pub fn Grid.has_two_readings(self, top: Int, sources: Sources) -> Bool {
 }
 
 // PHYLIP writes a number in place of a fork's `+`, which cuts the upright line in two.
-fn Grid.runs_into_number(self, bottom: Int) -> Bool {
+fn Grid.runs_into_number(self, bottom: Int, sources: Sources) -> Bool {
   piece = @pieces[bottom]
-  lower = @pieces[@find(piece.row + 1, piece.mark.start) else return false]
-  piece.shape()?.down == :possible and lower.mark.is_number() and lower.source is not none
+  lower = @find(piece.row + 1, piece.mark.start) else return false
+  is_on_branch = @pieces[lower].source is not none and sources.has(lower)
+  piece.shape()?.down == :possible and is_on_branch and @pieces[lower].mark.is_number()
 }
 
 // Whether a name that a line leads to could be a tip, and could as well lead into the line on its

@@ -47,8 +47,11 @@ pub data Mark {
   hidden_joints: Map<Int, Shape> = Map(),
 }
 
+// Support values count, such as `0.95`, `95%` and `95/100`.
 pub fn Mark.is_number(self) -> Bool {
-  @content is :label(text) and text.bytes.all(byte => byte.is_digit())
+  @content is :label(text)
+    and text.chars.any(c => c.is_digit())
+    and text.chars.all(c => c is '0'..='9' | '.' | ',' | '%' | '/')
 }
 
 pub fn split_row(row: Str) -> List<Mark> {

@@ -95,7 +95,8 @@ test "a number in place of a plus doesn't pass for an outline" {
     """
   expect traced(drawing)
     == "2:4: this branch could hang from the name above, or belong to the fork below"
-  expect traced(drawing.replace("Gibbon", "2")) == "(a,b)"
+  expect traced(drawing.replace("Gibbon", "2")) == traced(drawing)
+  expect traced("+--0.9\n|  +--a\n|  +--b\n+--1\n   +--c\n   +--d") == "((a,b),(c,d))"
   expect traced(drawing.replace("+--a", "`--a")) == "(a,b)"
   expect traced("--Apes\n  +--a\n  +--b\n  95") == "(a,b)"
 }
