@@ -136,6 +136,11 @@ test "branches of underscores" {
   expect traced(drawing) == "((homo sapiens,pan),gorilla,(pongo,sivapithecus))"
 }
 
+test "an underscore beside a sign doesn't cut a name short" {
+  expect traced("-+-Aves_+_Crocodilia\n +-CD4+_cell\n +-Homo_?_erectus\n +-Flu_-_H1N1")
+    == "(aves + crocodilia,cd4+ cell,homo erectus,flu - h1n1)"
+}
+
 test "slashes for corners, beside the upright line or on it" {
   drawing = """
           /-a
