@@ -141,6 +141,12 @@ test "an underscore beside a sign doesn't cut a name short" {
     == "(aves + crocodilia,cd4+ cell,homo erectus,flu - h1n1)"
 }
 
+test "a name is the same species with underscores for its spaces" (picks: List<u8>) {
+  words = ["erectus", "sp.", "+", "-", "=", "?", "†", "/", ":", "CD4+", "K-12", "'Red'", "(x)"]
+  name = "Homo" + picks.map(pick => " {words[Int(pick) % words.size]}").join("")
+  expect traced("--{name.replace(" ", "_")}") == traced("--{name}")
+}
+
 test "slashes for corners, beside the upright line or on it" {
   drawing = """
           /-a
