@@ -174,5 +174,6 @@ fn interrupts_label(characters: [Char], at: Int) -> Bool {
   if is_punctuation(character) { return characters[at - 1].is_space() }
 
   next = stroke_at(characters, at + 1) else return false
+  if (shape == :underscore) != (next == :underscore) { return false }  // One alone is a space.
   if shape.is_level() { next.left != :absent } else { shape == :plus and next.is_level() }
 }
