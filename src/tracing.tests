@@ -241,6 +241,10 @@ test "text that no line reaches is noted, and is no species" {
     == ["2:1 95", "2:4 90", "4:1 Figure 1"]
 }
 
+test "a tab parts a name from its note, however narrow it is" {
+  expect traced("-+-Pan\tchimps\n `-b") == "(pan,b)"
+}
+
 test "text that would hide a branch is refused" {
   expect traced("  ,- a\n--+- b\n95`- c") == "3:1: this text seems to run into a branch"
   expect traced("95 _ a\n  |_ b\n__|_ c") == "1:1: this text seems to run into a branch"
