@@ -245,6 +245,11 @@ test "a tab parts a name from its note, however narrow it is" {
   expect traced("-+-Pan\tchimps\n `-b") == "(pan,b)"
 }
 
+test "a species and its note are the same in any column" (length: u8) {
+  found = read_drawing("-{"-".repeat(length)} Pan{each("\t", " \t", "\t ", "   ")}chimps")
+  expect found.tree == :tip("pan") and found.stray_text is [note] and note.text == "chimps"
+}
+
 test "text that would hide a branch is refused" {
   expect traced("  ,- a\n--+- b\n95`- c") == "3:1: this text seems to run into a branch"
   expect traced("95 _ a\n  |_ b\n__|_ c") == "1:1: this text seems to run into a branch"
