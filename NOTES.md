@@ -41,7 +41,7 @@
   the drawing is refused. Beside a fork of just two rows and two branches, it's a tip.
 - Text that takes in an ASCII joint gets the drawing refused, as `95,- Pan` does, or `Aves +` where no
   branch leaves that `+`.
-- A gap of three spaces ends a name. Two dashes or two underscores are a line, so the species in
-  `Homo -- humans` is "humans".
+- A tab or a gap of three spaces ends a name. Two dashes or two underscores are a line, so the
+  species in `Homo -- humans` is "humans".
 - Columns are counted as a terminal shows them, with a tab stop every eight. Invisible characters
   are dropped.

@@ -152,6 +152,7 @@ fn label_end(characters: [Char], columns: [Int], first: Int) -> Int {
   var end = first, open_brackets = 0
   for at in first..characters.size {
     character = characters[at]
+    if character == '\t' { break }  // Its width would depend on where the label happens to be.
     if character.is_space() { continue }
     if columns[at] - columns[end] >= label_gap { break }
 
