@@ -19,3 +19,8 @@ test "a name needs a letter or a digit" {
 test "the end of a line is no part of a name" {
   expect plain(each("> Pan", "\\ Pan", "`Pan")) == "Pan"
 }
+
+test "a sign beside punctuation doesn't make another species" {
+  expect species("Homo (Pithecanthropus?) erectus") == species("Homo (Pithecanthropus) erectus")
+  expect species(each("Dodo (†)", "Dodo (?)")) == "dodo"
+}
