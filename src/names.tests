@@ -24,3 +24,11 @@ test "a sign beside punctuation doesn't make another species" {
   expect species("Homo (Pithecanthropus?) erectus") == species("Homo (Pithecanthropus) erectus")
   expect species(each("Dodo (†)", "Dodo (?)")) == "dodo"
 }
+
+test "a sign anywhere in a name leaves it the same species" (picks: List<u8>, place: u8) {
+  alphabet = "ab ().,/-'\"".char_list()
+  var name = picks.map(pick => "{alphabet[Int(pick) % alphabet.size]}")
+  unmarked = species(name.join(""))
+  name.insert(Int(place) % (name.size + 1), each("†", "?"))
+  expect species(name.join("")) == unmarked
+}
