@@ -14,7 +14,8 @@ pub fn plain(label: Str) -> Text {
 // "extinct" and "uncertain" say something about a species, and don't make it another one.
 pub fn species(name: Str) -> Species? {
   if not name.chars.any(c => unicode.is_letter(c) or unicode.is_digit(c)) { return none }
-  unicode.name_key(unicode.words(name.replace("†", " ").replace("?", " ")).join(" "))
+  unmarked = name.replace("†", "").replace("?", "").replace("()", "")
+  unicode.name_key(unicode.words(unmarked).join(" "))
 }
 
 // Replaces each [[page]] with its page, and each [[page|words]] with its words.
