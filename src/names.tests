@@ -32,3 +32,7 @@ test "a sign anywhere in a name leaves it the same species" (picks: List<u8>, pl
   name.insert(Int(place) % (name.size + 1), each("†", "?"))
   expect species(name.join("")) == unmarked
 }
+
+test "dots or an arrow that lead to a name are no part of it" {
+  expect plain(each("...... Pan", "► Pan")) == "Pan"
+}
