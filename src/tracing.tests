@@ -250,6 +250,11 @@ test "a species and its note are the same in any column" (length: u8) {
   expect found.tree == :tip("pan") and found.stray_text is [note] and note.text == "chimps"
 }
 
+test "a species is the same however its branch ends" (length: u8) {
+  ending = each(".", " .", "·", "…").repeat(length) + each("", ">", "→", "►", "▶")
+  expect traced("--{ending}{each("", " ")}P. paniscus") == "p. paniscus"
+}
+
 test "text that would hide a branch is refused" {
   expect traced("  ,- a\n--+- b\n95`- c") == "3:1: this text seems to run into a branch"
   expect traced("95 _ a\n  |_ b\n__|_ c") == "1:1: this text seems to run into a branch"
