@@ -43,5 +43,6 @@
   branch leaves that `+`.
 - A tab or a gap of three spaces ends a name. Two dashes or two underscores are a line, so the
   species in `Homo -- humans` is "humans".
+- Dots or an arrowhead between a branch and its name are no part of the name.
 - Columns are counted as a terminal shows them, with a tab stop every eight. Invisible characters
   are dropped.
