@@ -255,6 +255,11 @@ test "a species is the same however its branch ends" (length: u8) {
   expect traced("--{ending}{each("", " ")}P. paniscus") == "p. paniscus"
 }
 
+test "a note that points at a tip isn't its species" {
+  expect traced("-+- Human <-- us\n `- Pan")
+    == "1:5: this name could be a tip, or lead into the line on its right"
+}
+
 test "text that would hide a branch is refused" {
   expect traced("  ,- a\n--+- b\n95`- c") == "3:1: this text seems to run into a branch"
   expect traced("95 _ a\n  |_ b\n__|_ c") == "1:1: this text seems to run into a branch"
