@@ -42,7 +42,7 @@
 - Text that takes in an ASCII joint gets the drawing refused, as `95,- Pan` does, or `Aves +` where no
   branch leaves that `+`.
 - A tab or a gap of three spaces ends a name. Two dashes or two underscores are a line, so the
-  species in `Homo -- humans` is "humans".
+  species in `Homo -- humans` is "humans". An arrow back at a tip, as in `Homo <-- us`, is refused.
 - Dots or an arrowhead between a branch and its name are no part of the name.
 - Columns are counted as a terminal shows them, with a tab stop every eight. Invisible characters
   are dropped.

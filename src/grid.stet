@@ -212,11 +212,14 @@ fn Grid.runs_into_number(self, bottom: Int, sources: Sources) -> Bool {
 }
 
 // Whether a name that a line leads to could be a tip, and could as well lead into the line on its
-// right, which has another way in.
+// right, which has another way in or points back at it.
 pub fn Grid.is_doubtful_tip(self, at: Int, sources: Sources) -> Bool {
   if @pieces[at].shape() is not none or @pieces[at].source is none { return false }
   next = @pieces.get(at + 1) else return false
-  if next.source == at { return @upright_at_corner(at + 1) is not none }
+  if next.source == at {
+    return @upright_at_corner(at + 1) is not none or @pieces[at].mark.ends_in_arrowhead()
+  }
+
   not sources.has(at) and @follows_label(at + 1) and not @is_in_smallest_fork(at + 1, sources)
 }
 

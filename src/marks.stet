@@ -54,6 +54,11 @@ pub fn Mark.is_number(self) -> Bool {
     and text.chars.all(c => c is '0'..='9' | '.' | ',' | '%' | '/')
 }
 
+// Whether a line after this label would point back at it, as in `Human <-- us`.
+pub fn Mark.ends_in_arrowhead(self) -> Bool {
+  @content is :label(text) and ["<", "←", "◄", "◀"].any(head => text.ends_with(head))
+}
+
 pub fn split_row(row: Str) -> List<Mark> {
   characters = row.char_list().filter(character => not is_invisible(character))
   columns = screen_columns(characters)
