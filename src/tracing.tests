@@ -402,18 +402,14 @@ test "notes in any layout are all reported, and change nothing" (
   expect found.stray_text == notes.sorted_by(note => (note.place.line, note.place.column))
 }
 
-test "with an arrow pointing at any tip, any layout is read right or refused" (
-  seed: Int,
-  styles: Styles,
-) {
+test "with an arrow pointing at any tip, any layout is refused" (seed: Int, styles: Styles) {
   var rng = random.new(seed)
   whole = random_tree(edit rng, 5)
   page = sketch(edit rng, whole, styles).rows.join("\n")
   tip = "s{rng.below(5)}"
   for arrow in ["<--", "<==", "<─", "←──", "◄──", "◀━"] {
     noted = page.replace(tip, "{tip}{" ".repeat(rng.below(5))}{arrow} new")
-    found = read_drawing(noted) catch _ { continue }
-    expect found.tree == whole
+    expect read_drawing(noted) fails Unreadable { .. }
   }
 }
 
