@@ -36,6 +36,8 @@ test "ASCII, with any line endings" {
   expect traced("\u{feff}" + drawing.replace("\n", "\r\n")) == "(a,(b,c,d),e)"
 }
 
+test "a lone carriage return ends a row" { expect traced("-+--a\r |--b\n `--c") == "(a,b,c)" }
+
 test "bends and names along a branch aren't forks" {
   drawing = """
     Amniota ─┬─ Aves ─┬─a
