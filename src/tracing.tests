@@ -379,6 +379,17 @@ fn uncrowded_rows(edit rng: random.Rng, whole: Tree, styles: [Style]) -> List<Te
   }
 }
 
+test "any mixture of line endings gives the same tree" (seed: Int, styles: Styles) {
+  var rng = random.new(seed), page = ""
+  whole = random_tree(edit rng, 5)
+  endings = ["\n", "\r\n", "\r\r\n", "\r", "\u{b}", "\u{85}", "\u{2028}", "\u{2029}"]
+  for row in uncrowded_rows(edit rng, whole, styles) {
+    page += row + endings[rng.below(endings.size)]
+  }
+
+  expect traced(page) == written(whole)
+}
+
 fn is_blank(columns: [Text]) -> Bool { columns.all(cell => cell == " ") }
 
 test "notes in any layout are all reported, and change nothing" (
