@@ -45,4 +45,4 @@
   species in `Homo -- humans` is "humans". An arrow back at a tip, as in `Homo <-- us`, is refused.
 - Dots or an arrowhead between a branch and its name are no part of the name.
 - Columns are counted as a terminal shows them, with a tab stop every eight. Invisible characters
-  are dropped.
+  are dropped. A lone CR, a vertical tab and Unicode's other line endings end a row.

@@ -1,4 +1,5 @@
 // Lays out a drawing's marks, and joins those that touch.
+import unicode
 import ./marks { Mark, Shape }
 
 // A mark and its joins. Each join is a position in the list of pieces.
@@ -24,7 +25,7 @@ pub type Grid {
 
 pub fn Grid.new(drawing: Str) -> Grid {
   var grid = Grid { pieces: [] }
-  for row, line in drawing.lines() {
+  for row, line in rows_of(drawing) {
     for mark in marks.split_row(line) { grid.pieces.push(Piece { row, mark }) }
   }
 
@@ -37,6 +38,17 @@ pub fn Grid.new(drawing: Str) -> Grid {
   grid.part_stacked_forks()
   grid.join_named_forks()
   grid
+}
+
+// Pasted text can have any of Unicode's line endings. Those next to an LF are part of it.
+fn rows_of(drawing: Str) -> List<Str> {
+  drawing.lines().flat_map(line => {
+    unicode.split_where(unicode.trim_where(line, is_line_ending), is_line_ending)
+  })
+}
+
+fn is_line_ending(character: Char) -> Bool {
+  character is '\r' | '\u{b}' | '\u{85}' | '\u{2028}' | '\u{2029}'
 }
 
 // The position of the piece that covers a cell.
