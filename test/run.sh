@@ -50,5 +50,11 @@ if [ -w /dev/full ]; then
   expect_text err 'the report is incomplete'
 fi
 
+# Nobody is left to read descriptor 4.
+mkfifo pipe
+exec 3<> pipe 4> pipe 3<&-
+expect_exit 2 sh -c '"$PROGRAM" old flipped >&4'
+expect_text err 'the report is incomplete'
+
 expect_exit 0 "$PROGRAM" --help
 expect_text out usage
