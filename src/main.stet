@@ -75,7 +75,7 @@ fn run(options: Options) -> Verdict {
   var spellings = before.spellings
   for species, name in after.spellings { spellings[species] = name }
   text = report.write(found, moves.likely_moves(found), spellings)
-  io.with_stdout(add => add(text)) catch e {
+  io.write_stdout(text) catch e {
     fail Trouble { message: "the report is incomplete: {e.text()}" }
   }
 
