@@ -62,6 +62,12 @@ fn run(options: Options) -> Verdict {
     last comparison.compare returned outcome and result == outcome.verdict()
   }
 
+  // What's compared is the old file's tree with the new file's, in that order.
+  claim before comparison.compare(first, second, _) {
+    (any load(file) returned drawing { file == options.before and drawing.tree == first })
+      and any load(file) returned drawing { file == options.after and drawing.tree == second }
+  }
+
   before = load(options.before)
   after = load(options.after)
   root: comparison.Root = if options.rooted { :fixed } else { :movable }
