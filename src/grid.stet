@@ -257,6 +257,9 @@ pub fn Grid.label_hiding_joint(self, at: Int, sources: Sources) -> Int? {
       label = @find(row, column) else continue
       joint = @pieces[label].mark.hidden_joints.get(column) else continue
 
+      // An outline may hang from the end of a heading, such as `Aves:`.
+      if piece.source == label and column == @pieces[label].mark.end - 1 { continue }
+
       // A name that's part of the tree may have underscores, or punctuation beside the line.
       is_in_line = column == piece.mark.start and joint != :underscore
       is_stray = @pieces[label].source is none and not sources.has(label)
