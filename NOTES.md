@@ -14,6 +14,14 @@
 - **Should a name in place of a fork's `+` be refused?** Right under a tip, it has exactly the shape
   of an outline whose branches all begin with `+`. Here it's read as that outline, so the tip above
   becomes a fork's name. Refusing it would refuse those outlines too.
+- **Should a tip that became a fork's name stop the comparison?** A note as in `Homo -- humans`, or a
+  row that has slipped under a name, turns that species into a fork's name. So does splitting a genus
+  on purpose. Here it's listed as only in one drawing, and the exit code can be 0 though it moved.
+- **Which other text is no part of a name?** `Pan:0.12`, `Pan[1]`, `<i>Pan</i>` and `Pan ... Africa`
+  are each another species than `Pan`, and `’` differs from `'`. Ignoring more would match more
+  names, but could merge strains that differ only there.
+- **Must the moved species be the very fewest?** Here none can be spared, but a smaller set may exist.
+  Finding it for certain would be slow on large trees.
 
 ## Rules that must always hold
 1. Swapping the branches at a fork never counts as a change.
@@ -44,5 +52,6 @@
 - A tab or a gap of three spaces ends a name. Two dashes or two underscores are a line, so the
   species in `Homo -- humans` is "humans". An arrow back at a tip, as in `Homo <-- us`, is refused.
 - Dots or an arrowhead between a branch and its name are no part of the name.
-- Columns are counted as a terminal shows them, with a tab stop every eight. Invisible characters
-  are dropped. A lone CR, a vertical tab and Unicode's other line endings end a row.
+- Columns are counted by each character's width in a terminal, with a tab stop every eight. So an
+  emoji that's made of several characters counts as their sum. Invisible characters are dropped.
+- A lone CR, a vertical tab, NEL and Unicode's line and paragraph separators each end a row.
