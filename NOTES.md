@@ -1,16 +1,6 @@
 # Notes
 
 ## Open questions about the spec
-- **Is a new root a change?** The spec says "merely rerooted", but it also says that a group is
-  everything beyond a fork, and moving the root alters those groups. Here a group is always what a
-  fork shows as drawn. If a new root explains every difference, the verdict is "rerooted" and not
-  "changed". The groups that differ are still listed, and are left out of the agreement tree.
-  `--rooted` counts them as changes.
-- **Should `--rooted` be the default?** Some edits that a biologist would call changes can't be told
-  from rerooting: any rearrangement of just three species, and grouping all but one branch of the
-  first fork, as from (A, B, C) to ((A, B), C). By default these are "rerooted".
-- **Is adding or removing a species a change?** Not here, since the spec compares the trimmed trees.
-  Such species are listed.
 - **Should a name in place of a fork's `+` be refused?** Right under a tip, it has exactly the shape
   of an outline whose branches all begin with `+`. Here it's read as that outline, so the tip above
   becomes a fork's name. Refusing it would refuse those outlines too.
@@ -20,8 +10,6 @@
 - **Which other text is no part of a name?** `Pan:0.12`, `Pan[1]`, `<i>Pan</i>` and `Pan ... Africa`
   are each another species than `Pan`, and `’` differs from `'`. Ignoring more would match more
   names, but could merge strains that differ only there.
-- **Must the moved species be the very fewest?** Here none can be spared, but a smaller set may exist.
-  Finding it for certain would be slow on large trees.
 
 ## Rules that must always hold
 1. Swapping the branches at a fork never counts as a change.
@@ -35,7 +23,12 @@
 7. Without the species that are named as moved, the two trees don't contradict each other.
 
 ## Other rules
-- Resolving a fork, or collapsing one, is a change, but names no moved species.
+- Rerooted is a verdict of its own, with exit code 0, and `--rooted` is an option. The groups that a
+  new root alters are listed, and are left out of the agreement tree.
+- Resolving a fork, or collapsing one, is a change, except where a new root explains it, as from
+  ((a, b), (c, d)) to ((a, b), c, d). It names no moved species.
+- Adding or removing a species is no change. Such species are listed.
+- The moved species needn't be the very fewest.
 - When several species could equally be the one that moved, one is named, with the others beside it.
 - A species is shown as the new drawing spells it. A group's species are sorted, and smaller groups
   come first. The agreement tree keeps the old drawing's order.

@@ -28,6 +28,17 @@ test "a new root is a change only if the root is fixed" {
   expect compared("(((a,b),c),d)", "(a,(b,(c,d)))", :fixed).verdict() == :changed
 }
 
+test "a new root can explain a collapsed fork, or a resolved one" {
+  expect compared("((a,b),(c,d))", "((a,b),c,d)").verdict() == :rerooted
+  expect compared("((a,b),c,d)", "((a,b),(c,d))").verdict() == :rerooted
+  expect compared("((a,b),(c,d))", "((a,b),c,d)", :fixed).verdict() == :changed
+}
+
+test "a new root explains any rearrangement of three species" {
+  after = each("((a,c),b)", "((b,c),a)", "(a,b,c)")
+  expect compared("((a,b),c)", after).verdict() == :rerooted
+}
+
 test "each species is listed as shared, or as only in its own tree" {
   found = compared("((y,c),(a,(x,b)))", "(w,(b,(c,(z,a))))")
   expect found.shared == group("abc")
