@@ -180,3 +180,80 @@ test "in any layout, the report has all that the comparison found" (
       and tracing.read_drawing(agreed).tree == found.agreement
   })
 }
+
+const mammals = """
+  --+--+--+--+--Homo
+    |  |  |  `--Pan
+    |  |  `--Gorilla
+    |  `--Pongo
+    `--+--Felis
+       `--Canis
+  """
+
+test "a species that moves and gains a footnote is still compared" with scenarios {
+  before = """
+    --+--+--+--+--Homo
+      |  |  |  `--Pan
+      |  |  `--Gorilla:0.12
+      |  `--Pongo
+      |--+--Pallas's cat
+      |  `--Canis
+      |--Mus
+      `--Coli:7
+    """
+  after = """
+    --+--+--+--<i>Pan</i> [1][12]
+      |  |  `--<B>Gorilla</B>:0.30[2]
+      |  `--Pongo
+      |--+--Pallas’s cat
+      |  `--+--Canis
+      |     `--Homo[1]
+      |--Mus
+      `--Coli:8
+    """
+  stdout = """
+    Changed: the drawings claim different relationships.
+    Compared on 7 shared species.
+
+    Species only in the old drawing (1):
+      Coli:7
+
+    Species only in the new drawing (1):
+      Coli:8
+
+    Likely moved species (1):
+      Homo
+
+    Lost groups (4):
+      - Canis, Pallas’s cat
+      - Homo, Pan
+      - Gorilla, Homo, Pan
+      - Gorilla, Homo, Pan, Pongo
+
+    Gained groups (4):
+      + Canis, Homo
+      + Gorilla, Pan
+      + Canis, Homo, Pallas’s cat
+      + Gorilla, Pan, Pongo
+
+    What both drawings agree on:
+    ──┬── Homo
+      ├── Pan
+      ├── Gorilla
+      ├── Pongo
+      ├── Pallas’s cat
+      ├── Canis
+      └── Mus
+
+    """
+  with_tool(() => {
+    expect run_on(before, after) == CommandResult { exit_code: 1, stdout }
+  })
+}
+
+test "two tips that differ only in their footnotes are refused" with scenarios {
+  after = mammals.replace("Pan", "Pan[2]").replace("Homo", "Pan[1]")
+  with_tool(() => {
+    expect run_on(mammals, after) == refusal("new:2:15: \"Pan\" is at more than one tip")
+  })
+}
