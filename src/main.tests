@@ -1,7 +1,8 @@
 // These tests run the real main on a simulated machine.
 import random
 import server/scenarios { CommandResult, run_command, write_file }
-import ./samples { SpeciesCount, drawn, grafted, parse, random_tree, rerooted }
+import ./picture
+import ./samples { SpeciesCount, annotated, drawn, grafted, parse, random_tree, rerooted }
 import ./sketches { Style, sketch }
 
 fn with_tool(scene: fn()) { scenarios.run(main, autostart: false, scene) }
@@ -255,5 +256,40 @@ test "two tips that differ only in their footnotes are refused" with scenarios {
   after = mammals.replace("Pan", "Pan[2]").replace("Homo", "Pan[1]")
   with_tool(() => {
     expect run_on(mammals, after) == refusal("new:2:15: \"Pan\" is at more than one tip")
+  })
+}
+
+// These are all different species.
+const varied_names: List<Text> = [
+  "Pan",
+  "Pan [west]",
+  "Pan (west)",
+  "Pan ... Africa",
+  "Coli:7",
+  "Coli:8",
+  "Coli [[9]]",
+  "95",
+  "''Homo'' sp.",
+  "[[Felis|Pallas’s cat]]",
+  "... †Dodo?",
+  "鳥類",
+]
+
+test "footnote marks, tags and branch lengths on any tips leave the report alone" (seed: Int)
+    with scenarios {
+  var rng = random.new(seed), bare = List<Text>(), noted = List<Text>()
+  for size in [varied_names.size, varied_names.size - 1] {
+    whole = random_tree(edit rng, size)
+    var spellings = Map<tree.Species, Text>()
+    for at, name in varied_names { spellings["s{at}"] = name }
+    bare.push(picture.draw(whole, spellings))
+    for at, name in varied_names { spellings["s{at}"] = annotated(edit rng, name) }
+    noted.push(picture.draw(whole, spellings))
+  }
+
+  with_tool(() => {
+    expected = run_on(bare[0], bare[1])
+    expect expected.stdout.contains("Compared on 11 shared species.")
+    expect run_on(noted[0], noted[1]) == expected
   })
 }

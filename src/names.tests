@@ -36,3 +36,9 @@ test "a sign anywhere in a name leaves it the same species" (picks: List<u8>, pl
 test "dots or an arrow that lead to a name are no part of it" {
   expect plain(each("...... Pan", "► Pan")) == "Pan"
 }
+
+test "any apostrophe may be curly" (picks: List<u8>) {
+  alphabet = "ab '’".char_list()
+  name = picks.map(pick => "{alphabet[Int(pick) % alphabet.size]}").join("")
+  expect species(name) == species(name.replace("’", "'"))
+}

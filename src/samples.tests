@@ -91,3 +91,32 @@ pub fn grafted(edit rng: random.Rng, stock: Tree, graft: Tree) -> Tree {
     }
   }
 }
+
+const tags: List<Text> = ["<i>", "</i>", "<b>", "</b>", "<I>", "</I>", "<B>", "</B>"]
+
+fn footnote_or_tag(edit rng: random.Rng) -> Text {
+  if rng.below(2) == 0 { "[{rng.below(120)}]" } else { tags[rng.below(tags.size)] }
+}
+
+// A footnote mark, a tag or a branch length, to go after a name.
+pub fn annotation(edit rng: random.Rng) -> Text {
+  gap = " ".repeat(rng.below(2))
+  gap
+    + if rng.below(2) == 0 {
+      footnote_or_tag(edit rng)
+    } else {
+      ":{rng.below(20)}.{rng.below(200)}"
+    }
+}
+
+// The name with a few annotations after it, and then footnote marks and tags anywhere.
+pub fn annotated(edit rng: random.Rng, name: Str) -> Text {
+  var text: Text = name
+  for _ in 0..rng.below(3) { text.add(annotation(edit rng)) }
+  for _ in 0..rng.below(3) {
+    at = text.first_bytes(rng.below(text.size + 1)).size
+    text.insert(at, footnote_or_tag(edit rng))
+  }
+
+  text
+}
