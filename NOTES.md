@@ -7,9 +7,6 @@
 - **Should a tip that became a fork's name stop the comparison?** A note as in `Homo -- humans`, or a
   row that has slipped under a name, turns that species into a fork's name. So does splitting a genus
   on purpose. Here it's listed as only in one drawing, and the exit code can be 0 though it moved.
-- **Which other text is no part of a name?** `Pan:0.12`, `Pan[1]`, `<i>Pan</i>` and `Pan ... Africa`
-  are each another species than `Pan`, and `’` differs from `'`. Ignoring more would match more
-  names, but could merge strains that differ only there.
 
 ## Rules that must always hold
 1. Swapping the branches at a fork never counts as a change.
@@ -21,6 +18,7 @@
 6. A drawing is read as it's drawn, or refused with the place of the trouble. Text that no line
    leads to is never dropped in silence.
 7. Without the species that are named as moved, the two trees don't contradict each other.
+8. Adding a footnote mark, an italics or bold tag, or a branch length to a tip never changes the report.
 
 ## Other rules
 - Rerooted is a verdict of its own, with exit code 0, and `--rooted` is an option. The groups that a
@@ -44,6 +42,9 @@
   branch leaves that `+`.
 - A tab or a gap of three spaces ends a name. Two dashes or two underscores are a line, so the
   species in `Homo -- humans` is "humans". An arrow back at a tip, as in `Homo <-- us`, is refused.
+- Several branch lengths at the end of a name are all dropped. One that only `†` or `?` follows is
+  shown, but doesn't make another species. `[[1]]` is a link, and no footnote mark.
+- A tip that's nothing but a footnote mark is refused, since it has no name.
 - Dots or an arrowhead between a branch and its name are no part of the name.
 - Columns are counted by each character's width in a terminal, with a tab stop every eight. So an
   emoji that's made of several characters counts as their sum. Invisible characters are dropped.

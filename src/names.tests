@@ -42,3 +42,36 @@ test "any apostrophe may be curly" (picks: List<u8>) {
   name = picks.map(pick => "{alphabet[Int(pick) % alphabet.size]}").join("")
   expect species(name) == species(name.replace("’", "'"))
 }
+
+test "footnote marks, tags and branch lengths are no part of a name" {
+  expect plain(each("Pan [1][12]", "[3] P[4]an", "<B><i>Pan</I></b>", "Pan[<b>1</b>]")) == "Pan"
+  expect plain(each("Pan:0.12", "Pan :10.0 [2]", "''Pan:0.1''", "Pan:0.1:0.2")) == "Pan"
+  expect plain(each("[[Pan]][1]", "[[Pan[1]]]", "[[Chimp|Pan]]:0.5")) == "Pan"
+  expect plain("Homo [1] erectus") == "Homo erectus"
+  expect plain("Coli:7:0.12") == "Coli:7" and plain("Coli [[7]]") == "Coli 7"
+  expect species(plain("Dodo:0.12 †")) == "dodo"
+}
+
+test "other text stays in a name" {
+  ending = each(
+    ":7",
+    ":.7",
+    ":7.",
+    " 0.7",
+    ":0.7a",
+    ":0.7.1",
+    ":0,7",
+    ":0.7 west",
+    " [west]",
+    "[]",
+    "[1a]",
+    "[1, 2]",
+    " (west)",
+    " (1)",
+    " ... Africa",
+    "<u>",
+    "<i/>",
+  )
+  expect plain("Pan{ending}") == "Pan{ending}"
+    and species("Pan{ending}") == "pan{ending.lower_ascii()}"
+}

@@ -115,6 +115,10 @@ pub fn annotated(edit rng: random.Rng, name: Str) -> Text {
   for _ in 0..rng.below(3) { text.add(annotation(edit rng)) }
   for _ in 0..rng.below(3) {
     at = text.first_bytes(rng.below(text.size + 1)).size
+
+    // `[[9][1]]` could be a link to 9 with the mark [1], or a link to 1 with the mark [9].
+    parts_brackets = text[..at].ends_with("]") and text[at..].starts_with("]")
+    if parts_brackets and name.contains("[[9]]") { continue }
     text.insert(at, footnote_or_tag(edit rng))
   }
 
