@@ -508,3 +508,29 @@ test "a gap in a line loses no species in silence, and regroups none" (seed: Int
     }
   }
 }
+
+test "a fork doesn't hang from the annotations of the tip above it" {
+  drawing = """
+    +--Frog
+    |       +--a
+    +-------+--b
+            +--c
+    """
+  expect traced(drawing.replace("Frog", each("Frog[1]", "Frog:0.12", "Frog :0.12")))
+    == "(frog,(a,b,c))"
+
+  // The tag pushes the name itself over the fork, as if an outline hung from it.
+  expect traced(drawing.replace("Frog", "<i>Frog</i>"))
+    == "2:9: this branch could hang from the name above, or belong to the fork below"
+  expect traced("Aves[3]\n     |--a\n     `--b") == "(a,b)"
+}
+
+test "the colon of a branch length isn't a line" {
+  expect traced("-+--Rh-:0.12\n `--Rh+:0.12") == "(rh-,rh+)"
+  expect traced("Rh-:--a\n   `--b") == "(a,b)"
+}
+
+test "an annotated number in place of a plus doesn't pass for an outline" {
+  expect traced("+--Gibbon\n|  +--a\n+--{each("95[1]", "<b>95</b>", "95:0.12")}\n   +--b")
+    == "2:4: this branch could hang from the name above, or belong to the fork below"
+}
