@@ -1,7 +1,7 @@
 import random
 import unicode
 import ./picture
-import ./samples { SpeciesCount, drawn, random_tree, written }
+import ./samples { SpeciesCount, annotated, annotation, drawn, random_tree, written }
 import ./sketches { Style, between, cells, overwritten, sketch }
 
 fn traced(drawing: Str) -> Text {
@@ -533,4 +533,29 @@ test "the colon of a branch length isn't a line" {
 test "an annotated number in place of a plus doesn't pass for an outline" {
   expect traced("+--Gibbon\n|  +--a\n+--{each("95[1]", "<b>95</b>", "95:0.12")}\n   +--b")
     == "2:4: this branch could hang from the name above, or belong to the fork below"
+}
+
+test "any layout is read the same with annotations after its tips" (seed: Int, styles: Styles) {
+  var rng = random.new(seed)
+  for ending in ["", "-", "+", "=", ".", "?", ":", "'"] {
+    whole = random_tree(edit rng, 10)
+    var page = sketch(edit rng, whole, styles).rows.join("\n"), noted = page
+    for tip in whole.tips() {
+      page = page.replace(tip, tip + ending)
+      annotations = List.filled_by(1 + rng.below(3), _ => annotation(edit rng))
+      noted = noted.replace(tip, tip + ending + annotations.join(""))
+    }
+
+    found = read_drawing(page) catch _ { continue }
+    expect traced(noted) == written(found.tree)
+  }
+}
+
+test "a number in place of a plus is refused however it's annotated" (seed: Int) {
+  var rng = random.new(seed)
+  number = annotated(edit rng, each("7", "0.95", "95%"))
+  expect read_drawing("+--Gibbon\n|  +--a\n+--{number}\n   +--b") fails Unreadable {
+    problem: :two_readings,
+    ..,
+  }
 }
