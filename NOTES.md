@@ -1,6 +1,9 @@
 # Notes
 
 ## Open questions about the spec
+- **May an annotation get a crowded drawing refused?** A tag can push a tip's name over the first `+`
+  of a fork below, and any annotation can bring it within a space of a fork on its right. The drawing
+  then has two readings, so rules 6 and 8 clash. Here it's refused.
 - **Should a name in place of a fork's `+` be refused?** Right under a tip, it has exactly the shape
   of an outline whose branches all begin with `+`. Here it's read as that outline, so the tip above
   becomes a fork's name. Refusing it would refuse those outlines too.

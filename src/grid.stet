@@ -201,9 +201,12 @@ pub fn Grid.has_two_readings(self, top: Int, sources: Sources) -> Bool {
     // It does hang from the name, unless it's the top half of a numbered fork. A number over
     // several rows shows that this is an outline whose forks are named by their support.
     return @pieces[top].source == label
-      and not (bar.size > 1 and @pieces[label].mark.is_number())
+      and not (bar.size > 1 and @pieces[label].mark.is_number)
       and @runs_into_number(bar[bar.size - 1], sources)
   }
+
+  // Only the name itself raises a doubt, or adding a footnote could get a drawing refused.
+  if @pieces[top].mark.start >= @pieces[label].mark.name_end() { return false }
 
   stem = bar.find_where(at => @pieces[at].source is not none) else return false
   for cut in 1..=stem {
@@ -220,7 +223,7 @@ fn Grid.runs_into_number(self, bottom: Int, sources: Sources) -> Bool {
   piece = @pieces[bottom]
   lower = @find(piece.row + 1, piece.mark.start) else return false
   is_on_branch = @pieces[lower].source is not none and sources.has(lower)
-  piece.shape()?.down == :possible and is_on_branch and @pieces[lower].mark.is_number()
+  piece.shape()?.down == :possible and is_on_branch and @pieces[lower].mark.is_number
 }
 
 // Whether a name that a line leads to could be a tip, and could as well lead into the line on its
@@ -258,7 +261,7 @@ pub fn Grid.label_hiding_joint(self, at: Int, sources: Sources) -> Int? {
       joint = @pieces[label].mark.hidden_joints.get(column) else continue
 
       // An outline may hang from the end of a heading, such as `Aves:`.
-      if piece.source == label and column == @pieces[label].mark.end - 1 { continue }
+      if piece.source == label and column == @pieces[label].mark.name_end() - 1 { continue }
 
       // A name that's part of the tree may have underscores, or punctuation beside the line.
       is_in_line = column == piece.mark.start and joint != :underscore

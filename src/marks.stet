@@ -1,5 +1,6 @@
 // Splits one row of a drawing into pieces of line and labels.
 import unicode
+import ./names
 
 const tab_width = 8
 
@@ -42,17 +43,14 @@ pub data Mark {
   start: Int,
   end: Int,
   content: Content,
+  annotation_width: Int = 0,  // The columns at a label's end that are no part of its name.
+  is_number: Bool = false,
 
   // By column, the characters of a label that could be joints, as the comma in `95,- Pan` could.
   hidden_joints: Map<Int, Shape> = Map(),
 }
 
-// Support values count, such as `0.95`, `95%` and `95/100`.
-pub fn Mark.is_number(self) -> Bool {
-  @content is :label(text)
-    and text.chars.any(c => c.is_digit())
-    and text.chars.all(c => c is '0'..='9' | '.' | ',' | '%' | '/')
-}
+pub fn Mark.name_end(self) -> Int { @end - @annotation_width }
 
 // Whether a line after this label would point back at it, as in `Human <-- us`.
 pub fn Mark.ends_in_arrowhead(self) -> Bool {
@@ -73,18 +71,31 @@ pub fn split_row(row: Str) -> List<Mark> {
       marks.push(Mark { start: columns[first], end: columns[at], content: :stroke(shape) })
     } else {
       at = label_end(characters, columns, first)
-      var text = ""
-      for character in characters[first..at] { text.push_char(character) }
-      marks.push(Mark {
-        start: columns[first],
-        end: columns[at],
-        content: :label(text),
-        hidden_joints: joints_in(characters[first..at], columns[first..at]),
-      })
+      marks.push(label_mark(characters[first..at], columns[first..at + 1]))
     }
   }
 
   marks
+}
+
+// `columns` has the column of each character, and then the column after the last.
+fn label_mark(characters: [Char], columns: [Int]) -> Mark {
+  text = Text.from_chars(characters)
+  name_size = names.before_annotations(text).char_count()
+  end = columns[characters.size]
+  Mark {
+    start: columns[0],
+    end,
+    annotation_width: end - columns[name_size],
+    is_number: is_number(names.without_annotations(text)),
+    hidden_joints: joints_in(characters[..name_size], columns[..name_size]),
+    content: :label(text),
+  }
+}
+
+// Support values count, such as `0.95`, `95%` and `95/100`.
+fn is_number(text: Str) -> Bool {
+  text.chars.any(c => c.is_digit()) and text.chars.all(c => c is '0'..='9' | '.' | ',' | '%' | '/')
 }
 
 fn joints_in(label: [Char], columns: [Int]) -> Map<Int, Shape> {
@@ -180,6 +191,13 @@ fn interrupts_label(characters: [Char], at: Int) -> Bool {
   if is_punctuation(character) { return characters[at - 1].is_space() }
 
   next = stroke_at(characters, at + 1) else return false
+  if begins_branch_length(characters, at + 1) { return false }
   if (shape == :underscore) != (next == :underscore) { return false }  // One alone is a space.
   if shape.is_level() { next.left != :absent } else { shape == :plus and next.is_level() }
+}
+
+fn begins_branch_length(characters: [Char], first: Int) -> Bool {
+  var end = first + 1
+  while characters.get(end) is some('0'..='9' | '.') { end += 1 }
+  names.is_branch_length(Text.from_chars(characters[first..end]))
 }

@@ -24,8 +24,12 @@ pub fn species(name: Str) -> Species? {
   unicode.name_key(unicode.words(bare).join(" "))
 }
 
+pub fn without_annotations(label: Str) -> Text {
+  before_annotations(without_footnotes_and_tags(label))
+}
+
 // The text without the annotations and spaces at its end.
-fn before_annotations(text: Str) -> Str {
+pub fn before_annotations(text: Str) -> Str {
   var rest = text
   loop {
     (trimmed, _) = unicode.split_suffix_where(rest, c => c.is_space())
@@ -35,6 +39,8 @@ fn before_annotations(text: Str) -> Str {
       else return trimmed
   }
 }
+
+pub fn is_branch_length(text: Str) -> Bool { before_length(text) == "" }
 
 fn without_footnotes_and_tags(label: Str) -> Text {
   var text = ""

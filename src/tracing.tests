@@ -285,6 +285,7 @@ test "a name that would hide a joint is refused" {
     == "1:3: this text seems to run into a branch"
   expect traced("+--+--a\n|  +--b\n`-{each("x+y", "x: y", "CD4+")}").starts_with("((a,b),")
   expect traced("Aves:\n    |- a\n    `- b") == "(a,b)"
+  expect traced("Aves:[3]\n    |- a\n    `- b") == "(a,b)"
 }
 
 test "a broken drawing is refused, with the place" {

@@ -66,5 +66,8 @@ for text, line in itertools.product(["x,-", "x !", "x   ", "[[|"], ["-+", "_|", 
     note, branch = text * REPEATS, line * REPEATS + "--a"
     check_ends_soon(f"wide {text} {line}", [note, branch, note])
 
+for text in ["[1]", "<i>", ":0.1", "-:1", "1", "1]", "[1"]:
+    check_ends_soon(f"annotated {text}", ["--a" + text * REPEATS])
+
 for row in ["|", "|x", "|-a", "+-+-a", "+-a +-b"]:
     check_ends_soon(f"tall {row}", [row] * REPEATS + ["`-z"])
