@@ -1,4 +1,5 @@
 // Follows the lines of a drawing from its root to its species.
+import unicode
 import ./grid { Grid, Piece, is_source }
 import ./names
 import ./tree { Species, Tree, has_no_repeats, tips_of }
@@ -8,10 +9,15 @@ pub data Place { line: Int, column: Int }
 
 pub data StrayText { place: Place, text: Text }
 
+// A name that a line goes on from, or hangs from. Counting the tips in the order that they're
+// drawn, those from `first_tip` up to `end_tip` are beyond it.
+pub data InnerName { place: Place, species: Species, spelling: Text, first_tip: Int, end_tip: Int }
+
 pub type Drawing {
   pub readonly tree: Tree,
   pub readonly spellings: Map<Species, Text>,
-  pub readonly stray_text: List<StrayText>,  // The labels that no line reaches, such as a caption.
+  pub readonly inner_names: List<InnerName>,  // Each comes before those that are beyond it.
+  pub readonly stray_text: List<StrayText>,   // Labels that no line reaches, such as a caption.
 }
   // No species is at two tips, and each has a spelling for the report.
   claim has_no_repeats(@tree)
@@ -59,13 +65,13 @@ pub fn read_drawing(text: Str) -> Drawing {
 
   nodes = connect(layout)
   start = find_root(layout, nodes)
-  var spellings = Map<Species, Text>()
-  traced = follow(layout, nodes, start, edit spellings)
+  var spellings = Map<Species, Text>(), inner_names = List<InnerName>()
+  traced = follow(layout, nodes, start, edit spellings, edit inner_names)
   prove every species in tips_of(traced) { tips_of(traced).count_of(species) == 1 } by {
     tree.tip_is_species(traced, species)
   }
 
-  Drawing { tree: traced, spellings, stray_text: stray_labels(layout) }
+  Drawing { tree: traced, spellings, inner_names, stray_text: stray_labels(layout) }
 }
 
 // Whether each label that no line leads to or from is listed, with its place.
@@ -169,24 +175,48 @@ fn refuse_text_on_branches(layout: Grid) {
   }
 }
 
-// The tree beyond a node. It adds each species that it reaches to `spellings`.
+// The tree beyond a node. It adds each species that it reaches to `spellings`, and the names that
+// it passes on the way to `inner_names`.
 fn follow(
   layout: Grid,
   nodes: Map<Int, Node>,
   start: Int,
   edit spellings: Map<Species, Text>,
+  edit inner_names: List<InnerName>,
 ) -> Tree {
   claim if succeeds { adds_each_once(tips_of(result), old spellings, spellings) }
 
   // Bends, and names along a branch, aren't forks.
+  first_name = inner_names.size
   var at = start
-  while nodes[at].branches is [only] { at = only }
-  if nodes[at].branches.is_empty() { return :tip(add_species(layout.pieces[at], edit spellings)) }
+  while nodes[at].branches is [only] {
+    if inner_name(layout.pieces[at], spellings.size) is some(name) { inner_names.push(name) }
+    at = only
+  }
 
+  end_name = inner_names.size
   var branches = List<Tree>()
-  for branch in nodes[at].branches { branches.push(follow(layout, nodes, branch, edit spellings)) }
+  for branch in nodes[at].branches {
+    branches.push(follow(layout, nodes, branch, edit spellings, edit inner_names))
+  }
 
-  :fork(branches)
+  beyond: Tree = if branches.is_empty() {
+    :tip(add_species(layout.pieces[at], edit spellings))
+  } else {
+    :fork(branches)
+  }
+
+  for edit name in inner_names[first_name..end_name] { name.end_tip = spellings.size }
+  beyond
+}
+
+// It has no tips beyond it yet. A label with no letter, such as a support value, names nothing.
+fn inner_name(piece: Piece, first_tip: Int) -> InnerName? {
+  :label(label) = piece.mark.content else return none
+  spelling = names.plain(label)
+  species = try names.species(spelling)
+  if not species.chars.any(c => unicode.is_letter(c)) { return none }
+  InnerName { place: place_of(piece), species, spelling, first_tip, end_tip: first_tip }
 }
 
 // Whether `after` has the species of `before` and those in `added`, which are all new and

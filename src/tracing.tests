@@ -49,6 +49,29 @@ test "bends and names along a branch aren't forks" {
   expect traced("-+".repeat(5000) + "-a") == "a"
 }
 
+test "inner names with a letter are listed, with the tips beyond them" {
+  drawing = """
+    Amniota
+    |--95--+--Homo -- Man -- humans
+    |      `--<b>0.9</b>--Pan
+    `--Aves[3]
+       |--Pigeon
+       `--†--Dodo
+    """
+  found = read_drawing(drawing)
+  listed = found.inner_names.map(name => {
+    beyond = found.tree.tips()[name.first_tip..name.end_tip].join(" ")
+    "{name.place.line}:{name.place.column} {name.spelling}: {beyond}"
+  })
+
+  expect listed == [
+    "1:1 Amniota: humans pan pigeon dodo",
+    "2:11 Homo: humans",
+    "2:19 Man: humans",
+    "4:4 Aves: pigeon dodo",
+  ]
+}
+
 test "an outline, whose forks hang from their names" {
   drawing = """
     Hominidae
