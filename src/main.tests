@@ -293,3 +293,163 @@ test "footnote marks, tags and branch lengths on any tips leave the report alone
     expect run_on(noted[0], noted[1]) == expected
   })
 }
+
+test "a species that moves and gains a note is still compared" with scenarios {
+  after = """
+    --+--+--+--Pan
+      |  |  `--Gorilla
+      |  `--Pongo
+      `--+--Felis
+         `--+--Canis
+            `--Homo -- humans
+    """
+  stdout = """
+    Changed: the drawings claim different relationships.
+    Compared on 6 shared species.
+
+    Species only in the new drawing (1):
+      humans
+
+    Likely moved species (1):
+      Homo
+
+    Lost groups (4):
+      - Canis, Felis
+      - Homo, Pan
+      - Gorilla, Homo, Pan
+      - Gorilla, Homo, Pan, Pongo
+
+    Gained groups (4):
+      + Canis, Homo
+      + Gorilla, Pan
+      + Canis, Felis, Homo
+      + Gorilla, Pan, Pongo
+
+    What both drawings agree on:
+    ──┬── Homo
+      ├── Pan
+      ├── Gorilla
+      ├── Pongo
+      ├── Felis
+      └── Canis
+
+    """
+  with_tool(() => {
+    expect run_on(mammals, after) == CommandResult { exit_code: 1, stdout }
+  })
+}
+
+test "a genus that's split into its species is still compared" with scenarios {
+  after = """
+    --+--+--+--+--Homo
+      |  |  |  `--Pan
+      |  |  `--Gorilla
+      |  `--Pongo
+      `--+--Felis
+         `--Canis--+--Canis lupus
+                   `--Canis latrans
+    """
+  stdout = """
+    Unchanged: both drawings claim the same groups.
+    Compared on 6 shared species.
+
+    Species only in the new drawing (2):
+      Canis latrans
+      Canis lupus
+
+    What both drawings agree on:
+    ──┬──┬──┬──┬── Homo
+      │  │  │  └── Pan
+      │  │  └── Gorilla
+      │  └── Pongo
+      └──┬── Felis
+         └── Canis
+
+    """
+  with_tool(() => { expect run_on(mammals, after) == CommandResult { stdout } })
+}
+
+test "a named fork that's cut back to a tip and moved is a change" with scenarios {
+  before = """
+    Tetrapoda
+    |--Frog
+    `--Amniota
+       |--+--Human
+       |  `--Platypus
+       `--+--Lizard
+          `--+--Crocodile
+             `--Aves[3]
+                |--Pigeon
+                `--Ostrich
+    """
+  after = """
+    --+--Frog
+      `--+--+--Aves
+         |  `--+--Human
+         |     `--Platypus
+         `--+--Lizard
+            `--Crocodile
+    """
+  stdout = """
+    Changed: the drawings claim different relationships.
+    Compared on 6 shared species.
+
+    Species only in the old drawing (2):
+      Ostrich
+      Pigeon
+
+    Likely moved species (1):
+      Aves
+
+    Lost groups (2):
+      - Aves, Crocodile
+      - Aves, Crocodile, Lizard
+
+    Gained groups (2):
+      + Crocodile, Lizard
+      + Aves, Human, Platypus
+
+    What both drawings agree on:
+    ──┬── Frog
+      └──┬──┬── Human
+         │  └── Platypus
+         ├── Lizard
+         ├── Crocodile
+         └── Aves
+
+    """
+  with_tool(() => {
+    expect run_on(before, after, "--rooted") == CommandResult { exit_code: 1, stdout }
+  })
+}
+
+test "an inner name isn't compared if it has no letter, or is a tip as well" with scenarios {
+  before = """
+    --+--+--Gorilla
+      |  `--Pan
+      `--+--Felis
+         |--Canis
+         `--95
+    """
+  after = """
+    --+--Gorilla--+--Gorilla
+      |           `--Pan
+      `--95--+--Felis
+             `--Canis
+    """
+  stdout = """
+    Unchanged: both drawings claim the same groups.
+    Compared on 4 shared species.
+
+    Species only in the old drawing (1):
+      95
+
+    What both drawings agree on:
+    ──┬──┬── Gorilla
+      │  └── Pan
+      └──┬── Felis
+         └── Canis
+
+    """
+  with_tool(() => { expect run_on(before, after) == CommandResult { stdout } })
+}
