@@ -453,3 +453,46 @@ test "an inner name isn't compared if it has no letter, or is a tip as well" wit
     """
   with_tool(() => { expect run_on(before, after) == CommandResult { stdout } })
 }
+
+// A note, a fork and an outline. Each puts tips beyond a name of two characters, for which #
+// stands.
+const extensions: List<Text> = ["# -- #a", "#──┬─#a\n    └─#b", "#\n├─#a\n└─ Clade ── #b"]
+
+fn extended(edit rng: random.Rng, branch: tree.Tree, chosen: [tree.Species]) -> tree.Tree {
+  match branch {
+    :tip(name) if chosen.has(name) =>
+      :tip(extensions[rng.below(extensions.size)].replace("#", name))
+    :tip(_) => branch
+    :fork(branches) => :fork(branches.map(inner => extended(edit rng, inner, chosen)))
+  }
+}
+
+fn without_unshared(printed: Str) -> Text {
+  printed.split_text("\n\n").filter(block => not block.starts_with("Species only in")).join("\n\n")
+}
+
+test "in any layout, tips that become inner names compare as they did" (seed: Int, is_rooted: Bool)
+    with scenarios {
+  var rng = random.new(seed), bare = List<Text>(), grown = List<Text>()
+  trees = List.filled_by(2, _ => random_tree(edit rng, 8))
+  var species = trees[0].tips()
+  rng.shuffle(edit species)
+  chosen = List.filled_by(2, _ => species.split_off(rng.below(species.size + 1)))
+  for side, whole in trees {
+    bare.push(drawn(whole))
+    longer = extended(edit rng, whole, chosen[side])
+    grown.push(sketch(edit rng, longer, Style.all, room: 1).rows.join("\n"))
+  }
+
+  options = if is_rooted { "--rooted" } else { "" }
+  with_tool(() => {
+    expected = run_on(bare[0], bare[1], options)
+    outcome = run_on(grown[0], grown[1], options)
+    expect CommandResult { ..outcome, stdout: without_unshared(outcome.stdout) } == expected
+    for side, age in ["old", "new"] {
+      beyond = chosen[side].sorted().flat_map(name => ["{name}a", "{name}b"])
+      expect section(outcome.stdout, "Species only in the {age} drawing")
+        == beyond.filter(tip => grown[side].contains(tip))
+    }
+  })
+}

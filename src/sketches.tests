@@ -47,7 +47,10 @@ fn sketch_branch(
   arm_ends: [Text],
 ) -> Sketch {
   branches = match branch {
-    :tip(name) => return Sketch { rows: [" ".repeat(pick(edit rng, [0, 1, 1, 6])) + name], stem: 0 }
+    :tip(text) => {
+      gap = " ".repeat(pick(edit rng, [0, 1, 1, 6]))
+      return Sketch { rows: text.lines().map(row => gap + row), stem: 0 }
+    }
     :fork(inner) => inner
   }
 
