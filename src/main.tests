@@ -496,3 +496,39 @@ test "in any layout, tips that become inner names compare as they did" (seed: In
     }
   })
 }
+
+test "a word in place of a fork's plus stops the comparison" with scenarios {
+  before = """
+    --+-- Frog
+      +-- Lizard
+      `--+-- Pigeon
+         `-- Ostrich
+    """
+  after = """
+    --+-- Frog
+      +-- Lizard
+      |     +-- Pigeon
+      `---Aves
+            +-- Ostrich
+    """
+  reason = "but here it's an inner name with the shared species \"Pigeon\" beyond it"
+  with_tool(() => {
+    expect run_on(before, after)
+      == refusal("new:2:7: \"Lizard\" is a tip in the other drawing, {reason}")
+  })
+}
+
+test "a species that's an inner name twice stops the comparison" with scenarios {
+  before = """
+    --+--+--Homo
+      |  `--Pan -- bonobo
+      |--Pan -- chimpanzee
+      `--+--Felis
+         `--Canis
+    """
+  reason = "but is an inner name twice: here and at old:2:9"
+  with_tool(() => {
+    expect run_on(before, mammals)
+      == refusal("old:3:6: \"Pan\" is a tip in the other drawing, {reason}")
+  })
+}
