@@ -6,7 +6,7 @@ import ./comparison { Verdict }
 import ./moves
 import ./report
 import ./tracing { Drawing, Place }
-import ./tree { has_no_repeats }
+import ./tree { has_no_repeats, tips_of }
 
 // Some of the comparison's claims are only about trees with no species at two tips. It gets no
 // others.
@@ -66,6 +66,19 @@ fn run(options: Options) -> Verdict {
   claim before comparison.compare(first, second, _) {
     (any load(file) returned drawing { file == options.before and drawing.tree == first })
       and any load(file) returned drawing { file == options.after and drawing.tree == second }
+  }
+
+  // No verdict leaves out a species that's at a tip of one drawing, and anywhere in the other.
+  claim if succeeds {
+    last comparison.compare returned outcome and every load returned one {
+      every load returned other {
+        if one != other {
+          every species in tips_of(one.tree) {
+            if other.shows(species) { outcome.shared.has(species) }
+          }
+        }
+      }
+    }
   }
 
   before = load(options.before)

@@ -1,6 +1,7 @@
 // These tests run the real main on a simulated machine.
 import random
 import server/scenarios { CommandResult, run_command, write_file }
+import ./clades { obstacles, random_clade }
 import ./picture
 import ./samples { SpeciesCount, annotated, drawn, grafted, parse, random_tree, rerooted }
 import ./sketches { Style, sketch }
@@ -467,8 +468,9 @@ fn extended(edit rng: random.Rng, branch: tree.Tree, chosen: [tree.Species]) -> 
   }
 }
 
-fn without_unshared(printed: Str) -> Text {
-  printed.split_text("\n\n").filter(block => not block.starts_with("Species only in")).join("\n\n")
+fn without_unshared(outcome: CommandResult) -> CommandResult {
+  blocks = outcome.stdout.split_text("\n\n").filter(block => not block.starts_with("Species only"))
+  CommandResult { ..outcome, stdout: blocks.join("\n\n") }
 }
 
 test "in any layout, tips that become inner names compare as they did" (seed: Int, is_rooted: Bool)
@@ -488,7 +490,7 @@ test "in any layout, tips that become inner names compare as they did" (seed: In
   with_tool(() => {
     expected = run_on(bare[0], bare[1], options)
     outcome = run_on(grown[0], grown[1], options)
-    expect CommandResult { ..outcome, stdout: without_unshared(outcome.stdout) } == expected
+    expect without_unshared(outcome) == expected
     for side, age in ["old", "new"] {
       beyond = chosen[side].sorted().flat_map(name => ["{name}a", "{name}b"])
       expect section(outcome.stdout, "Species only in the {age} drawing")
@@ -530,5 +532,28 @@ test "a species that's an inner name twice stops the comparison" with scenarios 
   with_tool(() => {
     expect run_on(before, mammals)
       == refusal("old:3:6: \"Pan\" is a tip in the other drawing, {reason}")
+  })
+}
+
+test "names anywhere in two outlines are compared or refused as the model says" (
+  seed: Int,
+  size: SpeciesCount,
+) with scenarios {
+  var rng = random.new(seed)
+  with_tool(() => {
+    for _ in 0..10 {
+      before = random_clade(edit rng, size, "x")
+      after = random_clade(edit rng, size, "y")
+      outcome = run_on(before.rows().join("\n"), after.rows().join("\n"))
+      reasons = obstacles("old", before, after) + obstacles("new", after, before)
+      if reasons.is_empty() {
+        expected =
+          run_on(drawn(before.cut_back(before, after)), drawn(after.cut_back(after, before)))
+        expect without_unshared(outcome) == without_unshared(expected)
+      } else {
+        expect outcome.exit_code == 2 and outcome.stdout == ""
+        expect reasons.any(reason => outcome.stderr.starts_with("cladediff: {reason}"))
+      }
+    }
   })
 }

@@ -23,6 +23,11 @@ pub type Drawing {
   claim has_no_repeats(@tree)
   claim every species: Species { @spellings.has(species) == tips_of(@tree).has(species) }
 
+// Whether the name is anywhere on the tree.
+pub spec fn Drawing.shows(self, species: Species) -> Bool {
+  tips_of(@tree).has(species) or any name in @inner_names { name.species == species }
+}
+
 pub type Problem =
   | no_tree
   | loose_end

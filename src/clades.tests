@@ -1,0 +1,76 @@
+// Outlines whose names fall anywhere, and a slow model of which of them are compared.
+import random { Rng }
+import ./samples { random_tree }
+import ./tree { Tree }
+
+// It's a tip if it has no branches.
+pub data Clade { name: Text, depth: Int, branches: List<Clade> = [] }
+
+// Its tips are some of s0, s1 and so on, and others that begin with `prefix`.
+pub fn random_clade(edit rng: Rng, size: Size, prefix: Str) -> Clade {
+  whole = random_tree(edit rng, size)
+  named(edit rng, whole, size, prefix, 0)
+}
+
+fn named(edit rng: Rng, branch: Tree, size: Size, prefix: Str, depth: Int) -> Clade {
+  onward: List<Tree> = match branch {
+    :tip(_) if rng.below(3) == 0 => [branch]
+    :tip(species) => return Clade { name: prefix.repeat(rng.below(4) / 3) + species, depth }
+    :fork(branches) => branches
+  }
+
+  name: Text = if rng.below(4) == 0 { "s{rng.below(size)}" } else { "clade" }
+  Clade {
+    name,
+    depth,
+    branches: onward.map(inner => named(edit rng, inner, size, prefix, depth + 1)),
+  }
+}
+
+pub fn Clade.rows(self) -> List<Text> {
+  var rows: List<Text> = [@name]
+  for at, branch in @branches {
+    (joint, margin) = if at == @branches.size - 1 { ("└─", "  ") } else { ("├─", "│ ") }
+    for line, row in branch.rows() {
+      rows.push((if line == 0 { joint } else { margin }) + row)
+    }
+  }
+
+  rows
+}
+
+// This clade and those beyond it, in the order of their rows.
+fn Clade.all(self) -> List<Clade> { [self] + @branches.flat_map(branch => branch.all()) }
+
+fn Clade.has_tip(self, name: Str) -> Bool {
+  @all().any(clade => clade.name == name and clade.branches.is_empty())
+}
+
+fn Clade.count_named(self, name: Str) -> Int { @all().count(clade => clade.name == name) }
+
+// Whether this part of `own` is where it has a shared species.
+fn Clade.is_shared(self, own: Clade, other: Clade) -> Bool {
+  if @branches.is_empty() { return other.count_named(@name) > 0 }
+  other.has_tip(@name) and not own.has_tip(@name)
+}
+
+// The place and name of each inner name that rules out a verdict, as a message begins.
+pub fn obstacles(file: Str, own: Clade, other: Clade) -> List<Text> {
+  var found = List<Text>()
+  for row, clade in own.all() {
+    if clade.branches.is_empty() or not clade.is_shared(own, other) { continue }
+    holds_shared = clade.all()[1..].any(beyond => beyond.is_shared(own, other))
+    if holds_shared or own.count_named(clade.name) > 1 {
+      found.push("{file}:{row + 1}:{2 * clade.depth + 1}: \"{clade.name}\"")
+    }
+  }
+
+  found
+}
+
+// This part of `own`, cut off at each shared species.
+pub fn Clade.cut_back(self, own: Clade, other: Clade) -> Tree {
+  if @branches.is_empty() or @is_shared(own, other) { return :tip(@name) }
+  branches = @branches.map(branch => branch.cut_back(own, other))
+  if branches is [only] { only } else { :fork(branches) }
+}
