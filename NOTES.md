@@ -4,12 +4,11 @@
 - **May an annotation get a crowded drawing refused?** A tag can push a tip's name over the first `+`
   of a fork below, and any annotation can bring it within a space of a fork on its right. The drawing
   then has two readings, so rules 6 and 8 clash. Here it's refused.
-- **Should a name in place of a fork's `+` be refused?** Right under a tip, it has exactly the shape
-  of an outline whose branches all begin with `+`. Here it's read as that outline, so the tip above
-  becomes a fork's name. Refusing it would refuse those outlines too.
-- **Should a tip that became a fork's name stop the comparison?** A note as in `Homo -- humans`, or a
-  row that has slipped under a name, turns that species into a fork's name. So does splitting a genus
-  on purpose. Here it's listed as only in one drawing, and the exit code can be 0 though it moved.
+- **Should a name that's an inner name in both drawings be compared?** The ticket says no. So if
+  `Homo -- man` moves and becomes `Homo -- humans`, the two notes are listed as unshared, and the exit
+  code can be 0.
+- **Is a heading's colon part of its name?** Here it is, like any other text, so the inner name `Aves:`
+  doesn't match the tip `Aves`.
 
 ## Rules that must always hold
 1. Swapping the branches at a fork never counts as a change.
@@ -22,6 +21,8 @@
    leads to is never dropped in silence.
 7. Without the species that are named as moved, the two trees don't contradict each other.
 8. Adding a footnote mark, an italics or bold tag, or a branch length to a tip never changes the report.
+9. When there's a verdict, a name with a letter that's at a tip of one drawing, and anywhere on the
+   other's tree, has been compared.
 
 ## Other rules
 - Rerooted is a verdict of its own, with exit code 0, and `--rooted` is an option. The groups that a
@@ -33,8 +34,8 @@
 - When several species could equally be the one that moved, one is named, with the others beside it.
 - A species is shown as the new drawing spells it. A group's species are sorted, and smaller groups
   come first. The agreement tree keeps the old drawing's order.
-- A tip that the edit turned into a named fork, such as a genus that's now split into species, is
-  listed as only in the old drawing.
+- A name that's both a tip and an inner name of one drawing is compared at its tip.
+- Of several inner names that would stop the comparison, one is reported, from the old drawing first.
 - A fork with no line into it belongs to the name just left of it, or else just above it, as in an
   outline. So a name or a number can't stand in place of a `+` in the middle of a fork's line.
   A number there, such as `7`, `0.95` or `95%`, is refused even right under a tip, unless that tip is
@@ -43,8 +44,9 @@
   the drawing is refused. Beside a fork of just two rows and two branches, it's a tip.
 - Text that takes in an ASCII joint gets the drawing refused, as `95,- Pan` does, or `Aves +` where no
   branch leaves that `+`.
-- A tab or a gap of three spaces ends a name. Two dashes or two underscores are a line, so the
-  species in `Homo -- humans` is "humans". An arrow back at a tip, as in `Homo <-- us`, is refused.
+- A tab or a gap of three spaces ends a name. Two dashes or two underscores are a line, so
+  `Homo -- humans` has the inner name "Homo" and the tip "humans". An arrow back at a tip, as in
+  `Homo <-- us`, is refused.
 - Several branch lengths at the end of a name are all dropped. One that only `†` or `?` follows is
   shown, but doesn't make another species. `[[1]]` is a link, and no footnote mark.
 - A tip that's nothing but a footnote mark is refused, since it has no name.

@@ -76,6 +76,10 @@ pub fn compare(before: Tree, after: Tree, root: Root) -> Comparison {
 
   // Each species is listed as shared, or as only in the tree that has it.
   claim if succeeds { is_group_of(result.shared, kept.keys()) }
+  claim if succeeds {
+    every species: Species { result.shared.has(species) == kept.has(species) }
+  }
+
   claim if succeeds { is_group_of(result.lost.species, only_in(before, after)) }
   claim if succeeds { is_group_of(result.gained.species, only_in(after, before)) }
 

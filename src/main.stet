@@ -3,10 +3,11 @@ import cli
 import io
 import system
 import ./comparison { Verdict }
+import ./inner_names
 import ./moves
 import ./report
 import ./tracing { Drawing, Place }
-import ./tree { has_no_repeats, tips_of }
+import ./tree { Species, Tree, has_no_repeats, tips_of }
 
 // Some of the comparison's claims are only about trees with no species at two tips. It gets no
 // others.
@@ -33,8 +34,10 @@ table exit_code(verdict: Verdict) -> u8 {
   :changed           => 1
 }
 
+fn location(file: cli.File, place: Place) -> Text { "{file}:{place.line}:{place.column}" }
+
 fn located(file: cli.File, place: Place, message: Str) -> Text {
-  "{file}:{place.line}:{place.column}: {message}"
+  "{location(file, place)}: {message}"
 }
 
 fn load(file: cli.File) -> Drawing {
@@ -55,6 +58,18 @@ fn load(file: cli.File) -> Drawing {
 
 fn warn(message: Str) { Log.line("cladediff: {system.unquoted_line(message)}") }
 
+fn tree_to_compare(file: cli.File, own: Drawing, other: Drawing) -> Tree {
+  inner_names.as_tips(own, other) catch e {
+    reason = match e.reason {
+      :also_at(place) => "is an inner name twice: here and at {location(file, place)}"
+      :holds_shared(name) => "here it's an inner name with the shared species \"{name}\" beyond it"
+    }
+
+    message = "\"{e.name.spelling}\" is a tip in the other drawing, but {reason}"
+    fail Trouble { message: located(file, e.name.place, message) }
+  }
+}
+
 fn run(options: Options) -> Verdict {
   // The verdict is the comparison's, and the root is fixed exactly when that's asked for.
   claim before comparison.compare(_, _, asked) { (asked == :fixed) == options.rooted }
@@ -64,8 +79,16 @@ fn run(options: Options) -> Verdict {
 
   // What's compared is the old file's tree with the new file's, in that order.
   claim before comparison.compare(first, second, _) {
-    (any load(file) returned drawing { file == options.before and drawing.tree == first })
-      and any load(file) returned drawing { file == options.after and drawing.tree == second }
+    any load(old_file) returned older {
+      any load(new_file) returned newer {
+        old_file == options.before
+          and new_file == options.after
+          and inner_names.as_tips(older, newer) returns old_tree
+          and old_tree == first
+          and inner_names.as_tips(newer, older) returns new_tree
+          and new_tree == second
+      }
+    }
   }
 
   // No verdict leaves out a species that's at a tip of one drawing, and anywhere in the other.
@@ -73,8 +96,10 @@ fn run(options: Options) -> Verdict {
     last comparison.compare returned outcome and every load returned one {
       every load returned other {
         if one != other {
-          every species in tips_of(one.tree) {
-            if other.shows(species) { outcome.shared.has(species) }
+          every species: Species {
+            if tips_of(one.tree).has(species) and other.shows(species) {
+              outcome.shared.has(species)
+            }
           }
         }
       }
@@ -83,16 +108,19 @@ fn run(options: Options) -> Verdict {
 
   before = load(options.before)
   after = load(options.after)
+  tree_before = tree_to_compare(options.before, before, after)
+  tree_after = tree_to_compare(options.after, after, before)
   root: comparison.Root = if options.rooted { :fixed } else { :movable }
-  found = comparison.compare(before.tree, after.tree, root) catch e {
+  found = comparison.compare(tree_before, tree_after, root) catch e {
     needed = comparison.min_shared_species
     fail Trouble {
       message: "the drawings share {e.count} species, and it takes {needed} to compare them",
     }
   }
 
-  var spellings = before.spellings
+  var spellings = copy before.spellings
   for species, name in after.spellings { spellings[species] = name }
+  for name in inner_names.shared(after, before) { spellings[name.species] = name.spelling }
   text = report.write(found, moves.likely_moves(found), spellings)
   io.write_stdout(text) catch e {
     fail Trouble { message: "the report is incomplete: {e.text()}" }

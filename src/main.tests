@@ -455,6 +455,13 @@ test "an inner name isn't compared if it has no letter, or is a tip as well" wit
   with_tool(() => { expect run_on(before, after) == CommandResult { stdout } })
 }
 
+test "only an inner name that's compared gives a species its spelling" with scenarios {
+  with_tool(() => {
+    expect run_on("-+-a\n +-b\n `-c", "-B--+-A--x\n    +-b\n    `-c").stdout
+      .ends_with("──┬── A\n  ├── b\n  └── c\n")
+  })
+}
+
 // A note, a fork and an outline. Each puts tips beyond a name of two characters, for which #
 // stands.
 const extensions: List<Text> = ["# -- #a", "#──┬─#a\n    └─#b", "#\n├─#a\n└─ Clade ── #b"]
@@ -532,6 +539,17 @@ test "a species that's an inner name twice stops the comparison" with scenarios 
   with_tool(() => {
     expect run_on(before, mammals)
       == refusal("old:3:6: \"Pan\" is a tip in the other drawing, {reason}")
+  })
+}
+
+test "a species beyond an inner name stops the comparison, whichever way it's shared"
+    with scenarios {
+  reason = "but here it's an inner name with the shared species \"b\" beyond it"
+  expected = refusal("new:1:4: \"a\" is a tip in the other drawing, {reason}")
+  rest = "\n +-c\n `-d"
+  with_tool(() => {
+    expect run_on("-+-a\n +-b{rest}", "-+-a--b--x{rest}") == expected
+    expect run_on("-+-a\n +-b--x{rest}", "-+-a--b{rest}") == expected
   })
 }
 

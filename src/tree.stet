@@ -96,6 +96,40 @@ pub fn Tree.groups(self) -> List<Group> {
   groups
 }
 
+pub spec fn times_added(tips: [Species], sisters: Map<Species, Species>, species: Species) -> Int {
+  tips.count(tip => sisters.get(tip) is some(sister) and sister == species)
+}
+
+// The tree with a fork of two in place of each tip that's a key of `sisters`.
+pub fn Tree.with_sisters(self, sisters: Map<Species, Species>) -> Tree {
+  claim every species: Species {
+    tips_of(result).count_of(species)
+      == tips_of(self).count_of(species) + times_added(tips_of(self), sisters, species)
+  }
+
+  match self {
+    :tip(species) => if sisters.get(species) is some(sister) {
+      :fork([:tip(sister), self])
+    } else {
+      self
+    }
+    :fork(branches) => {
+      var grown = List<Tree>()
+      for at, branch in branches {
+        invariant every species: Species {
+          all_tips(grown).count_of(species)
+            == all_tips(branches[..at]).count_of(species)
+              + times_added(all_tips(branches[..at]), sisters, species)
+        }
+
+        grown.push(branch.with_sisters(sisters))
+      }
+
+      :fork(grown)
+    }
+  }
+}
+
 // The tree with only the species in `kept`, or none if it has none of them. A fork that's left with
 // one branch becomes that branch.
 pub fn Tree.trimmed(self, kept: Set<Species>) -> Tree? {
