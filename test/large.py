@@ -50,6 +50,9 @@ check("neighbors traded", ladder(names), ladder(traded), 1, "Changed")
 check("shuffled", balanced(names), balanced(shuffled), 1, "Changed")
 check("shuffled ladder", ladder(names), ladder(shuffled), 1, "Changed")
 
+noted = [f"<i>{name}</i>[1] -- note on {name}:0.5" for name in moved]
+check("inner names", ladder(names), ladder(noted), 1, f"moved species (1):\n  {names[third]}\n")
+
 
 def check_ends_soon(title, rows):
     """Tracing takes time in step with the text, so even a huge drawing takes only a moment."""
