@@ -41,7 +41,6 @@ proof fn settled_trees_agree(before: Tree, after: Tree, root: Root, kept: [Speci
 
   if compare(before, after, root) returns found and includes(found.shared, kept) {
     shared = comparison.shared_species(before, after)
-    comparison.changes_are_drawn(before, after, root)
     own_groups_never_cross(before, shared, found.lost.groups, kept, root)
     own_groups_never_cross(after, shared, found.gained.groups, kept, root)
     prove every a in kept {
