@@ -17,8 +17,8 @@
 3. A fork with three or more branches is never split: no group is reported that nobody drew.
 4. The agreement tree has exactly the groups that are in both trimmed trees.
 5. A species that's in only one drawing has no effect on how the others compare.
-6. A drawing is read as it's drawn, or refused with the place of the trouble. Text that no line
-   leads to is never dropped in silence.
+6. A drawing is read as it's drawn, or refused with the place of the trouble, apart from README.md's
+   limit on a word in place of a `+`. Text that no line leads to is never dropped in silence.
 7. Without the species that are named as moved, the two trees don't contradict each other.
 8. Adding a footnote mark, an italics or bold tag, or a branch length to a tip never changes the report.
 9. When there's a verdict, a name with a letter that's at a tip of one drawing, and anywhere on the

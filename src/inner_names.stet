@@ -40,6 +40,9 @@ pub fn as_tips(own: Drawing, other: Drawing) -> Tree {
 
   tips = own.tree.tips()
   other_inner = Set.of(other.inner_names.map(name => name.species))
+
+  // `holders` has the name that each tip is beyond. A later name with the same tip is beyond it
+  // too.
   var holders = Map<Species, Int>(), sisters = Map<Species, Species>()
   for at, name in names {
     invariant every done in names[..at] { holds_no_shared_tip(done, own, other) }
