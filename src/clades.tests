@@ -6,25 +6,31 @@ import ./tree { Tree }
 // It's a tip if it has no branches.
 pub data Clade { name: Text, depth: Int, branches: List<Clade> = [] }
 
-// Its tips are some of s0, s1 and so on, and others that begin with `prefix`.
+// Its tips are s0, s1 and so on, but a few have `prefix` added. Those few are the likeliest inner
+// names, above all on the way to each other's tips, where nothing that's shared is beyond them.
 pub fn random_clade(edit rng: Rng, size: Size, prefix: Str) -> Clade {
   whole = random_tree(edit rng, size)
-  named(edit rng, whole, size, prefix, 0)
+  renamed = List.filled_by(2, _ => "s{rng.below(size)}")
+  named(edit rng, whole, renamed, prefix, 0)
 }
 
-fn named(edit rng: Rng, branch: Tree, size: Size, prefix: Str, depth: Int) -> Clade {
+fn named(edit rng: Rng, branch: Tree, renamed: [Text], prefix: Str, depth: Int) -> Clade {
+  is_renamed = branch.tips().all(species => renamed.has(species))
   onward: List<Tree> = match branch {
-    :tip(_) if rng.below(3) == 0 => [branch]
-    :tip(species) => return Clade { name: prefix.repeat(rng.below(4) / 3) + species, depth }
+    :tip(_) if rng.below(2) == 0 => [branch]
+    :tip(species) => return Clade { name: prefix.repeat(Int(is_renamed)) + species, depth }
     :fork(branches) => branches
   }
 
-  name: Text = if rng.below(4) == 0 { "s{rng.below(size)}" } else { "clade" }
-  Clade {
-    name,
-    depth,
-    branches: onward.map(inner => named(edit rng, inner, size, prefix, depth + 1)),
+  choices = renamed + ["s0"]
+  name: Text = if is_renamed or rng.below(12) == 0 {
+    choices[rng.below(choices.size)]
+  } else {
+    "clade"
   }
+
+  branches = onward.map(inner => named(edit rng, inner, renamed, prefix, depth + 1))
+  Clade { name, depth, branches }
 }
 
 pub fn Clade.rows(self) -> List<Text> {
