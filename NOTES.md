@@ -1,14 +1,17 @@
 # Notes
 
 ## Open questions about the spec
-- **May an annotation get a crowded drawing refused?** A tag can push a tip's name over the first `+`
-  of a fork below, and any annotation can bring it within a space of a fork on its right. The drawing
-  then has two readings, so rules 6 and 8 clash. Here it's refused.
-- **Should a name that's an inner name in both drawings be compared?** The ticket says no. So if
-  `Homo -- man` moves and becomes `Homo -- humans`, the two notes are listed as unshared, and the exit
-  code can be 0.
-- **Is a heading's colon part of its name?** Here it is, like any other text, so the inner name `Aves:`
-  doesn't match the tip `Aves`.
+- **Which blocks have "no drawn tree"?** Here a block is prose unless a line leaves a joint or a corner
+  in it, and a line leads to a name. So `a -- b`, a list with dashes and a ruled table are prose, though
+  without `--wiki` the first is a tree of one species and the others are refused.
+- **Is a branch empty if it has only dropped markup?** Here it isn't: `|1={{color|red|Homo}}` is refused
+  as a tip with no name, since skipping it would lose a species in silence. Spaces, comments and
+  `<ref>`s alone are empty.
+- **Do comments and `<ref>`s keep their columns in a drawing?** Here they do, like other markup and the
+  `<pre>` tag. So one can push a line onto another fork, against rule 12. Two drawings that differ only in
+  markup, but have different tips or groups, therefore get no verdict.
+- **Does "character for character" count comments and `<ref>`s?** Here it does, so editing a citation in
+  an unreadable tree gives exit code 2. Line endings and invisible characters don't count.
 
 ## Rules that must always hold
 1. Swapping the branches at a fork never counts as a change.
@@ -20,9 +23,17 @@
 6. A drawing is read as it's drawn, or refused with the place of the trouble, apart from README.md's
    limit on a word in place of a `+`. Text that no line leads to is never dropped in silence.
 7. Without the species that are named as moved, the two trees don't contradict each other.
-8. Adding a footnote mark, an italics or bold tag, or a branch length to a tip never changes the report.
+8. Adding a footnote mark, an italics or bold tag, or a branch length to a tip never changes the report,
+   though it may get a crowded drawing refused.
 9. When there's a verdict, a name with a letter that's at a tip of one drawing, and anywhere on the
    other's tree, has been compared.
+
+With `--wiki`, those hold for each pair of trees, and so do these:
+
+10. Every tree of each article is in exactly one pair, listed as a leftover or warned about, or else
+    there's no verdict.
+11. A tree gives the same report whether it is a template or a drawing.
+12. Editing only prose, comments or citations, or reordering whole trees, never gives Changed or Rerooted.
 
 ## Other rules
 - Rerooted is a verdict of its own, with exit code 0, and `--rooted` is an option. The groups that a
@@ -35,6 +46,8 @@
 - A species is shown as the new drawing spells it. A group's species are sorted, and smaller groups
   come first. The agreement tree keeps the old drawing's order.
 - A name that's both a tip and an inner name of one drawing is compared at its tip.
+- A name that's an inner name in both trees isn't compared.
+- A heading's colon is part of its name, so the inner name `Aves:` doesn't match the tip `Aves`.
 - Of several inner names that would stop the comparison, one is reported, from the old drawing first.
 - A fork with no line into it belongs to the name just left of it, or else just above it, as in an
   outline. So a name or a number can't stand in place of a `+` in the middle of a fork's line.
@@ -54,3 +67,19 @@
 - Columns are counted by each character's width in a terminal, with a tab stop every eight. So an
   emoji that's made of several characters counts as their sum. Invisible characters are dropped.
 - A lone CR, a vertical tab, NEL and Unicode's line and paragraph separators each end a row.
+
+### With `--wiki`
+- A row with nothing but comments, `<ref>`s and spaces is no row, so it doesn't cut a drawing in two.
+  Markup that runs over several lines is all in the row where it begins.
+- A comment hides a `</ref>`. A `<ref>` within another needs its own `</ref>`.
+- A `<pre>` block may be within a template, and a template within a `<pre>` block. `<nowiki>` hides nothing.
+- An unclosed tree or `<pre>` runs to the end of the article, or a tree to the end of the `<pre>` that it's
+  in. Any other unclosed template, link or tag is text.
+- Parameters' names are in lower case, and their numbers have no leading zero. So `Label1=`, `0=` and
+  `01=` are ignored.
+- A template with one branch is no fork, and one with none is refused. An empty branch or label still
+  counts as given.
+- A tree in a label, in an ignored parameter or inside dropped markup is a nested tree that isn't a whole
+  branch. So is a drawing within a `{{clade}}`.
+- In a drawing, markup neither ends a name nor breaks a line, and `<br>` and `&nbsp;` add nothing to a gap.
+- Inner names play no part in pairing.
