@@ -41,7 +41,7 @@ pub fn Grid.new(drawing: Str) -> Grid {
 }
 
 // Pasted text can have any of Unicode's line endings. Those next to an LF are part of it.
-fn rows_of(drawing: Str) -> List<Str> {
+pub fn rows_of(drawing: Str) -> List<Str> {
   drawing.lines().flat_map(line => {
     unicode.split_where(unicode.trim_where(line, is_line_ending), is_line_ending)
   })

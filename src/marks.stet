@@ -58,7 +58,7 @@ pub fn Mark.ends_in_arrowhead(self) -> Bool {
 }
 
 pub fn split_row(row: Str) -> List<Mark> {
-  characters = row.char_list().filter(character => not is_invisible(character))
+  characters = visible_characters(row)
   columns = screen_columns(characters)
   var marks = List<Mark>(), at = 0
   while at < characters.size {
@@ -122,6 +122,10 @@ fn joint_at(label: [Char], at: Int) -> Shape? {
   if is_joint { shape } else { none }
 }
 
+pub fn visible_characters(row: Str) -> List<Char> {
+  row.char_list().filter(character => not is_invisible(character))
+}
+
 // Web pages leave such characters in copied text. Dropping them also keeps a drawing from sending
 // commands to the reader's terminal.
 fn is_invisible(character: Char) -> Bool {
@@ -130,7 +134,7 @@ fn is_invisible(character: Char) -> Bool {
 }
 
 // The column of each character, and then the column after the last.
-fn screen_columns(characters: [Char]) -> List<Int> {
+pub fn screen_columns(characters: [Char]) -> List<Int> {
   var columns: List<Int> = [0], column = 0
   for character in characters {
     column += if character == '\t' {
