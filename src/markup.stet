@@ -1,0 +1,247 @@
+// Finds an article's templates, links and tags, and the text that they leave for a reader.
+import unicode
+import ./source { Source, Span }
+import ./tags
+
+pub type Kind =
+  | clade  // A tree that can be read, if its parameters allow.
+  | unclosed_clade
+  | other_clade  // A tree that's written with another template, such as `{{cladeR}}`.
+  | nowrap
+  | template  // Any other.
+  | link
+  | picture
+  | pre  // From the opening tag to the closing one.
+  | tag
+  | space  // `<br>` or `&nbsp;`.
+
+pub fn Kind.is_tree(self) -> Bool { self is :clade | :unclosed_clade | :other_clade }
+
+// Two elements are either apart, or one is inside the other. Tags have nothing inside.
+pub data Element { kind: Kind, span: Span, inside: Span }
+
+pub type Markup {
+  pub readonly source: Source,
+  elements: Map<Int, Element>,  // By where each starts.
+}
+
+pub fn Markup.new(take source: Source) -> Markup {
+  elements = elements_of(source.text)
+  Markup { source, elements }
+}
+
+pub fn Markup.element_at(self, at: Int) -> Element? { @elements.get(at) }
+
+// An unnamed parameter has no name.
+pub data Parameter { start: Int, name: Text?, value: Span }
+
+pub fn Markup.parameters(self, template: Element) -> List<Parameter> {
+  var parameters = List<Parameter>(), bar = @next_separator(template.inside, '|')
+  while bar < template.inside.end {
+    start = bar + 1
+    bar = @next_separator(Span { start, end: template.inside.end }, '|')
+    equals = @next_separator(Span { start, end: bar }, '=')
+    parameters.push(
+      if equals == bar {
+        Parameter { start, name: none, value: Span { start, end: bar } }
+      } else {
+        name = unicode.trim(@source.text[start..equals])
+        Parameter { start, name, value: Span { start: equals + 1, end: bar } }
+      }
+    )
+  }
+
+  parameters
+}
+
+fn Markup.first_value(self, template: Element) -> Span? {
+  @parameters(template).first_where(parameter => parameter.name is none | some("1"))?.value
+}
+
+// Returns the span's end if it has none outside its elements.
+fn Markup.next_separator(self, span: Span, separator: u8) -> Int {
+  var at = span.start
+  while at < span.end and @source.text[at] != separator {
+    at = @elements.get(at)?.span.end else (at + 1)
+  }
+
+  at
+}
+
+pub type Part = text(Span) | space(Int) | dropped(Element)
+
+// What a span has for a name, in order. Ordinary links stay as text, for names.stet to read.
+pub fn Markup.parts(self, span: Span) -> List<Part> {
+  var parts = List<Part>()
+  @add_parts(span, edit parts)
+  parts
+}
+
+fn Markup.add_parts(self, span: Span, edit parts: List<Part>) {
+  var start = span.start
+  for at in span.start..span.end {
+    if at < start { continue }
+    element = @elements.get(at) else continue
+    if element.kind == :link or element.span.end > span.end { continue }
+
+    parts.push(:text(Span { start, end: at }))
+    start = element.span.end
+    match element.kind {
+      :space => parts.push(:space(at))
+      :pre => @add_parts(element.inside, edit parts)
+      :nowrap if @first_value(element) is some(value) => @add_parts(value, edit parts)
+      else => parts.push(:dropped(element))
+    }
+  }
+
+  parts.push(:text(Span { start, end: span.end }))
+}
+
+pub fn Markup.text_of(self, parts: [Part]) -> Text {
+  var text = ""
+  for part in parts {
+    match part {
+      :text(span) => text.add(@source.part(span))
+      :space(_) => text.add(" ")
+      :dropped(_) => {}
+    }
+  }
+
+  text
+}
+
+type OpenLink { start: Int, has_open_bracket: Bool = false }
+
+// The elements found so far, and those that haven't closed yet, from the outermost in.
+type Scan {
+  text: Str,
+  found: Map<Int, Element> = Map(),
+  templates: List<Int> = [],
+  links: List<OpenLink> = [],
+  pre: Span? = none,  // Its opening tag. Nothing inside it can close what's outside.
+}
+
+fn elements_of(text: Str) -> Map<Int, Element> {
+  var scan = Scan { text }, at = 0
+  while at < text.size { at = scan.step(at) }
+  scan.close_pre(Span { start: at, end: at })
+  scan.abandon(0, at)
+  scan.found
+}
+
+// Returns where to go on from.
+fn Scan.step(edit self, at: Int) -> Int {
+  rest = @text.bytes[at..]
+  if tags.tag_at(@text, at) is some(tag) {
+    @add_tag(tag, Span { start: at, end: tag.end })
+    return tag.end
+  }
+
+  if rest.starts_with("&nbsp;") {
+    @add_empty(:space, Span { start: at, end: at + 6 })
+    return at + 6
+  }
+
+  if rest.starts_with("\{\{") and not rest.starts_with("\{\{\{") {
+    @templates.push(at)
+    return at + 2
+  }
+
+  if rest.starts_with("[[") {
+    @links.push(OpenLink { start: at })
+    return at + 2
+  }
+
+  if rest.starts_with("}}") and @close_template(at) { return at + 2 }
+  if rest.starts_with("]]") and @close_link(at) { return at + 2 }
+  if rest[0] is '[' | ']' and edit @links.last() is some(link) {
+    link.has_open_bracket = rest[0] == '['
+  }
+
+  at + 1
+}
+
+fn Scan.add_tag(edit self, tag: tags.Tag, span: Span) {
+  if tag.name == "pre" and tag.role == :opens and @pre is none {
+    @pre = span
+  } else if tag.name == "pre" and tag.role == :closes and @pre is not none {
+    @close_pre(span)
+  } else {
+    @add_empty(if tag.name == "br" { :space } else { :tag }, span)
+  }
+}
+
+fn Scan.add_empty(edit self, kind: Kind, span: Span) {
+  @found[span.start] = Element { kind, span, inside: Span { start: span.end, end: span.end } }
+}
+
+// `at` is where its two closing brackets are.
+fn Scan.add_bracketed(edit self, kind: Kind, start: Int, at: Int) {
+  inside = Span { start: start + 2, end: at }
+  @found[start] = Element { kind, span: Span { start, end: at + 2 }, inside }
+}
+
+fn Scan.close_pre(edit self, closing: Span) {
+  opening = @pre.take() else return
+  @abandon(opening.start, closing.start)
+  @found[opening.start] = Element {
+    kind: :pre,
+    span: Span { start: opening.start, end: closing.end },
+    inside: Span { start: opening.end, end: closing.start },
+  }
+}
+
+fn Scan.close_template(edit self, at: Int) -> Bool {
+  start = @templates.last() else return false
+  if @is_outside_pre(start) { return false }
+
+  @abandon(start + 1, at)
+  _ = @templates.pop()
+  @add_bracketed(template_kind(@text[start + 2..]), start, at)
+  true
+}
+
+fn Scan.close_link(edit self, at: Int) -> Bool {
+  link = @links.last() else return false
+  if @is_outside_pre(link.start) or (@templates.last() is some(inner) and inner > link.start) {
+    return false
+  }
+
+  // In `[[File:a|b[1]]]`, the first of the three ends the caption.
+  if link.has_open_bracket and @text.get(at + 2) == ']' { return false }
+
+  _ = @links.pop()
+  @add_bracketed(link_kind(@text[link.start + 2..]), link.start, at)
+  true
+}
+
+fn Scan.is_outside_pre(self, at: Int) -> Bool { @pre is some(opening) and at < opening.start }
+
+// Whatever has opened since `start` will never close. It's only text, unless it's a tree.
+fn Scan.abandon(edit self, start: Int, end: Int) {
+  while @links.last() is some(link) and link.start >= start { _ = @links.pop() }
+  while @templates.last() is some(opened) and opened >= start {
+    _ = @templates.pop()
+    if not template_kind(@text[opened + 2..]).is_tree() { continue }
+    span = Span { start: opened, end }
+    @found[opened] = Element { kind: :unclosed_clade, span, inside: span }
+  }
+}
+
+// These two take the text after the opening brackets.
+fn template_kind(text: Str) -> Kind {
+  (written, _) = unicode.split_prefix_where(text, c => c is not '|' | '{' | '}')
+  name = unicode.words(written.lower_ascii().replace("_", " ")).join(" ")
+  match name {
+    "clade" | "cladex" => :clade
+    "clade gallery" => :template
+    "nowrap" => :nowrap
+    else => if name.starts_with("clade") { :other_clade } else { :template }
+  }
+}
+
+fn link_kind(text: Str) -> Kind {
+  (prefix, rest) = unicode.split_prefix_where(text, c => c is not ':' | '|' | '[' | ']')
+  is_picture = unicode.trim(prefix).lower_ascii() is "file" | "image" and rest.starts_with(":")
+  if is_picture { :picture } else { :link }
+}

@@ -1,0 +1,83 @@
+fn shown(article: Str) -> Text {
+  markup = Markup(Source(article))
+  markup.text_of(markup.parts(Span { start: 0, end: markup.source.text.size - 1 }))
+}
+
+test "pictures, tags and templates are dropped" {
+  dropped = each(
+    "[[File:Man.png|50px|alt=A [[human]]]]",
+    "[[ image :a.png|see [1]]]",
+    `{{extinct}}`,
+    `{{efn|a {{b|[[c}} d}}`,
+    `<span style="a|b"></span>`,
+  )
+  expect shown("a{dropped}b") == "ab"
+}
+
+test "the text in tags, links and nowrap stays" {
+  expect shown(each(`<b>a</b>`, `<pre>a</pre>`, `{{nowrap|a}}`, `{{ NoWrap |x=y|1=a{{b}}}}`)) == "a"
+  expect shown(`[[Pan|{{nowrap|a}}]] [[:File:b]] [[File]]`) == "[[Pan|a]] [[:File:b]] [[File]]"
+}
+
+test "breaks and fixed spaces are spaces" {
+  expect shown("a{each("<br>", "<BR />", "</br>", "&nbsp;")}b") == "a b"
+}
+
+test "markup that never closes is text" {
+  text = each(`{{a|b`, `[[File:a`, `a}}]]`, `a <b`)
+  expect shown(text) == text
+}
+
+fn parameters_of(article: Str) -> List<Text> {
+  markup = Markup(Source(article))
+  template = markup.element_at(0) else panic("the article begins with a template")
+  markup.parameters(template)
+    .map(parameter => "{parameter.name else "-"}:{markup.source.part(parameter.value)}")
+}
+
+test "a template's parameters are parted at its own bars and first equals signs" {
+  expect parameters_of(`{{t}}`).is_empty()
+  expect parameters_of(`{{t|a| b =c=d||}}`) == ["-:a", "b:c=d", "-:", "-:"]
+  inner = each(`[[a|b=c]]`, `{{a|b=c}}`, `<a b="|">`, `<pre>|=}}</pre>`, `[[a|{{b|]]}}|c]]`)
+  expect parameters_of("\{\{t|{inner}|z}}") == ["-:{inner}", "-:z"]
+  expect parameters_of(`{{t|[[a|b}}]]`) == ["-:[[a", "-:b"]
+}
+
+fn kind_of(article: Str) -> Kind? { Markup(Source(article)).element_at(0)?.kind }
+
+test "a template's name says whether it's a tree" {
+  expect kind_of(each(`{{clade}}`, `{{ CladeX |a}}`, `{{cla<!-- -->de|a}}`)) == :clade
+  expect kind_of(each(`{{cladeR|a}}`, `{{Clade hidden}}`, `{{clade gallery/a}}`)) == :other_clade
+  expect kind_of(each(`{{Clade gallery|a}}`, `{{clade_gallery}}`, `{{cladogram}}`)) == :template
+  expect kind_of(each(`{{clade|a`, `{{cladeR|{{a}}`)) == :unclosed_clade
+}
+
+const scraps: List<Text> = [
+  `{{`,
+  `{{clade|`,
+  `{{nowrap|`,
+  `}}`,
+  `{`,
+  `[[`,
+  `[[File:`,
+  `]]`,
+  `[`,
+  `]`,
+  `<pre>`,
+  `</pre>`,
+  `<a b=`,
+  `>`,
+  `|`,
+  `=`,
+  `&nbsp;`,
+  `鳥`,
+]
+
+test "two elements never overlap, unless one is inside the other" (picks: List<u8>) {
+  markup = Markup(Source(picks.map(pick => scraps[Int(pick) % scraps.size]).join("")))
+  for start, outer in markup.elements {
+    for later, inner in markup.elements {
+      expect later <= start or later >= outer.span.end or inner.span.end <= outer.inside.end
+    }
+  }
+}
