@@ -55,8 +55,9 @@ pub fn Problem.message(self) -> Text {
 
 pub data Unreadable { place: Place, problem: Problem }
 
-// A label, a level line or a whole upright line. It's known by the position of its top piece.
-type Node { stem: Int? = none, branches: List<Int> = [] }
+// A name, a bend or a fork. In a drawing it's a label, a level line or a whole upright line, and is
+// known by the position of its top piece.
+pub data Node { place: Place, label: Text? = none, stem: Int? = none, branches: List<Int> = [] }
 
 pub fn read_drawing(text: Str) -> Drawing {
   claim if succeeds and Grid.new(text) returns joined {
@@ -69,14 +70,19 @@ pub fn read_drawing(text: Str) -> Drawing {
   refuse_text_on_branches(layout)
 
   nodes = connect(layout)
-  start = find_root(layout, nodes)
+  Drawing.of(nodes, find_root(nodes), stray_labels(layout))
+}
+
+pub fn Drawing.of(nodes: Map<Int, Node>, root: Int, take stray_text: List<StrayText>) -> Drawing {
+  claim if succeeds { result.stray_text == old stray_text }
+
   var spellings = Map<Species, Text>(), inner_names = List<InnerName>()
-  traced = follow(layout, nodes, start, edit spellings, edit inner_names)
+  traced = follow(nodes, root, edit spellings, edit inner_names)
   prove every species in tips_of(traced) { tips_of(traced).count_of(species) == 1 } by {
     tree.tip_is_species(traced, species)
   }
 
-  Drawing { tree: traced, spellings, inner_names, stray_text: stray_labels(layout) }
+  Drawing { tree: traced, spellings, inner_names, stray_text }
 }
 
 // Whether each label that no line leads to or from is listed, with its place.
@@ -107,12 +113,11 @@ fn stray_labels(layout: Grid) -> List<StrayText> {
 }
 
 // The one node that nothing leads to, apart from stray labels.
-fn find_root(layout: Grid, nodes: Map<Int, Node>) -> Int {
+fn find_root(nodes: Map<Int, Node>) -> Int {
   var root: Int? = none
   for top, node in nodes {
-    piece = layout.pieces[top]
-    if node.stem is not none or (piece.shape() is none and node.branches.is_empty()) { continue }
-    if root is not none { fail unreadable(piece, :detached) }
+    if node.stem is not none or (node.label is not none and node.branches.is_empty()) { continue }
+    if root is not none { fail Unreadable { place: node.place, problem: :detached } }
     root = top
   }
 
@@ -129,7 +134,8 @@ fn connect(layout: Grid) -> Map<Int, Node> {
   var nodes = Map<Int, Node>(), tops = List<Int>()
   for at, piece in layout.pieces {
     tops.push(if piece.above is some(upper) { tops[upper] } else { at })
-    if piece.above is none { nodes[at] = Node {} }
+    label: Text? = if piece.mark.content is :label(text) { text } else { none }
+    if piece.above is none { nodes[at] = Node { place: place_of(piece), label } }
   }
 
   for at, piece in layout.pieces {
@@ -183,7 +189,6 @@ fn refuse_text_on_branches(layout: Grid) {
 // The tree beyond a node. It adds each species that it reaches to `spellings`, and the names that
 // it passes on the way to `inner_names`.
 fn follow(
-  layout: Grid,
   nodes: Map<Int, Node>,
   start: Int,
   edit spellings: Map<Species, Text>,
@@ -195,18 +200,18 @@ fn follow(
   first_name = inner_names.size
   var at = start
   while nodes[at].branches is [only] {
-    if inner_name(layout.pieces[at], spellings.size) is some(name) { inner_names.push(name) }
+    if inner_name(nodes[at], spellings.size) is some(name) { inner_names.push(name) }
     at = only
   }
 
   end_name = inner_names.size
   var branches = List<Tree>()
   for branch in nodes[at].branches {
-    branches.push(follow(layout, nodes, branch, edit spellings, edit inner_names))
+    branches.push(follow(nodes, branch, edit spellings, edit inner_names))
   }
 
   beyond: Tree = if branches.is_empty() {
-    :tip(add_species(layout.pieces[at], edit spellings))
+    :tip(add_species(nodes[at], edit spellings))
   } else {
     :fork(branches)
   }
@@ -216,12 +221,11 @@ fn follow(
 }
 
 // It has no tips beyond it yet. A label with no letter, such as a support value, names nothing.
-fn inner_name(piece: Piece, first_tip: Int) -> InnerName? {
-  :label(label) = piece.mark.content else return none
-  spelling = names.plain(label)
+fn inner_name(node: Node, first_tip: Int) -> InnerName? {
+  spelling = names.plain(try node.label)
   species = try names.species(spelling)
   if not species.chars.any(c => unicode.is_letter(c)) { return none }
-  InnerName { place: place_of(piece), species, spelling, first_tip, end_tip: first_tip }
+  InnerName { place: node.place, species, spelling, first_tip, end_tip: first_tip }
 }
 
 // Whether `after` has the species of `before` and those in `added`, which are all new and
@@ -236,11 +240,12 @@ spec fn adds_each_once(
   }
 }
 
-fn add_species(tip: Piece, edit spellings: Map<Species, Text>) -> Species {
-  :label(label) = tip.mark.content else fail unreadable(tip, :loose_end)
+fn add_species(tip: Node, edit spellings: Map<Species, Text>) -> Species {
+  place = tip.place
+  label = tip.label else fail Unreadable { place, problem: :loose_end }
   name = names.plain(label)
-  species = names.species(name) else fail unreadable(tip, :nameless_tip)
-  if spellings.has(species) { fail unreadable(tip, :repeated_species(name)) }
+  species = names.species(name) else fail Unreadable { place, problem: :nameless_tip }
+  if spellings.has(species) { fail Unreadable { place, problem: :repeated_species(name) } }
 
   spellings[species] = name
   species
