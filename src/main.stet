@@ -1,10 +1,12 @@
-// cladediff [--rooted] OLD NEW
+// cladediff [--rooted] [--wiki] OLD NEW
 import cli
 import io
 import system
+import ./article { Figure }
 import ./comparison { Verdict }
 import ./inner_names
 import ./moves
+import ./pairing
 import ./report
 import ./tracing { Drawing, Place }
 import ./tree { Species, Tree, has_no_repeats, tips_of }
@@ -21,6 +23,7 @@ data Options {
   before: cli.File,  // the drawing before the edit
   after: cli.File,   // the drawing after the edit
   rooted: Bool,      // count a new root as a change
+  wiki: Bool,        // OLD and NEW are an article's source: compare all its trees
 }
 
 Options is cli.Cli { before as "OLD", after as "NEW" }
@@ -40,20 +43,27 @@ fn located(file: cli.File, place: Place, message: Str) -> Text {
   "{location(file, place)}: {message}"
 }
 
+fn read_text(file: cli.File) -> Text {
+  contents = io.reader(file.path()).read_all() catch e { fail Trouble { message: e.unquoted() } }
+  contents.into_text() else fail Trouble { message: "{file}: the text isn't UTF-8" }
+}
+
 fn load(file: cli.File) -> Drawing {
   claim if succeeds { warn.calls.size == result.stray_text.size }
 
-  contents = io.reader(file.path()).read_all() catch e { fail Trouble { message: e.unquoted() } }
-  text = contents.utf8() else fail Trouble { message: "{file}: the text isn't UTF-8" }
+  text = read_text(file)
   drawing = tracing.read_drawing(text) catch e {
     fail Trouble { message: located(file, e.place, e.problem.message()) }
   }
 
+  warn_of_strays(file, drawing)
+  drawing
+}
+
+fn warn_of_strays(file: cli.File, drawing: Drawing) {
   for stray in drawing.stray_text {
     warn(located(file, stray.place, "ignored \"{stray.text}\", since no line leads to it"))
   }
-
-  drawing
 }
 
 fn warn(message: Str) { Log.line("cladediff: {system.unquoted_line(message)}") }
@@ -67,6 +77,33 @@ fn tree_to_compare(file: cli.File, own: Drawing, other: Drawing) -> Tree {
 
     message = "\"{e.name.spelling}\" is a tip in the other drawing, but {reason}"
     fail Trouble { message: located(file, e.name.place, message) }
+  }
+}
+
+data Judgment { verdict: Verdict, report: Text }
+
+// `subject` is what a message calls the two drawings.
+fn judge(options: Options, before: Drawing, after: Drawing, subject: Str) -> Judgment {
+  tree_before = tree_to_compare(options.before, before, after)
+  tree_after = tree_to_compare(options.after, after, before)
+  root: comparison.Root = if options.rooted { :fixed } else { :movable }
+  found = comparison.compare(tree_before, tree_after, root) catch e {
+    needed = comparison.min_shared_species
+    fail Trouble {
+      message: "{subject} share {e.count} species, and it takes {needed} to compare them",
+    }
+  }
+
+  var spellings = copy before.spellings
+  for species, name in after.spellings { spellings[species] = name }
+  for name in inner_names.shared(after, before) { spellings[name.species] = name.spelling }
+  text = report.write(found, moves.likely_moves(found), spellings)
+  Judgment { verdict: found.verdict(), report: text }
+}
+
+fn print(text: Str) {
+  io.write_stdout(text) catch e {
+    fail Trouble { message: "the report is incomplete: {e.text()}" }
   }
 }
 
@@ -108,37 +145,87 @@ fn run(options: Options) -> Verdict {
 
   before = load(options.before)
   after = load(options.after)
-  tree_before = tree_to_compare(options.before, before, after)
-  tree_after = tree_to_compare(options.after, after, before)
-  root: comparison.Root = if options.rooted { :fixed } else { :movable }
-  found = comparison.compare(tree_before, tree_after, root) catch e {
-    needed = comparison.min_shared_species
-    fail Trouble {
-      message: "the drawings share {e.count} species, and it takes {needed} to compare them",
+  judgment = judge(options, before, after, "the drawings")
+  print(judgment.report)
+  judgment.verdict
+}
+
+// A tree of an article, and the line where it opens.
+data Readable { line: Int, drawing: Drawing }
+
+fn load_article(file: cli.File) -> List<Figure> {
+  text = read_text(file)
+  article.figures(text) catch e {
+    fail Trouble { message: located(file, e.place, "this {e.what} is never closed") }
+  }
+}
+
+fn readable_trees(file: cli.File, own: [Figure], other: [Figure]) -> List<Readable> {
+  unreadable = other.filter(figure => figure.reading is :unreadable(_))
+  excused = Set.of(unreadable.map(figure => figure.written))
+  var trees = List<Readable>()
+  for figure in own {
+    match figure.reading {
+      :readable(drawing) => {
+        warn_of_strays(file, drawing)
+        trees.push(Readable { line: figure.line, drawing })
+      }
+      :unreadable(refusal) => {
+        message = located(file, refusal.place, refusal.message)
+        if not excused.has(figure.written) { fail Trouble { message } }
+        warn_of_skip(message, figure.line)
+      }
     }
   }
 
-  var spellings = copy before.spellings
-  for species, name in after.spellings { spellings[species] = name }
-  for name in inner_names.shared(after, before) { spellings[name.species] = name.spelling }
-  text = report.write(found, moves.likely_moves(found), spellings)
-  io.write_stdout(text) catch e {
-    fail Trouble { message: "the report is incomplete: {e.text()}" }
+  trees
+}
+
+fn warn_of_skip(reason: Str, line: Int) {
+  warn("{reason}; skipped the tree at line {line}, which is the same in both articles")
+}
+
+// The verdict is Changed if any pair's is.
+fn run_wiki(options: Options) -> Verdict {
+  old_figures = load_article(options.before)
+  new_figures = load_article(options.after)
+  older = readable_trees(options.before, old_figures, new_figures)
+  newer = readable_trees(options.after, new_figures, old_figures)
+  if older.is_empty() or newer.is_empty() {
+    file = if older.is_empty() { options.before } else { options.after }
+    fail Trouble { message: "{file}: the article has no readable tree" }
   }
 
-  found.verdict()
+  paired = pairing.pair_up(older.map(one => one.drawing.tree), newer.map(one => one.drawing.tree))
+  var sections = List<Text>(), has_changed = false
+  for pair in paired.pairs {
+    (before, after) = (older[pair.before], newer[pair.after])
+    subject = "the trees at {options.before}:{before.line} and {options.after}:{after.line}"
+    judgment = judge(options, before.drawing, after.drawing, subject)
+    sections.push("== Old line {before.line}, new line {after.line} ==\n{judgment.report}")
+    if judgment.verdict == :changed { has_changed = true }
+  }
+
+  for at in paired.old_only { sections.push("== Old line {older[at].line} only ==\n") }
+  for at in paired.new_only { sections.push("== New line {newer[at].line} only ==\n") }
+  print(sections.join("\n"))
+  if has_changed { :changed } else { :same }
 }
 
 fn main() -> u8 {
-  claim run called or cli.read failed _
+  claim run called or run_wiki called or cli.read failed _
   claim every run returned outcome {
     result == if outcome == :changed { 1 } else { 0 }
   }
 
-  claim if run failed _ { result == 2 }
+  claim every run_wiki returned outcome {
+    result == if outcome == :changed { 1 } else { 0 }
+  }
+
+  claim if run failed _ or run_wiki failed _ { result == 2 }
 
   options = cli.read<Options>("cladediff") catch e { return cli.report(e) }
-  verdict = run(options) catch e {
+  verdict = (if options.wiki { run_wiki(options) } else { run(options) }) catch e {
     warn(e.message)
     return trouble_exit_code
   }

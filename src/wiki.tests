@@ -1,0 +1,288 @@
+// These tests run the real main with --wiki, on a simulated machine.
+import server/scenarios { CommandResult, run_command, write_file }
+import ./main as tool
+
+fn with_tool(scene: fn()) { scenarios.run(tool.main, autostart: false, scene) }
+
+fn run_on(before: Str, after: Str, options: Str = "") -> CommandResult {
+  write_file("old", before)
+  write_file("new", after)
+  run_command("--wiki {options} old new")
+}
+
+fn refusal(message: Str) -> CommandResult {
+  CommandResult { exit_code: 2, stderr: "cladediff: {message}\n" }
+}
+
+test "a species that moves in a template is a change" with scenarios {
+  before = """
+    == Phylogeny ==
+    The tree follows Smith (2004) -- see the notes.<ref name="s">\{\{cite journal |last=Smith |year=2004}}</ref>
+
+    \{\{cladogram|caption=After Smith<ref name="s" />|clades=
+    \{\{clade|style=font-size:85%
+    |label1=[[Boreoeutheria]]
+    |1=\{\{clade
+      |label1=[[Primate]]s
+      |1=\{\{clade
+        |1=\{\{clade
+          |1=\{\{clade
+            |1=''[[Homo]]'' [[File:Man.png|50px|alt=A [[human]]]]
+            |2=''[[Pan (genus)|Pan]]'' }}
+          |2=''[[Gorilla]]'' }}
+        |2=''[[Orangutan|Pongo]]'' }}
+      |2=\{\{clade
+        |1=''Felis''
+        |2=''Canis'' |state2=dashed }}
+    }}
+    }}
+    }}
+    """
+  after = """
+    \{\{Short description|Group of mammals}}
+    == Phylogeny ==
+    The tree follows Jones (2020).
+
+    \{\{cladogram|caption=After Jones|clades=
+    \{\{Clade|style=font-size:85%
+    |label1=[[Boreoeutheria]]
+    |1=\{\{clade
+      |label1=[[Primate]]s
+      |1=\{\{clade
+        |1=\{\{clade
+          |1=<span style="color:red">''[[Pan (genus)|Pan]]''</span>
+          |2=\{\{nowrap|''[[Gorilla]]''}} }}
+        |2=''[[Orangutan|Pongo]]'' }}
+      |2=\{\{clade
+        |1=''Felis''\{\{citation needed|date=May 2020}}
+        |2=\{\{clade
+          |1=''Canis''
+          |2=''[[Homo]]''<ref>\{\{cite web |title=Dogs | and us
+            |year=2020}}</ref> }} }}
+    }}
+    }}
+    }}
+    """
+  stdout = """
+    == Old line 5, new line 6 ==
+    Changed: the drawings claim different relationships.
+    Compared on 6 shared species.
+
+    Likely moved species (1):
+      Homo
+
+    Lost groups (4):
+      - Canis, Felis
+      - Homo, Pan
+      - Gorilla, Homo, Pan
+      - Gorilla, Homo, Pan, Pongo
+
+    Gained groups (4):
+      + Canis, Homo
+      + Gorilla, Pan
+      + Canis, Felis, Homo
+      + Gorilla, Pan, Pongo
+
+    What both drawings agree on:
+    ──┬── Homo
+      ├── Pan
+      ├── Gorilla
+      ├── Pongo
+      ├── Felis
+      └── Canis
+
+    """
+  with_tool(() => {
+    expect run_on(before, after) == CommandResult { exit_code: 1, stdout }
+  })
+}
+
+test "trees are paired whatever their order" with scenarios {
+  before = """
+    == Apes ==
+    \{\{clade|\{\{clade|\{\{clade|Homo|Pan}}|Gorilla}}|Pongo}}
+    == Carnivores ==
+    \{\{clade|Felis|\{\{clade|Canis|\{\{clade|Ursus|Phoca}}}}}}
+    """
+  after = """
+    == Carnivores ==
+    \{\{clade|Phoca|\{\{clade|Ursus|\{\{clade|Canis|\{\{clade|Felis|Lynx}}}}}}}}
+    == Apes ==
+    \{\{clade gallery
+    |cladogram1=\{\{clade|\{\{clade|Homo|Pongo}}|\{\{clade|Pan|Gorilla}}}}
+    |cladogram2=\{\{clade|Pongo|\{\{clade|Gorilla|\{\{clade|Pan|Homo}}}}}}
+    }}
+    """
+  stdout = """
+    == Old line 2, new line 6 ==
+    Unchanged: both drawings claim the same groups.
+    Compared on 4 shared species.
+
+    What both drawings agree on:
+    ──┬──┬──┬── Homo
+      │  │  └── Pan
+      │  └── Gorilla
+      └── Pongo
+
+    == Old line 4, new line 2 ==
+    Rerooted: the branches join up as before, and only the root has moved.
+    Compared on 4 shared species.
+
+    Species only in the new drawing (1):
+      Lynx
+
+    Groups lost only by moving the root (2):
+      - Phoca, Ursus
+      - Canis, Phoca, Ursus
+
+    Groups gained only by moving the root (2):
+      + Canis, Felis
+      + Canis, Felis, Ursus
+
+    What both drawings agree on:
+    ──┬── Felis
+      ├── Canis
+      ├── Ursus
+      └── Phoca
+
+    == New line 5 only ==
+
+    """
+  with_tool(() => { expect run_on(before, after) == CommandResult { stdout } })
+}
+
+test "a tie goes to the earliest tree, and the rest are leftovers" with scenarios {
+  before = """
+    \{\{clade|Mus|Rattus|Castor|\{\{clade|Lepus|Ochotona}}|Sciurus}}
+    \{\{clade|Mus|Castor|\{\{clade|Lepus|Rattus}}|Ochotona|Sciurus}}
+    \{\{clade|Bos|Ovis|Sus}}
+    """
+  after = """
+    <!--
+    \{\{clade|Bos|Ovis|Sus}}
+    -->
+    Rodents.<ref>\{\{clade|Bos|Ovis|Sus}}</ref>
+    \{\{clade
+    |1=\{\{clade|Mus|Rattus}}
+    |2=Castor
+    |3=\{\{clade|Lepus|Ochotona}}
+    <!-- |4=Sciurus }} -->
+    }}
+    """
+  stdout = """
+    == Old line 1, new line 5 ==
+    Changed: the drawings claim different relationships.
+    Compared on 5 shared species.
+
+    Species only in the old drawing (1):
+      Sciurus
+
+    Gained groups (1):
+      + Mus, Rattus
+
+    What both drawings agree on:
+    ──┬── Mus
+      ├── Rattus
+      ├── Castor
+      └──┬── Lepus
+         └── Ochotona
+
+    == Old line 2 only ==
+
+    == Old line 3 only ==
+
+    """
+  with_tool(() => {
+    expect run_on(before, after) == CommandResult { exit_code: 1, stdout }
+  })
+}
+
+test "an unreadable tree that both articles have is skipped" with scenarios {
+  before = """
+    \{\{clade
+    |1=Bos
+    |newick2=(Ovis,(Capra,Sus))
+    }}
+    \{\{clade|\{\{clade|Homo|Pan}}|Gorilla|Pongo}}
+    """
+  after = """
+    == Hoofed mammals ==
+    \{\{clade
+    |1=Bos
+    |newick2=(Ovis,(Capra,Sus))
+    }}
+    == Apes ==
+    \{\{clade|Pongo|\{\{clade|Pan|Homo}}|Gorilla}}
+    """
+  stdout = """
+    == Old line 5, new line 7 ==
+    Unchanged: both drawings claim the same groups.
+    Compared on 4 shared species.
+
+    What both drawings agree on:
+    ──┬──┬── Homo
+      │  └── Pan
+      ├── Gorilla
+      └── Pongo
+
+    """
+  reason = "the parameter \"newick2\" can't be read; skipped the tree at line"
+  stderr = """
+    cladediff: old:3:2: {reason} 1, which is the same in both articles
+    cladediff: new:4:2: {reason} 2, which is the same in both articles
+
+    """
+  with_tool(() => {
+    expect run_on(before, after) == CommandResult { stdout, stderr }
+  })
+}
+
+test "any other unreadable tree stops the comparison" with scenarios {
+  before = """
+    \{\{clade
+    |1=Bos
+    |2=\{\{clade|Ovis|Capra}}
+    }}
+    \{\{clade|\{\{clade|Homo|Pan}}|Gorilla|Pongo}}
+    """
+  after = """
+    \{\{clade|\{\{clade|Homo|Pan}}|Gorilla|Pongo}}
+    == Hoofed mammals ==
+    \{\{clade
+    |1=Bos
+    |newick2=(Ovis,(Capra,Sus))
+    }}
+    """
+  with_tool(() => {
+    expect run_on(before, after) == refusal("new:5:2: the parameter \"newick2\" can't be read")
+  })
+}
+
+const plain = `{{clade|a|b|c}}`
+
+test "what can't be compared exits with 2, and has no report" with scenarios {
+  with_tool(() => {
+    expect run_on("Prose.", plain) == refusal("old: the article has no readable tree")
+    expect run_on(plain, "") == refusal("new: the article has no readable tree")
+    expect run_on(plain, "{plain} <!--") == refusal("new:1:17: this comment is never closed")
+    expect run_on("{plain}\n<ref>", plain) == refusal("old:2:1: this <ref> is never closed")
+    expect run_on("{plain}\n\{\{clade|x|y|z}}", "\{\{clade|x|y}}\n\n{plain}")
+      == refusal("the trees at old:2 and new:1 share 2 species, and it takes 3 to compare them")
+    expect run_on("{plain}\{\{cladeR|x}}", "{plain}\{\{cladeR|x<ref/>}}")
+      == refusal("old:1:16: only the templates clade and cladex can be read as trees")
+
+    only_skipped = run_on(`{{cladeR}}`, `{{cladeR}}`)
+    expect only_skipped.exit_code == 2 and only_skipped.stdout == ""
+    expect only_skipped.stderr.ends_with("old: the article has no readable tree\n")
+  })
+}
+
+test "--rooted applies to each pair, and any one change decides the exit code" with scenarios {
+  ladder = `{{clade|{{clade|{{clade|w|x}}|y}}|z}}`
+  balanced = `{{clade|{{clade|w|x}}|{{clade|y|z}}}}`
+  (before, after) = each((ladder + plain, plain + balanced), (plain + ladder, plain + balanced))
+  with_tool(() => {
+    expect run_on(before, after).exit_code == 0
+    expect run_on(before, after, "--rooted").exit_code == 1
+  })
+}
