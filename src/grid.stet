@@ -24,9 +24,14 @@ pub type Grid {
 }
 
 pub fn Grid.new(drawing: Str) -> Grid {
+  rows = rows_of(drawing)
+  Grid.of(rows.size, row => marks.split_row(rows[row]))
+}
+
+pub fn Grid.of(height: Int, marks_in: fn(Int) -> List<Mark>) -> Grid {
   var grid = Grid { pieces: [] }
-  for row, line in rows_of(drawing) {
-    for mark in marks.split_row(line) { grid.pieces.push(Piece { row, mark }) }
+  for row in 0..height {
+    for mark in marks_in(row) { grid.pieces.push(Piece { row, mark }) }
   }
 
   for at in 0..grid.pieces.size {
@@ -61,7 +66,7 @@ fn Grid.find(self, row: Int, column: Int) -> Int? {
 // Whether a line runs from one piece to the next in its row.
 fn leads_to(left: Piece, right: Piece) -> Bool {
   if left.row != right.row { return false }
-  gap = right.mark.start - left.mark.end
+  gap = right.mark.gap
   match (left.shape(), right.shape()) {
     (some(first), some(second)) => gap == 0 and arms_meet(first.right, second.left)
     (some(first), none) => first.right == :drawn  // Names may be lined up far to the right.
@@ -178,7 +183,7 @@ fn Grid.follows_label(self, at: Int) -> Bool {
   label = @pieces.get(at - 1) else return false
   label.shape() is none
     and label.row == piece.row
-    and piece.mark.start - label.mark.end <= 1
+    and piece.mark.gap <= 1
     and piece.shape()?.left == :possible
 }
 

@@ -7,6 +7,10 @@ const tab_width = 8
 // Text after a gap this wide is a separate label, such as a note in the margin.
 const label_gap = 3
 
+// Stands for markup of any width. It's never a line or a gap, and is only part of a label that has
+// other text. No row has this character of its own, since it's invisible.
+pub const markup: Char = '\0'
+
 // Whether a piece of line reaches one side of its cell. ASCII's `+` and `|` don't show which sides
 // they reach, so their neighbors decide.
 pub type Arm = absent | possible | drawn
@@ -43,6 +47,7 @@ pub data Mark {
   start: Int,
   end: Int,
   content: Content,
+  gap: Int,                   // The widest run of blank columns since the mark before it.
   annotation_width: Int = 0,  // The columns at a label's end that are no part of its name.
   is_number: Bool = false,
 
@@ -59,33 +64,60 @@ pub fn Mark.ends_in_arrowhead(self) -> Bool {
 
 pub fn split_row(row: Str) -> List<Mark> {
   characters = visible_characters(row)
-  columns = screen_columns(characters)
-  var marks = List<Mark>(), at = 0
+  split(characters, screen_columns(characters))
+}
+
+// `columns` has the column of each character, and then the column after the last.
+pub fn split(characters: [Char], columns: [Int]) -> List<Mark> {
+  var marks = List<Mark>(), at = 0, last_end = 0
   while at < characters.size {
     first = at
     at += 1
-    if characters[first].is_space() { continue }
+    if characters[first].is_space() or characters[first] == markup { continue }
 
+    gap = widest_gap(characters[last_end..first], columns[last_end..first + 1])
     if stroke_at(characters, first) is some(shape) {
       while shape.is_level() and stroke_at(characters, at) == shape { at += 1 }
-      marks.push(Mark { start: columns[first], end: columns[at], content: :stroke(shape) })
+      marks.push(Mark { start: columns[first], end: columns[at], content: :stroke(shape), gap })
     } else {
+      start = last_end + leading_markup_start(characters[last_end..first])
       at = label_end(characters, columns, first)
-      marks.push(label_mark(characters[first..at], columns[first..at + 1]))
+      marks.push(label_mark(characters[start..at], columns[start..at + 1], gap))
     }
+
+    last_end = at
   }
 
   marks
 }
 
-// `columns` has the column of each character, and then the column after the last.
-fn label_mark(characters: [Char], columns: [Int]) -> Mark {
-  text = Text.from_chars(characters)
-  name_size = names.before_annotations(text).char_count()
+fn widest_gap(between: [Char], columns: [Int]) -> Int {
+  var widest = 0, start = 0
+  for at, character in between {
+    if character == markup { start = at + 1 }
+    widest = max(widest, columns[at + 1] - columns[start])
+  }
+
+  widest
+}
+
+// Markup just before a name belongs to its label, so an outline may hang from `{{extinct}} Aves`.
+fn leading_markup_start(before: [Char]) -> Int {
+  var start = before.size
+  while before[..start].last_items(2).find(markup) is some(at) { start = max(start - 2, 0) + at }
+  start
+}
+
+fn label_mark(characters: [Char], columns: [Int], gap: Int) -> Mark {
+  text: Text = unicode.trim(Text.from_chars(characters.filter(character => character != markup)))
+  spaced =
+    Text.from_chars(characters.map(character => if character == markup { ' ' } else { character }))
+  name_size = names.before_annotations(spaced).char_count()
   end = columns[characters.size]
   Mark {
     start: columns[0],
     end,
+    gap,
     annotation_width: end - columns[name_size],
     is_number: is_number(names.without_annotations(text)),
     hidden_joints: joints_in(characters[..name_size], columns[..name_size]),

@@ -69,3 +69,20 @@ test "each character of a row is in a label, or in a piece of line of its own sh
     }
   }
 }
+
+// Each # is markup that's five columns wide.
+fn split_with_markup(row: Str) -> List<Mark> {
+  characters = row.char_list().map(character => if character == '#' { markup } else { character })
+  split(characters, List.filled_by(row.size + 1, at => at + 4 * row[..at].count("#")))
+}
+
+test "markup alone is no mark, and no gap" {
+  expect split_with_markup("# -#`- # | #").map(mark => (mark.start, mark.end, mark.gap))
+    == [(6, 7, 1), (12, 13, 0), (13, 14, 0), (21, 22, 1)]
+}
+
+test "markup beside a name takes up columns in its label, but is no part of its text" {
+  [_, label, line] = split_with_markup("- # #Ho#mo # # sp. #--") else panic("there are three marks")
+  expect label.content == :label("Homo   sp.")
+  expect (label.start, label.name_end(), label.end, line.gap) == (2, 38, 44, 0)
+}
