@@ -1,9 +1,9 @@
 # Notes
 
 ## Open questions about the spec
-- **Which blocks have "no drawn tree"?** Here a block is prose unless a line leaves a joint or a corner
-  in it, and a line leads to a name. So `a -- b`, a list with dashes and a ruled table are prose, though
-  without `--wiki` the first is a tree of one species and the others are refused.
+- **Which blocks have "no drawn tree"?** Here a block is prose unless at least two lines leave joints
+  or corners in it, and some line leads to a name. So `a -- b`, a list with dashes and a ruled table are
+  prose, though without `--wiki` the first is a tree of one species and the others are refused.
 - **Is a branch empty if it has only dropped markup?** Here it isn't: `|1={{color|red|Homo}}` is refused
   as a tip with no name, since skipping it would lose a species in silence. Spaces, comments and
   `<ref>`s alone are empty.

@@ -299,6 +299,17 @@ pub fn Grid.sources(self) -> Sources {
   sources
 }
 
+// Whether this is meant as a tree, even if it's damaged. Prose has dashes, a table has joints, and
+// code has the odd `+=`, but a tree has several lines that leave joints, and some lead to names.
+pub fn Grid.has_branches(self) -> Bool {
+  branches = @pieces.count(
+    piece => piece.source is some(source)
+      and @pieces[source].shape() is some(shape)
+      and not shape.is_level()
+  )
+  branches >= 2 and @pieces.any(piece => piece.shape() is none and piece.source is not none)
+}
+
 // Whether anything leads to the upright line that begins at `top`.
 pub fn Grid.has_stem(self, top: Int) -> Bool { @bar(top).any(at => @pieces[at].source is not none) }
 

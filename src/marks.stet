@@ -169,16 +169,15 @@ fn is_invisible(character: Char) -> Bool {
 pub fn screen_columns(characters: [Char]) -> List<Int> {
   var columns: List<Int> = [0], column = 0
   for character in characters {
-    column += if character == '\t' {
-      tab_width - column % tab_width
-    } else {
-      unicode.char_width(character)
-    }
-
+    column += width(character, column)
     columns.push(column)
   }
 
   columns
+}
+
+pub fn width(character: Char, column: Int) -> Int {
+  if character == '\t' { tab_width - column % tab_width } else { unicode.char_width(character) }
 }
 
 fn shape_at(characters: [Char], at: Int) -> Shape? { shapes.get(try characters.get(at)) }

@@ -28,6 +28,12 @@ pub spec fn Drawing.shows(self, species: Species) -> Bool {
   tips_of(@tree).has(species) or any name in @inner_names { name.species == species }
 }
 
+// For a drawing that's part of a longer text.
+pub fn Drawing.relocate(edit self, moved: fn(Place) -> Place) {
+  for edit name in @inner_names { name.place = moved(name.place) }
+  for edit stray in @stray_text { stray.place = moved(stray.place) }
+}
+
 pub type Problem =
   | no_tree
   | loose_end
@@ -64,7 +70,12 @@ pub fn read_drawing(text: Str) -> Drawing {
     lists_every_stray(result.stray_text, joined.pieces)
   }
 
-  layout = Grid.new(text)
+  read_grid(Grid.new(text))
+}
+
+pub fn read_grid(layout: Grid) -> Drawing {
+  claim if succeeds { lists_every_stray(result.stray_text, layout.pieces) }
+
   refuse_loose_ends(layout)
   refuse_two_readings(layout)
   refuse_text_on_branches(layout)
