@@ -1,6 +1,7 @@
 // Finds and reads the trees in an article's source.
+import ./blocks { Block }
 import ./markup { Element, Markup }
-import ./source { Source }
+import ./source { Source, Span }
 import ./templates
 import ./tracing { Drawing, Place }
 
@@ -17,19 +18,40 @@ pub data Figure {
 // In the article's order.
 pub fn figures(article: Str) -> List<Figure> {
   markup = Markup(Source(article))
-  var found = List<Figure>(), end = 0
+  runs = Map.of(blocks.indented_runs(markup), run => (run.start, run))
+  var found = List<Figure>(), template_end = 0
   for at in 0..markup.source.text.size {
+    if at < template_end { continue }
+    if runs.get(at) is some(run) and Block.at(markup, run) is some(block) {
+      found.push(figure_at(markup, run, block_reading(block)))
+    }
+
     element = markup.element_at(at) else continue
-    if at < end or not element.kind.is_tree() { continue }
-    end = element.span.end
-    found.push(Figure {
-      line: markup.source.place(at).line,
-      written: markup.source.as_written(element.span),
-      reading: template_reading(markup, element),
-    })
+    if element.kind == :pre and Block.at(markup, element.inside) is some(block) {
+      found.push(figure_at(markup, element.span, block_reading(block)))
+    } else if element.kind.is_tree() {
+      found.push(figure_at(markup, element.span, template_reading(markup, element)))
+      template_end = element.span.end
+    }
   }
 
   found
+}
+
+fn figure_at(markup: Markup, span: Span, take reading: Reading) -> Figure {
+  Figure {
+    line: markup.source.place(span.start).line,
+    written: markup.source.as_written(span),
+    reading,
+  }
+}
+
+fn block_reading(block: Block) -> Reading {
+  drawing = block.read() catch e {
+    return :unreadable(Refusal { place: e.place, message: e.problem.message() })
+  }
+
+  :readable(drawing)
 }
 
 fn template_reading(markup: Markup, template: Element) -> Reading {

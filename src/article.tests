@@ -20,3 +20,29 @@ test "each outermost template is a tree, wherever it is" {
   expect listed(article.join("\n"))
     == ["1 (a,(b,c))", "1 (d,e)", "2 (f,g)", "2 (h,i)", "3 at 3:49", "4 at 4:6", "5 at 5:1"]
 }
+
+test "each block with a drawn tree is a tree, on the line where it opens" {
+  article = [
+    " Indented prose -- with a dash.",
+    `{{box|<PRE class="x">`,
+    " -+-a",
+    "  `-b</pre>",
+    " -+-x",
+    "  `-y}}",
+    " Caption",
+    " -+-c",
+    "<!-- |-x -->",
+    "  `-d",
+    ` {{clade|e|f}}`,
+    "<pre>-+-g",
+    "      `-h</pre>",
+    "\{\{clade|i|<pre>",
+    "-+-j",
+    " `-k</pre>}}",
+    "<pre>",
+    "-+-l",
+    " `--",
+  ]
+  expect listed(article.join("\n"))
+    == ["2 (a,b)", "7 (c,d)", "11 (e,f)", "12 (g,h)", "14 at 14:11", "17 at 19:3"]
+}

@@ -1,4 +1,5 @@
 // Reads a `{{clade}}` template as the drawing that it stands for.
+import ./blocks { Block }
 import ./markup { Element, Markup, Parameter }
 import ./names
 import ./source { Span }
@@ -38,7 +39,8 @@ pub fn read_template(markup: Markup, outermost: Element) -> Drawing {
   root = reader.add_fork(outermost)
   for at in outermost.span.start..outermost.span.end {
     nested = markup.element_at(at) else continue
-    if nested.kind.is_tree() and not reader.nodes.has(at) {
+    is_drawing = nested.kind == :pre and Block.at(markup, nested.inside) is not none
+    if (nested.kind.is_tree() or is_drawing) and not reader.nodes.has(at) {
       fail reader.malformed(at, :not_whole_branch)
     }
   }

@@ -286,3 +286,136 @@ test "--rooted applies to each pair, and any one change decides the exit code" w
     expect run_on(before, after, "--rooted").exit_code == 1
   })
 }
+
+test "a drawing with markup is compared with a template" with scenarios {
+  before = """
+    == Teeth ==
+    <pre>
+    Dental formula 2.1.2.3
+    </pre>
+    == Relatives ==
+    <pre>
+    --+--+--Rock dove<ref>\{\{cite book |title=Doves -- a guide}}</ref>
+      |  `--+--\{\{extinct}}Dodo <!-- see talk -->
+      |     `--Nicobar pigeon
+      |--Sandgrouse
+      `--Mesite</pre>
+    """
+  after = """
+    == Relatives ==
+    \{\{cladex
+    |1=Mesite
+    |2=\{\{cladex
+      |1=\{\{cladex|1=Nicobar<br />pigeon|2=\{\{extinct}}[[Dodo]]}}
+      |2=<small>Rock&nbsp;dove</small> [[Image:Dove.jpg|40px]]
+      }}
+    |3=Sandgrouse
+    }}
+    """
+  stdout = """
+    == Old line 6, new line 2 ==
+    Unchanged: both drawings claim the same groups.
+    Compared on 5 shared species.
+
+    What both drawings agree on:
+    ──┬──┬── Rock dove
+      │  └──┬── Dodo
+      │     └── Nicobar pigeon
+      ├── Sandgrouse
+      └── Mesite
+
+    """
+  with_tool(() => { expect run_on(before, after) == CommandResult { stdout } })
+}
+
+test "a label is compared with a tip of an indented drawing" with scenarios {
+  before = """
+    \{\{clade
+     |10=\{\{clade
+       |2=\{\{clade|label2=[[Bird|Aves]]|1=Crocodile|2=\{\{clade|Pigeon|Ostrich}}}}
+       |1=Lizard }}
+     |3=
+     |2=\{\{clade|Human|Platypus}}
+     |1=Frog
+    }}
+    """
+  after = """
+    Some place the birds with the mammals:
+
+     --+--Frog
+       |--+--Aves
+       |  `--+--Human
+       |     `--Platypus
+       `--+--Lizard
+          `--Crocodile
+    Few agree -- see below.
+    """
+  stdout = """
+    == Old line 1, new line 3 ==
+    Changed: the drawings claim different relationships.
+    Compared on 6 shared species.
+
+    Species only in the old drawing (2):
+      Ostrich
+      Pigeon
+
+    Likely moved species (1):
+      Aves
+
+    Lost groups (2):
+      - Aves, Crocodile
+      - Aves, Crocodile, Lizard
+
+    Gained groups (2):
+      + Crocodile, Lizard
+      + Aves, Human, Platypus
+
+    What both drawings agree on:
+    ──┬── Frog
+      ├──┬── Human
+      │  └── Platypus
+      ├── Lizard
+      ├── Crocodile
+      └── Aves
+
+    """
+  with_tool(() => {
+    expect run_on(before, after, "--rooted") == CommandResult { exit_code: 1, stdout }
+  })
+}
+
+test "a drawing is refused at the article's own line and column" with scenarios {
+  before = """
+    \{\{clade|\{\{clade|Homo|Pan}}|Gorilla|Pongo}}
+    """
+  after = """
+    <!-- Redrawn
+    in text -->
+    == Apes ==
+    <pre>
+    --+--+--Homo
+      |  `--Pan
+      |--Gorilla
+      `--Pan<ref>Smith</ref>
+    </pre>
+    """
+  with_tool(() => {
+    expect run_on(before, after) == refusal("new:8:6: \"Pan\" is at more than one tip")
+  })
+}
+
+test "a drawing's stray text is warned about, and prose isn't" with scenarios {
+  with_tool(() => {
+    outcome = run_on(" Prose\n<pre>\n-+-a<ref>x</ref>\n +-b\n `-c\nFigure 1\n</pre>", plain)
+    expect outcome.exit_code == 0 and outcome.stdout.starts_with("== Old line 2, new line 1 ==\n")
+    expect outcome.stderr == "cladediff: old:6:1: ignored \"Figure 1\", since no line leads to it\n"
+  })
+}
+
+test "a label that can't stand as a tip stops the comparison" with scenarios {
+  reason = "but here it's an inner name with the shared species \"b\" beyond it"
+  with_tool(() => {
+    expect run_on(plain, "Prose.\n\{\{clade|label1=a|b|c}}")
+      == refusal("new:2:16: \"a\" is a tip in the other drawing, {reason}")
+  })
+}
