@@ -9,7 +9,7 @@
   `<ref>`s alone are empty.
 - **Do comments and `<ref>`s keep their columns in a drawing?** Here they do, like other markup and the
   `<pre>` tag. So one can push a line onto another fork, against rule 12. Two drawings that differ only in
-  markup, but have different tips or groups, therefore get no verdict.
+  markup, but trace as different trees, therefore get no verdict.
 - **Does "character for character" count comments and `<ref>`s?** Here it does, so editing a citation in
   an unreadable tree gives exit code 2. Line endings and invisible characters don't count.
 

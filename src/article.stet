@@ -4,6 +4,7 @@ import ./markup { Element, Markup }
 import ./source { Source, Span }
 import ./templates
 import ./tracing { Drawing, Place }
+import ./tree { Tree }
 
 pub data Refusal { place: Place, message: Text }
 
@@ -12,6 +13,7 @@ pub type Reading = readable(Drawing) | unreadable(Refusal)
 pub data Figure {
   line: Int,      // Where its template or block opens.
   written: Text,  // Its source, with any comments and citations.
+  shown: Text,    // Its source without markup, which leaves nothing of a template.
   reading: Reading,
 }
 
@@ -42,6 +44,7 @@ fn figure_at(markup: Markup, span: Span, take reading: Reading) -> Figure {
   Figure {
     line: markup.source.place(span.start).line,
     written: markup.source.as_written(span),
+    shown: markup.text_of(markup.parts(span)),
     reading,
   }
 }
@@ -63,4 +66,24 @@ fn template_reading(markup: Markup, template: Element) -> Reading {
   }
 
   :readable(drawing)
+}
+
+// The lines of an old and a new drawing that differ only in markup, but trace as different trees.
+// Markup keeps its columns, so a new citation can push a line onto another fork.
+pub fn moved_by_markup(older: [Figure], newer: [Figure]) -> (Int, Int)? {
+  var readings = Map<Text, Map<Tree, Int>>()
+  for figure in older {
+    :readable(drawing) = figure.reading else continue
+    if figure.shown.is_empty() { continue }
+    readings.get_or_insert(figure.shown, Map())[drawing.tree] = figure.line
+  }
+
+  for figure in newer {
+    :readable(drawing) = figure.reading else continue
+    for traced, line in readings.get(figure.shown) else continue {
+      if traced != drawing.tree { return (line, figure.line) }
+    }
+  }
+
+  none
 }

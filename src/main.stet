@@ -196,6 +196,13 @@ fn run_wiki(options: Options) -> Verdict {
     fail Trouble { message: "{file}: the article has no readable tree" }
   }
 
+  if article.moved_by_markup(old_figures, new_figures) is some((old_line, new_line)) {
+    likeness = "only markup tells this drawing from the one at {options.before}:{old_line}"
+    fail Trouble {
+      message: "{options.after}:{new_line}: {likeness}, but it traces as another tree",
+    }
+  }
+
   paired = pairing.pair_up(older.map(one => one.drawing.tree), newer.map(one => one.drawing.tree))
   var sections = List<Text>(), has_changed = false
   for pair in paired.pairs {

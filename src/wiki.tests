@@ -419,3 +419,20 @@ test "a label that can't stand as a tip stops the comparison" with scenarios {
       == refusal("new:2:16: \"a\" is a tip in the other drawing, {reason}")
   })
 }
+
+test "a citation that pushes a line onto another fork gives no verdict" with scenarios {
+  before = """
+    <pre>
+      +--a
+    --+---------+--b
+      |         `--c
+      `--d
+    </pre>
+    """
+  after = "Prose.\n" + before.replace("  +--a", each("<!-- x -->  +--a", `{{sfn|ab}}  +--a`))
+  reason = "only markup tells this drawing from the one at old:1, but it traces as another tree"
+  with_tool(() => {
+    expect run_on(before, after, "--rooted") == refusal("new:2: {reason}")
+    expect run_on(before, before.replace("--a", "--a<!-- x -->")).exit_code == 0
+  })
+}
