@@ -1,3 +1,4 @@
+import random
 import ./samples
 
 // Each tree's line, and then the tree or the place of its trouble.
@@ -45,4 +46,16 @@ test "each block with a drawn tree is a tree, on the line where it opens" {
   ]
   expect listed(article.join("\n"))
     == ["2 (a,b)", "7 (c,d)", "11 (e,f)", "12 (g,h)", "14 at 14:11", "17 at 19:3"]
+}
+
+// Cut at the commas, these are scraps of markup and of drawings.
+const scraps = "\{\{clade|,\{\{nowrap|,\{\{x,}},}},[[,[[File:,]],<pre>,</pre>,<b>,<br>,<!--\n-->,<ref/>,|,|,label1=,2=,\n ,\n , ,\t,-+-,`-,─┬,a,b,鳥"
+
+test "any text is read without a panic, and its trees are in order" (seed: Int) {
+  var rng = random.new(seed)
+  choices = scraps.split(',').list()
+  for _ in 0..20 {
+    article = List.filled_by(rng.below(60), _ => choices[rng.below(choices.size)]).join("")
+    expect figures(article).map(figure => figure.line).is_sorted()
+  }
 }

@@ -1,6 +1,11 @@
 // These tests run the real main with --wiki, on a simulated machine.
+import random
 import server/scenarios { CommandResult, run_command, write_file }
+import ./clades { Clade, random_clade }
 import ./main as tool
+import ./samples { SpeciesCount, drawn, flipped, random_tree }
+import ./wikitext { as_block, as_template, dressed, in_any_form, one_of, prose, with_asides }
+import ./sketches
 
 fn with_tool(scene: fn()) { scenarios.run(tool.main, autostart: false, scene) }
 
@@ -434,5 +439,123 @@ test "a citation that pushes a line onto another fork gives no verdict" with sce
   with_tool(() => {
     expect run_on(before, after, "--rooted") == refusal("new:2: {reason}")
     expect run_on(before, before.replace("--a", "--a<!-- x -->")).exit_code == 0
+  })
+}
+
+fn without_wiki(before: Str, after: Str, options: Str = "") -> CommandResult {
+  write_file("old", before)
+  write_file("new", after)
+  run_command("{options} old new")
+}
+
+fn with_markup(edit rng: random.Rng, clade: Clade) -> Clade {
+  branches = clade.branches.map(branch => with_markup(edit rng, branch))
+  Clade { ..clade, name: dressed(edit rng, clade.name), branches }
+}
+
+test "templates and drawings with markup give the report that plain drawings do" (
+  seed: Int,
+  size: SpeciesCount,
+  is_rooted: Bool,
+) with scenarios {
+  var rng = random.new(seed)
+  trees = [random_clade(edit rng, size, "x"), random_clade(edit rng, size, "y")]
+  forms = trees.map(clade => [
+    as_template(edit rng, [clade]),
+    as_block(edit rng, with_markup(edit rng, clade).rows()),
+  ])
+
+  options = if is_rooted { "--rooted" } else { "" }
+  with_tool(() => {
+    expected = without_wiki(trees[0].rows().join("\n"), trees[1].rows().join("\n"), options)
+    heading = if expected.exit_code == 2 { "" } else { "== Old line 1, new line 1 ==\n" }
+    for before in forms[0] {
+      for after in forms[1] {
+        outcome = run_on(before, after, options)
+        expect (outcome.exit_code, outcome.stdout)
+          == (expected.exit_code, heading + expected.stdout)
+      }
+    }
+  })
+}
+
+test "comments and citations anywhere in a template, or after a row, change nothing" (seed: Int)
+    with scenarios {
+  var rng = random.new(seed)
+  trees = List.filled_by(2, _ => random_tree(edit rng, 6))
+  template = as_template(edit rng, [wikitext.unnamed(trees[0])])
+  rows = sketches.sketch(edit rng, trees[1], sketches.Style.all, room: 1).rows
+  cited =
+    rows.map(row => if row.is_blank() { row } else { row + one_of(edit rng, wikitext.asides) })
+  before = "\{{with_asides(edit rng, template[1..], 10)}"
+  after = as_block(edit rng, cited)
+  with_tool(() => {
+    expected = without_wiki(drawn(trees[0]), drawn(trees[1]))
+    expect run_on(before, after)
+      == CommandResult { ..expected, stdout: "== Old line 1, new line 1 ==\n{expected.stdout}" }
+  })
+}
+
+// An article with prose around these trees, and the line of each.
+fn article_of(edit rng: random.Rng, trees: [Text]) -> (Text, List<Int>) {
+  var text = prose(edit rng), lines = List<Int>()
+  for written in trees {
+    lines.push(text.count("\n") + 1)
+    text += written + "\n" + prose(edit rng)
+  }
+
+  (text, lines)
+}
+
+// The numbers that follow a phrase, in order of size.
+fn numbers_after(text: Str, phrase: Str) -> List<Int> {
+  text.split_text(phrase)[1..]
+    .filter_map(rest => rest.split_in(ascii_set(", "))[0].to_int())
+    .sorted()
+}
+
+test "each tree is in one pair, or a leftover, or warned about" (seed: Int) with scenarios {
+  var rng = random.new(seed)
+  unreadable: List<Text> = [`{{cladeR|a|b}}`, "<pre>\n-+-a\n `--\n</pre>"]
+  articles = List.filled_by(2, _ => {
+    var trees = unreadable + List.filled_by(1 + rng.below(4), _ => {
+      size = 3 + rng.below(3)
+      whole = random_tree(edit rng, size)
+      in_any_form(edit rng, whole)
+    })
+
+    rng.shuffle(edit trees)
+    article_of(edit rng, trees)
+  })
+
+  with_tool(() => {
+    outcome = run_on(articles[0].0, articles[1].0)
+    expect outcome.exit_code == Int(outcome.stdout.contains("\nChanged:"))
+    expect outcome.stderr.lines().size == 2 * unreadable.size
+    for side, age in ["old", "new"] {
+      warnings = outcome.stderr.lines().filter(line => line.starts_with("cladediff: {age}:"))
+      skipped = numbers_after(warnings.join("\n"), "skipped the tree at line ")
+      listed = numbers_after(outcome.stdout.lower_ascii(), "{age} line ")
+      expect (skipped + listed).sorted() == articles[side].1
+    }
+  })
+}
+
+test "new prose, comments and citations, or a new order, never give a change" (seed: Int)
+    with scenarios {
+  var rng = random.new(seed)
+  stock = List.filled_by(1 + rng.below(4), _ => random_tree(edit rng, 5))
+  var trees = stock.map(whole => in_any_form(edit rng, whole))
+  (before, _) = article_of(edit rng, trees)
+  rng.shuffle(edit trees)
+  (reordered, _) = article_of(edit rng, trees)
+  cited = with_asides(edit rng, reordered, 3)
+  with_tool(() => {
+    expect run_on(before, reordered).stdout.count("\nUnchanged:") == trees.size
+
+    // A citation within a drawing's row moves the rest of it.
+    outcome = run_on(before, cited)
+    expect outcome.stdout.count("\nUnchanged:") == trees.size
+      or (outcome.exit_code == 2 and trees.any(written => not written.starts_with("\{\{")))
   })
 }
