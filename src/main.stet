@@ -61,6 +61,8 @@ fn load(file: cli.File) -> Drawing {
 }
 
 fn warn_of_strays(file: cli.File, drawing: Drawing) {
+  claim warn.calls.size == drawing.stray_text.size
+
   for stray in drawing.stray_text {
     warn(located(file, stray.place, "ignored \"{stray.text}\", since no line leads to it"))
   }
@@ -160,11 +162,25 @@ fn load_article(file: cli.File) -> List<Figure> {
   }
 }
 
+spec fn warnings_due(figure: Figure) -> Int {
+  if figure.reading is :readable(drawing) { drawing.stray_text.size } else { 1 }
+}
+
 fn readable_trees(file: cli.File, own: [Figure], other: [Figure]) -> List<Readable> {
+  // Each tree is kept, or else is unreadable and gets a warning.
+  claim if succeeds {
+    result.size == own.count(figure => figure.reading is :readable(_))
+  }
+
+  claim if succeeds { result.size + warn_of_skip.calls.size == own.size }
+  claim if succeeds { warn.calls.size == own.sum(figure => warnings_due(figure)) }
+
   unreadable = other.filter(figure => figure.reading is :unreadable(_))
   excused = Set.of(unreadable.map(figure => figure.written))
   var trees = List<Readable>()
-  for figure in own {
+  for at, figure in own {
+    invariant warn.calls.size == own[..at].sum(done => warnings_due(done))
+
     match figure.reading {
       :readable(drawing) => {
         warn_of_strays(file, drawing)
@@ -187,6 +203,19 @@ fn warn_of_skip(reason: Str, line: Int) {
 
 // The verdict is Changed if any pair's is.
 fn run_wiki(options: Options) -> Verdict {
+  claim before comparison.compare(_, _, asked) { (asked == :fixed) == options.rooted }
+  claim if succeeds {
+    (result == :changed)
+      == any comparison.compare returned outcome { outcome.verdict() == :changed }
+  }
+
+  // Nothing is printed until every pair has a verdict.
+  claim before print(_) {
+    last pairing.pair_up returned paired
+      and judge.calls.size == paired.pairs.size
+      and judge never failed _
+  }
+
   old_figures = load_article(options.before)
   new_figures = load_article(options.after)
   older = readable_trees(options.before, old_figures, new_figures)

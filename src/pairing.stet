@@ -14,7 +14,23 @@ pub fn outline(whole: Tree) -> Outline {
   Outline { tips: whole.tips().sorted(), groups: whole.groups().sorted() }
 }
 
+// How often a tree is listed, in a pair or as a leftover.
+spec fn Pairing.old_count(self, at: Int) -> Int {
+  @pairs.count(pair => pair.before == at) + @old_only.count_of(at)
+}
+
+spec fn Pairing.new_count(self, at: Int) -> Int {
+  @pairs.count(pair => pair.after == at) + @new_only.count_of(at)
+}
+
 pub fn pair_up(older: [Tree], newer: [Tree]) -> Pairing {
+  // Each tree is listed exactly once, and nothing else is.
+  claim every at: Int { result.old_count(at) == Int(0 <= at < older.size) }
+  claim every at: Int { result.new_count(at) == Int(0 <= at < newer.size) }
+
+  // No tree is left over while the other article has one to compare it with.
+  claim result.old_only.is_empty() or result.new_only.is_empty()
+
   var pairing = Pairing {
     pairs: [],
     old_only: List.filled_by(older.size, at => at),
@@ -25,11 +41,15 @@ pub fn pair_up(older: [Tree], newer: [Tree]) -> Pairing {
   pairing.accept(overlaps(older, newer, pairing))
 
   // The rest have no tips in common, so they all tie.
-  count = min(pairing.old_only.size, pairing.new_only.size)
-  pairing.accept(List.filled_by(count, at => Pair {
-    before: pairing.old_only[at],
-    after: pairing.new_only[at],
-  }))
+  while not pairing.old_only.is_empty() and not pairing.new_only.is_empty() {
+    invariant every at: Int { pairing.old_count(at) == Int(0 <= at < older.size) }
+    invariant every at: Int { pairing.new_count(at) == Int(0 <= at < newer.size) }
+
+    pairing.pairs.push(Pair {
+      before: pairing.old_only.remove(0),
+      after: pairing.new_only.remove(0),
+    })
+  }
 
   pairing.pairs.sort_by(pair => pair.before)
   pairing
@@ -37,8 +57,30 @@ pub fn pair_up(older: [Tree], newer: [Tree]) -> Pairing {
 
 // Takes each offer in turn, if both of its trees are still free.
 fn Pairing.accept(edit self, offers: [Pair]) {
+  proved require every at: Int { @old_only.count_of(at) <= 1 and @new_only.count_of(at) <= 1 }
+
+  claim every at: Int { @old_count(at) == (old self).old_count(at) }
+  claim every at: Int { @new_count(at) == (old self).new_count(at) }
+
   var free_old = Set.of(@old_only), free_new = Set.of(@new_only)
   for offer in offers {
+    invariant @old_only == (old self).old_only and @new_only == (old self).new_only
+    invariant every at: Int {
+      if free_old.has(at) { @old_only.has(at) }
+    }
+
+    invariant every at: Int {
+      if free_new.has(at) { @new_only.has(at) }
+    }
+
+    invariant every at: Int {
+      @pairs.count(pair => pair.before == at) + Int(free_old.has(at)) == (old self).old_count(at)
+    }
+
+    invariant every at: Int {
+      @pairs.count(pair => pair.after == at) + Int(free_new.has(at)) == (old self).new_count(at)
+    }
+
     if not (free_old.has(offer.before) and free_new.has(offer.after)) { continue }
     _ = free_old.swap_remove(offer.before)
     _ = free_new.swap_remove(offer.after)
