@@ -78,14 +78,16 @@ pub fn Markup.parts(self, span: Span) -> List<Part> {
 }
 
 fn Markup.add_parts(self, span: Span, edit parts: List<Part>) {
-  var start = span.start
-  for at in span.start..span.end {
-    if at < start { continue }
-    element = @elements.get(at) else continue
+  var start = span.start, at = span.start
+  while at < span.end {
+    found = @elements.get(at)
+    at += 1
+    element = found else continue
     if element.kind == :link or element.span.end > span.end { continue }
 
-    parts.push(:text(Span { start, end: at }))
+    parts.push(:text(Span { start, end: element.span.start }))
     start = element.span.end
+    at = start
     match element.kind {
       :space => parts.push(:space(at))
       :pre => @add_parts(element.inside, edit parts)

@@ -53,5 +53,6 @@ for text in ["{{x", "{{x|}}", "[[", "[[File:", "]]", "}}", "<a ", '<a b="', "<pr
     check(f"prose {text!r}", tree + text * REPEATS, tree, 0, "Unchanged", 1)
 
 check("nested prose", "{{x|" * REPEATS + tree + "}}" * REPEATS, tree, 0, "Unchanged", 1)
+check("deep tree", "{{clade|" * 10_000 + "a|b|c|x=" + "x" * 10 * REPEATS + "}}" * 10_000, tree, 0, "Unchanged", 1)
 check("unclosed trees", tree + "{{clade|" * REPEATS, tree, 2, "never closed", 1)
 check("markup in a row", " -+-a\n  +-b\n  `-" + "<b> " * REPEATS + "c" + "{{x}}" * REPEATS, tree, 0, "Unchanged", 1)
