@@ -82,4 +82,5 @@ With `--wiki`, those hold for each pair of trees, and so do these:
 - A tree in a label, in an ignored parameter or inside dropped markup is a nested tree that isn't a whole
   branch. So is a drawing within a `{{clade}}`.
 - In a drawing, markup neither ends a name nor breaks a line, and `<br>` and `&nbsp;` add nothing to a gap.
+  The page of `[[page|words]]` is markup too.
 - Inner names play no part in pairing.

@@ -70,7 +70,7 @@ fn Markup.next_separator(self, span: Span, separator: u8) -> Int {
 
 pub type Part = text(Span) | space(Int) | dropped(Element)
 
-// What a span has for a name, in order. Ordinary links stay as text, for names.stet to read.
+// What a span has for a name, in order. An ordinary link's brackets stay, for names.stet to read.
 pub fn Markup.parts(self, span: Span) -> List<Part> {
   var parts = List<Part>()
   @add_parts(span, edit parts)
@@ -83,10 +83,11 @@ fn Markup.add_parts(self, span: Span, edit parts: List<Part>) {
     found = @elements.get(at)
     at += 1
     element = found else continue
-    if element.kind == :link or element.span.end > span.end { continue }
+    if element.span.end > span.end { continue }
 
-    parts.push(:text(Span { start, end: element.span.start }))
-    start = element.span.end
+    hidden = if element.kind == :link { @hidden_page(element) else continue } else { element.span }
+    parts.push(:text(Span { start, end: hidden.start }))
+    start = hidden.end
     at = start
     match element.kind {
       :space => parts.push(:space(at))
@@ -97,6 +98,14 @@ fn Markup.add_parts(self, span: Span, edit parts: List<Part>) {
   }
 
   parts.push(:text(Span { start, end: span.end }))
+}
+
+// A reader doesn't see the page of `[[page|words]]`, so dashes there mustn't be taken for a line.
+fn Markup.hidden_page(self, link: Element) -> Span? {
+  start = link.inside.start
+  end = start
+    + try @source.part(link.inside).bytes.find_where(c => c is '|' | '\n' | '[' | '{' | '<')
+  if @source.text[end] == '|' { Span { start, end } } else { none }
 }
 
 pub fn Markup.text_of(self, parts: [Part]) -> Text {

@@ -16,7 +16,7 @@ test "pictures, tags and templates are dropped" {
 
 test "the text in tags, links and nowrap stays" {
   expect shown(each(`<b>a</b>`, `<pre>a</pre>`, `{{nowrap|a}}`, `{{ NoWrap |x=y|1=a{{b}}}}`)) == "a"
-  expect shown(`[[Pan|{{nowrap|a}}]] [[:File:b]] [[File]]`) == "[[Pan|a]] [[:File:b]] [[File]]"
+  expect shown(`[[Pan|{{nowrap|a}}]] [[:File:b]] [[File]]`) == "[[|a]] [[:File:b]] [[File]]"
 }
 
 test "breaks and fixed spaces are spaces" {

@@ -9,7 +9,7 @@ pub fn one_of(edit rng: Rng, choices: [Text]) -> Text { choices[rng.below(choice
 // A name is put in place of the #.
 const dressings: List<Text> = [
   `#`,
-  `''[[Genus (#)|#]]''`,
+  `''[[Genus -- #|#]]''`,
   `{{extinct}}#`,
   `<span style="color:red">#</span>`,
   `{{nowrap|#}}&nbsp;[[File:a--b.png|50px|alt=A [[b|c]]]]`,
