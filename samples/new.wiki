@@ -1,0 +1,9 @@
+== Cats ==
+{{clade|Lion|Tiger|Lynx}}
+== Apes ==
+<pre>
+--+--Pongo
+  |--Gorilla
+  `--+--Pan
+     `--Homo
+</pre>
