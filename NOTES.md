@@ -1,17 +1,14 @@
 # Notes
 
 ## Open questions about the spec
-- **Which blocks have "no drawn tree"?** Here a block is prose unless at least two lines leave joints
-  or corners in it, and some line leads to a name. So `a -- b`, a list with dashes and a ruled table are
-  prose, though without `--wiki` the first is a tree of one species and the others are refused.
-- **Is a branch empty if it has only dropped markup?** Here it isn't: `|1={{color|red|Homo}}` is refused
-  as a tip with no name, since skipping it would lose a species in silence. Spaces, comments and
-  `<ref>`s alone are empty.
-- **Do comments and `<ref>`s keep their columns in a drawing?** Here they do, like other markup and the
-  `<pre>` tag. So one can push a line onto another fork, against rule 12. Two drawings that differ only in
-  markup, but trace as different trees, therefore get no verdict.
-- **Does "character for character" count comments and `<ref>`s?** Here it does, so editing a citation in
-  an unreadable tree gives exit code 2. Line endings and invisible characters don't count.
+- **Does `--same A=B` apply to two trees that both still say A, or both say B?** Here it doesn't, since rule 9
+  needs that name compared. It applies to each pair whose old tree has A and whose new tree has B, one of
+  them at a tip. In any other pair, names match as they do without it.
+- **What if it applies, but the old tree has a B too, or the new tree an A?** Here that's another species, so
+  names can be swapped or handed on. Unless it has a `--same` of its own, it's listed as in only one drawing.
+  Rule 9 is taken as met, since the name is compared where `--same` says.
+- **Is a small tree that's skipped still "readable"?** Here it isn't. So a `--same` name that's only on such
+  a tree gives exit code 2, and so does an article with no other tree.
 
 ## Rules that must always hold
 1. Swapping the branches at a fork never counts as a change.
@@ -34,6 +31,10 @@ With `--wiki`, those hold for each pair of trees, and so do these:
     there's no verdict.
 11. A tree gives the same report whether it is a template or a drawing.
 12. Editing only prose, comments or citations, or reordering whole trees, never gives Changed or Rerooted.
+
+With `--same`, in either mode:
+
+13. A renamed species compares just as if it had kept its name.
 
 ## Other rules
 - Rerooted is a verdict of its own, with exit code 0, and `--rooted` is an option. The groups that a
@@ -68,7 +69,23 @@ With `--wiki`, those hold for each pair of trees, and so do these:
   emoji that's made of several characters counts as their sum. Invisible characters are dropped.
 - A lone CR, a vertical tab, NEL and Unicode's line and paragraph separators each end a row.
 
+### With `--same`
+- All the renames apply at once, so `A=B` and `B=C` don't make A into C.
+- A renamed species is sorted by its new name, which also decides which of several equally moved species is named.
+- Two names that match, as in `Pan=pan`, aren't different, and text with no letter or digit is no name.
+- A rename between two inner names is allowed, but isn't compared or listed.
+- Its names are read like a plain drawing's, even with `--wiki`. So leave out templates and `&nbsp;`.
+
 ### With `--wiki`
+- A block is prose unless at least two lines leave joints or corners in it, and some line leads to a name.
+  So `a -- b`, a list with dashes and a ruled table are prose.
+- A branch with only spaces, comments and `<ref>`s is empty. One with only dropped markup, such as
+  `|1={{color|red|Homo}}`, is refused as a tip with no name.
+- Comments and `<ref>`s keep their columns in a drawing, like other markup and the `<pre>` tag. Two drawings
+  that differ only in markup, but trace as different trees, get no verdict.
+- "Character for character" counts comments and `<ref>`s, but not line endings or invisible characters.
+- A tree with fewer than three tips that both articles have, character for character, is skipped like an
+  unreadable one. Renaming one of its tips is an edit, even with `--same`.
 - A row with nothing but comments, `<ref>`s and spaces is no row, so it doesn't cut a drawing in two.
   Markup that runs over several lines is all in the row where it begins.
 - A comment hides a `</ref>`. A `<ref>` within another needs its own `</ref>`.
@@ -83,4 +100,6 @@ With `--wiki`, those hold for each pair of trees, and so do these:
   branch. So is a drawing within a `{{clade}}`.
 - In a drawing, markup neither ends a name nor breaks a line, and `<br>` and `&nbsp;` add nothing to a gap.
   The page of `[[page|words]]` is markup too.
-- Inner names play no part in pairing.
+- Inner names play no part in pairing. A renamed tip counts as the same tip.
+- When trees with the same tips and groups are paired, old trees with fewer OLDNAMEs at their tips choose
+  first. Otherwise a renamed tree could take the partner of an unedited one, against rule 12.
