@@ -1,5 +1,6 @@
 // Finds and reads the trees in an article's source.
 import ./blocks { Block }
+import ./comparison { min_shared_species }
 import ./markup { Element, Markup }
 import ./source { Source, Span }
 import ./templates
@@ -11,7 +12,7 @@ pub data Refusal { place: Place, message: Text }
 pub type Reading = readable(Drawing) | unreadable(Refusal)
 
 pub data Figure {
-  line: Int,      // Where its template or block opens.
+  place: Place,   // Where its template or block opens.
   written: Text,  // Its source, with any comments and citations.
   shown: Text,    // Its source without markup, which leaves nothing of a template.
   reading: Reading,
@@ -42,7 +43,7 @@ pub fn figures(article: Str) -> List<Figure> {
 
 fn figure_at(markup: Markup, span: Span, take reading: Reading) -> Figure {
   Figure {
-    line: markup.source.place(span.start).line,
+    place: markup.source.place(span.start),
     written: markup.source.as_written(span),
     shown: markup.text_of(markup.parts(span)),
     reading,
@@ -68,6 +69,30 @@ fn template_reading(markup: Markup, template: Element) -> Reading {
   :readable(drawing)
 }
 
+// The source of each tree that both articles have, and that has too few tips for any verdict.
+pub fn small_in_both(older: [Figure], newer: [Figure]) -> Set<Text> {
+  small_trees(older).intersection(small_trees(newer))
+}
+
+fn small_trees(own: [Figure]) -> Set<Text> {
+  var found = Set<Text>()
+  for figure in own {
+    :readable(drawing) = figure.reading else continue
+    if drawing.spellings.size < min_shared_species { found.add(figure.written) }
+  }
+
+  found
+}
+
+// Makes those trees unreadable, so that they're skipped like any other.
+pub fn refuse_small(edit own: List<Figure>, small: Set<Text>) {
+  for edit figure in own {
+    if not small.has(figure.written) { continue }
+    message = "this tree has fewer than {min_shared_species} tips"
+    figure.reading = :unreadable(Refusal { place: figure.place, message })
+  }
+}
+
 // The lines of an old and a new drawing that differ only in markup, but trace as different trees.
 // Markup keeps its columns, so a new citation can push a line onto another fork.
 pub fn moved_by_markup(older: [Figure], newer: [Figure]) -> (Int, Int)? {
@@ -75,13 +100,13 @@ pub fn moved_by_markup(older: [Figure], newer: [Figure]) -> (Int, Int)? {
   for figure in older {
     :readable(drawing) = figure.reading else continue
     if figure.shown.is_empty() { continue }
-    readings.get_or_insert(figure.shown, Map())[drawing.tree] = figure.line
+    readings.get_or_insert(figure.shown, Map())[drawing.tree] = figure.place.line
   }
 
   for figure in newer {
     :readable(drawing) = figure.reading else continue
     for traced, line in readings.get(figure.shown) else continue {
-      if traced != drawing.tree { return (line, figure.line) }
+      if traced != drawing.tree { return (line, figure.place.line) }
     }
   }
 

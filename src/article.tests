@@ -4,8 +4,8 @@ import ./samples
 // Each tree's line, and then the tree or the place of its trouble.
 fn listed(article: Str) -> List<Text> {
   figures(article).map(figure => match figure.reading {
-    :readable(drawing) => "{figure.line} {samples.written(drawing.tree)}"
-    :unreadable(refusal) => "{figure.line} at {refusal.place.line}:{refusal.place.column}"
+    :readable(drawing) => "{figure.place.line} {samples.written(drawing.tree)}"
+    :unreadable(refusal) => "{figure.place.line} at {refusal.place.line}:{refusal.place.column}"
   })
 }
 
@@ -56,6 +56,6 @@ test "any text is read without a panic, and its trees are in order" (seed: Int) 
   choices = scraps.split(',').list()
   for _ in 0..20 {
     article = List.filled_by(rng.below(60), _ => choices[rng.below(choices.size)]).join("")
-    expect figures(article).map(figure => figure.line).is_sorted()
+    expect figures(article).map(figure => figure.place.line).is_sorted()
   }
 }

@@ -184,12 +184,12 @@ fn readable_trees(file: cli.File, own: [Figure], other: [Figure]) -> List<Readab
     match figure.reading {
       :readable(drawing) => {
         warn_of_strays(file, drawing)
-        trees.push(Readable { line: figure.line, drawing })
+        trees.push(Readable { line: figure.place.line, drawing })
       }
       :unreadable(refusal) => {
         message = located(file, refusal.place, refusal.message)
         if not excused.has(figure.written) { fail Trouble { message } }
-        warn_of_skip(message, figure.line)
+        warn_of_skip(message, figure.place.line)
       }
     }
   }
@@ -216,8 +216,11 @@ fn run_wiki(options: Options) -> Verdict {
       and judge never failed _
   }
 
-  old_figures = load_article(options.before)
-  new_figures = load_article(options.after)
+  var old_figures = load_article(options.before), new_figures = load_article(options.after)
+  small = article.small_in_both(old_figures, new_figures)
+  article.refuse_small(edit old_figures, small)
+  article.refuse_small(edit new_figures, small)
+
   older = readable_trees(options.before, old_figures, new_figures)
   newer = readable_trees(options.after, new_figures, old_figures)
   if older.is_empty() or newer.is_empty() {

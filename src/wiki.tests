@@ -282,6 +282,57 @@ test "what can't be compared exits with 2, and has no report" with scenarios {
   })
 }
 
+test "a tree with fewer than three tips that both articles have is skipped" with scenarios {
+  before = """
+    \{\{clade|Lion|Tiger}}
+    \{\{clade|\{\{clade|Homo|Pan}}|Gorilla|Pongo}}
+    """
+  after = """
+    \{\{clade|\{\{clade|Homo|Pan}}|Gorilla|Pongo}}
+    Cats:
+    \{\{clade|Lion|Tiger}}
+    \{\{clade|Ovis|Capra}}
+    """
+  stdout = """
+    == Old line 2, new line 1 ==
+    Unchanged: both drawings claim the same groups.
+    Compared on 4 shared species.
+
+    What both drawings agree on:
+    ──┬──┬── Homo
+      │  └── Pan
+      ├── Gorilla
+      └── Pongo
+
+    == New line 4 only ==
+
+    """
+  reason = "this tree has fewer than 3 tips; skipped the tree at line"
+  stderr = """
+    cladediff: old:1:1: {reason} 1, which is the same in both articles
+    cladediff: new:3:1: {reason} 3, which is the same in both articles
+
+    """
+  with_tool(() => {
+    expect run_on(before, after) == CommandResult { stdout, stderr }
+  })
+}
+
+test "a small tree is skipped in any form, but only if it's unedited" with scenarios {
+  small = each(`{{clade|x}}`, `{{clade|label1=z|x|y}}`, "<pre>\n-+-x\n `-y\nFigure 1\n</pre>")
+  with_tool(() => {
+    skipped = run_on("{plain}\n{small}", "{small}\n{plain}")
+    expect skipped.exit_code == 0 and skipped.stdout.count("== ") == 1
+    expect skipped.stderr.lines().map(line => line.contains("skipped the tree")) == [true, true]
+
+    edited = run_on(plain + small, plain + small.replace("x", "x<ref/>"))
+    expect edited.exit_code == 2 and edited.stderr.ends_with("it takes 3 to compare them\n")
+
+    alone = run_on(small, small)
+    expect alone.exit_code == 2 and alone.stderr.ends_with("the article has no readable tree\n")
+  })
+}
+
 test "--rooted applies to each pair, and any one change decides the exit code" with scenarios {
   ladder = `{{clade|{{clade|{{clade|w|x}}|y}}|z}}`
   balanced = `{{clade|{{clade|w|x}}|{{clade|y|z}}}}`
@@ -516,7 +567,7 @@ fn numbers_after(text: Str, phrase: Str) -> List<Int> {
 
 test "each tree is in one pair, or a leftover, or warned about" (seed: Int) with scenarios {
   var rng = random.new(seed)
-  unreadable: List<Text> = [`{{cladeR|a|b}}`, "<pre>\n-+-a\n `--\n</pre>"]
+  unreadable: List<Text> = [`{{cladeR|a|b}}`, "<pre>\n-+-a\n `--\n</pre>", `{{clade|s0|s1}}`]
   articles = List.filled_by(2, _ => {
     var trees = unreadable + List.filled_by(1 + rng.below(4), _ => {
       size = 3 + rng.below(3)
