@@ -2,7 +2,7 @@
 import unicode
 import ./grid { Grid, Piece, is_source }
 import ./names
-import ./tree { Species, Tree, has_no_repeats, tips_of }
+import ./tree { Species, Tree, has_no_repeats, key_of, tips_of }
 
 // Both count from 1.
 pub data Place { line: Int, column: Int }
@@ -26,6 +26,29 @@ pub type Drawing {
 // Whether the name is anywhere on the tree.
 pub spec fn Drawing.shows(self, species: Species) -> Bool {
   tips_of(@tree).has(species) or any name in @inner_names { name.species == species }
+}
+
+// The spelling of each name that's anywhere on the tree. A tip's comes before an inner name's.
+pub fn Drawing.names(self) -> Map<Species, Text> {
+  var all = copy @spellings
+  for name in @inner_names {
+    if not all.has(name.species) { all[name.species] = name.spelling }
+  }
+
+  all
+}
+
+// The drawing with other keys for some of its species, which keep their spellings.
+pub fn Drawing.renamed(self, keys: Map<Species, Species>) -> Drawing {
+  var spellings = Map<Species, Text>()
+  for tip in @tree.tips() {
+    key = key_of(tip, keys)
+    if spellings.has(key) { panic("no two species are given the same key") }
+    spellings[key] = @spellings[tip]
+  }
+
+  inner_names = @inner_names.map(name => InnerName { ..name, species: key_of(name.species, keys) })
+  Drawing { tree: @tree.renamed(keys), spellings, inner_names, stray_text: @stray_text }
 }
 
 // For a drawing that's part of a longer text.

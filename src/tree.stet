@@ -130,6 +130,18 @@ pub fn Tree.with_sisters(self, sisters: Map<Species, Species>) -> Tree {
   }
 }
 
+// A species that `keys` leaves out keeps its own.
+pub fn key_of(species: Species, keys: Map<Species, Species>) -> Species {
+  keys.get(species) else species
+}
+
+pub fn Tree.renamed(self, keys: Map<Species, Species>) -> Tree {
+  match self {
+    :tip(species) => :tip(key_of(species, keys))
+    :fork(branches) => :fork(branches.map(branch => branch.renamed(keys)))
+  }
+}
+
 // The tree with only the species in `kept`, or none if it has none of them. A fork that's left with
 // one branch becomes that branch.
 pub fn Tree.trimmed(self, kept: Set<Species>) -> Tree? {
