@@ -1,4 +1,4 @@
-// cladediff [--rooted] [--wiki] OLD NEW
+// cladediff [--rooted] [--wiki] [--same OLDNAME=NEWNAME]... OLD NEW
 import cli
 import io
 import system
@@ -7,6 +7,7 @@ import ./comparison { Verdict }
 import ./inner_names
 import ./moves
 import ./pairing
+import ./renames { Renames }
 import ./report
 import ./tracing { Drawing, Place }
 import ./tree { Species, Tree, has_no_repeats, tips_of }
@@ -20,13 +21,16 @@ claim before comparison.compare(before, after, _) {
 // Compares two evolutionary trees that are drawn sideways in text. Exits with 0 if the branches
 // were only flipped, reordered or rerooted, 1 if the relationships changed, and 2 if it can't tell.
 data Options {
-  before: cli.File,  // the drawing before the edit
-  after: cli.File,   // the drawing after the edit
-  rooted: Bool,      // count a new root as a change
-  wiki: Bool,        // OLD and NEW are an article's source: compare all its trees
+  before: cli.File,         // the drawing before the edit
+  after: cli.File,          // the drawing after the edit
+  rooted: Bool,             // count a new root as a change
+  wiki: Bool,               // OLD and NEW are an article's source: compare all its trees
+  same: List<cli.AnyText>,  // OLD's OLDNAME is NEW's NEWNAME (may be repeated)
 }
 
-Options is cli.Cli { before as "OLD", after as "NEW" }
+Options is cli.Cli {
+  before as "OLD", after as "NEW", same as "--same OLDNAME=NEWNAME"
+}
 
 type Trouble { message: Text }
 
@@ -70,6 +74,16 @@ fn warn_of_strays(file: cli.File, drawing: Drawing) {
 
 fn warn(message: Str) { Log.line("cladediff: {system.unquoted_line(message)}") }
 
+fn rename_trouble(refused: renames.Refused) -> Trouble {
+  Trouble { message: "--same \"{refused.value}\": {refused.problem.message}" }
+}
+
+fn names_on(drawing: Drawing) -> Set<Species> { Set.of(drawing.names().keys()) }
+
+fn read_renames(options: Options) -> Renames {
+  Renames(options.same.map(value => value.text())) catch e { fail rename_trouble(e) }
+}
+
 fn tree_to_compare(file: cli.File, own: Drawing, other: Drawing) -> Tree {
   inner_names.as_tips(own, other) catch e {
     reason = match e.reason {
@@ -85,7 +99,15 @@ fn tree_to_compare(file: cli.File, own: Drawing, other: Drawing) -> Tree {
 data Judgment { verdict: Verdict, report: Text }
 
 // `subject` is what a message calls the two drawings.
-fn judge(options: Options, before: Drawing, after: Drawing, subject: Str) -> Judgment {
+fn judge(
+  options: Options,
+  same: Renames,
+  drawn: Drawing,
+  after: Drawing,
+  subject: Str,
+) -> Judgment {
+  applied = same.between(drawn, after)
+  before = drawn.renamed(renames.new_keys(applied))
   tree_before = tree_to_compare(options.before, before, after)
   tree_after = tree_to_compare(options.after, after, before)
   root: comparison.Root = if options.rooted { :fixed } else { :movable }
@@ -99,7 +121,9 @@ fn judge(options: Options, before: Drawing, after: Drawing, subject: Str) -> Jud
   var spellings = copy before.spellings
   for species, name in after.spellings { spellings[species] = name }
   for name in inner_names.shared(after, before) { spellings[name.species] = name.spelling }
-  text = report.write(found, moves.likely_moves(found), spellings)
+  old_names = drawn.names()
+  renamed = applied.map((old_name, species) => report.Renamed { species, was: old_names[old_name] })
+  text = report.write(found, renamed, moves.likely_moves(found), spellings)
   Judgment { verdict: found.verdict(), report: text }
 }
 
@@ -145,15 +169,21 @@ fn run(options: Options) -> Verdict {
     }
   }
 
+  same = read_renames(options)
   before = load(options.before)
   after = load(options.after)
-  judgment = judge(options, before, after, "the drawings")
+  same.refuse_missing(names_on(before), names_on(after)) catch e { fail rename_trouble(e) }
+  judgment = judge(options, same, before, after, "the drawings")
   print(judgment.report)
   judgment.verdict
 }
 
 // A tree of an article, and the line where it opens.
 data Readable { line: Int, drawing: Drawing }
+
+fn names_in(trees: [Readable]) -> Set<Species> {
+  Set.of(trees.flat_map(one => one.drawing.names().keys()))
+}
 
 fn load_article(file: cli.File) -> List<Figure> {
   text = read_text(file)
@@ -216,6 +246,7 @@ fn run_wiki(options: Options) -> Verdict {
       and judge never failed _
   }
 
+  same = read_renames(options)
   var old_figures = load_article(options.before), new_figures = load_article(options.after)
   small = article.small_in_both(old_figures, new_figures)
   article.refuse_small(edit old_figures, small)
@@ -228,6 +259,7 @@ fn run_wiki(options: Options) -> Verdict {
     fail Trouble { message: "{file}: the article has no readable tree" }
   }
 
+  same.refuse_missing(names_in(older), names_in(newer)) catch e { fail rename_trouble(e) }
   if article.moved_by_markup(old_figures, new_figures) is some((old_line, new_line)) {
     likeness = "only markup tells this drawing from the one at {options.before}:{old_line}"
     fail Trouble {
@@ -240,7 +272,7 @@ fn run_wiki(options: Options) -> Verdict {
   for pair in paired.pairs {
     (before, after) = (older[pair.before], newer[pair.after])
     subject = "the trees at {options.before}:{before.line} and {options.after}:{after.line}"
-    judgment = judge(options, before.drawing, after.drawing, subject)
+    judgment = judge(options, same, before.drawing, after.drawing, subject)
     sections.push("== Old line {before.line}, new line {after.line} ==\n{judgment.report}")
     if judgment.verdict == :changed { has_changed = true }
   }

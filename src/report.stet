@@ -10,12 +10,21 @@ table headline(verdict: Verdict) -> Str {
   :changed  => "Changed: the drawings claim different relationships."
 }
 
+// A shared species, and how the old drawing spells it.
+pub data Renamed { species: Species, was: Text }
+
 type Report { spellings: read Map<Species, Text>, text: Text = "" }
 
-pub fn write(found: Comparison, moved: [Move], spellings: Map<Species, Text>) -> Text {
+pub fn write(
+  found: Comparison,
+  renamed: [Renamed],
+  moved: [Move],
+  spellings: Map<Species, Text>,
+) -> Text {
   var report = Report { spellings }
   report.text.add("{headline(found.verdict())}\n")
   report.text.add("Compared on {found.shared.size.with_commas()} shared species.\n")
+  report.add_renamed(renamed)
   report.add_species("Species only in the old drawing", found.lost.species)
   report.add_species("Species only in the new drawing", found.gained.species)
   report.add_moves(moved)
@@ -25,6 +34,11 @@ pub fn write(found: Comparison, moved: [Move], spellings: Map<Species, Text>) ->
   report.add_groups("Groups gained only by moving the root", "+", found.gained.root_groups)
   report.text.add("\nWhat both drawings agree on:\n")
   report.text + picture.draw(found.agreement, spellings)
+}
+
+fn Report.add_renamed(edit self, renamed: [Renamed]) {
+  in_order = renamed.sorted_by(one => one.species[..])
+  @add_section("Renamed species", in_order.map(one => "{quoted(one.was)} -> {@name(one.species)}"))
 }
 
 fn Report.add_species(edit self, title: Str, listed: [Species]) {
@@ -59,8 +73,9 @@ fn Report.names(self, listed: [Species]) -> Text {
   listed.map(species => @name(species)).join(", ")
 }
 
+fn Report.name(self, species: Species) -> Text { quoted(@spellings[species]) }
+
 // A name with a comma is quoted, or it would read as two.
-fn Report.name(self, species: Species) -> Text {
-  name = @spellings[species]
+fn quoted(name: Str) -> Text {
   if name.contains(",") { "\"{name}\"" } else { name }
 }

@@ -1,0 +1,227 @@
+// These tests run the real main with --same, on a simulated machine.
+import server/scenarios { CommandResult, run_command, write_file }
+import ./main as tool
+import ./samples { drawn, parse }
+
+fn with_tool(scene: fn()) { scenarios.run(tool.main, autostart: false, scene) }
+
+fn run_on(before: Str, after: Str, options: Str = "") -> CommandResult {
+  write_file("old", before)
+  write_file("new", after)
+  run_command("{options} old new")
+}
+
+fn picture_of(notation: Str) -> Text { drawn(parse(notation)) }
+
+fn refusal(value: Str, reason: Str) -> CommandResult {
+  CommandResult { exit_code: 2, stderr: "cladediff: --same \"{value}\": {reason}\n" }
+}
+
+const apes = """
+  --+-- Macaca
+    `--+-- Hylobates
+       `--+-- Pongo
+          `--+-- Gorilla
+             `--+-- Pan
+                `-- Homo
+  """
+
+const moved_apes = """
+  --+--+-- Macaca
+    |  `-- Chimpanzees
+    `--+-- Hylobates
+       `--+-- Pongo
+          `--+-- Gorilla
+             `-- Homo
+  """
+
+test "a species that's renamed and moved is a change" with scenarios {
+  stdout = """
+    Changed: the drawings claim different relationships.
+    Compared on 6 shared species.
+
+    Renamed species (1):
+      Pan -> Chimpanzees
+
+    Likely moved species (1):
+      Chimpanzees
+
+    Lost groups (3):
+      - Chimpanzees, Homo
+      - Chimpanzees, Gorilla, Homo
+      - Chimpanzees, Gorilla, Homo, Pongo
+
+    Gained groups (4):
+      + Chimpanzees, Macaca
+      + Gorilla, Homo
+      + Gorilla, Homo, Pongo
+      + Gorilla, Homo, Hylobates, Pongo
+
+    Groups lost only by moving the root (1):
+      - Chimpanzees, Gorilla, Homo, Hylobates, Pongo
+
+    What both drawings agree on:
+    ──┬── Macaca
+      ├── Hylobates
+      ├── Pongo
+      ├── Gorilla
+      ├── Chimpanzees
+      └── Homo
+
+    """
+  with_tool(() => {
+    expect run_on(apes, moved_apes, "--same Pan=Chimpanzees")
+      == CommandResult { exit_code: 1, stdout }
+  })
+}
+
+test "renames are sorted by the new name, and spelled as they're drawn" with scenarios {
+  before = """
+    --+-- Pongo
+      `--+-- Gorilla
+         `--+-- Homo
+            `-- ''Pan''[3]
+    """
+  after = """
+    --+--+--+-- Chimpanzees
+      |  |  `-- Man
+      |  `-- Gorilla
+      `-- Orangutans, living
+    """
+  stdout = """
+    Unchanged: both drawings claim the same groups.
+    Compared on 4 shared species.
+
+    Renamed species (3):
+      Pan -> Chimpanzees
+      Homo -> Man
+      Pongo -> "Orangutans, living"
+
+    What both drawings agree on:
+    ──┬── Orangutans, living
+      └──┬── Gorilla
+         └──┬── Man
+            └── Chimpanzees
+
+    """
+  same = "--same pongo=orangutans,_living --same '[[Homo]] = MAN' --same Pan=Chimpanzees"
+  with_tool(() => {
+    expect run_on(before, after, "--rooted {same}") == CommandResult { stdout }
+    expect run_on(after, before, "--same 'orangutans, living=pongo' --same man=homo").stdout
+      .contains("(2):\n  Man -> Homo\n  \"Orangutans, living\" -> Pongo\n")
+  })
+}
+
+test "either name may be an inner name" with scenarios {
+  before = """
+    --+-- Frog
+      `--+-- Mouse
+         `--+-- Lizard
+            `--+-- Crocodile
+               `-- Birds
+    """
+  after = """
+    --+-- Frog
+      `--+-- Mouse
+         `--+-- Lizard
+            `--+-- Crocodile
+               `--Aves--+-- Ostrich
+                        `-- Pigeon
+    """
+  stdout = """
+    Unchanged: both drawings claim the same groups.
+    Compared on 5 shared species.
+
+    Renamed species (1):
+      Birds -> Aves
+
+    Species only in the new drawing (2):
+      Ostrich
+      Pigeon
+
+    What both drawings agree on:
+    ──┬── Frog
+      └──┬── Mouse
+         └──┬── Lizard
+            └──┬── Crocodile
+               └── Aves
+
+    """
+  back = stdout.replace("Birds -> Aves", "Aves -> Birds").replace("─ Aves", "─ Birds")
+  with_tool(() => {
+    expect run_on(before, after, "--same Birds=Aves") == CommandResult { stdout }
+    expect run_on(after, before, "--same Aves=Birds")
+      == CommandResult { stdout: back.replace("new drawing", "old drawing") }
+  })
+}
+
+test "a rename between two inner names isn't compared" with scenarios {
+  (before, after) = (picture_of("(a,b,c,Aves -- x)"), picture_of("(a,b,c,Birds -- y)"))
+  with_tool(() => {
+    expect run_on(before, after, "--same Aves=Birds") == run_on(before, after)
+  })
+}
+
+test "another species with either name is only in its own drawing" with scenarios {
+  before = picture_of("((Pan,Homo),Gorilla,(CHIMPS,Chimps b,Pongo))")
+  after = picture_of("((Chimps,Homo),Gorilla,(pan,Pongo))")
+  stdout = """
+    Unchanged: both drawings claim the same groups.
+    Compared on 4 shared species.
+
+    Renamed species (1):
+      Pan -> Chimps
+
+    Species only in the old drawing (2):
+      CHIMPS
+      Chimps b
+
+    Species only in the new drawing (1):
+      pan
+
+    What both drawings agree on:
+    ──┬──┬── Chimps
+      │  └── Homo
+      ├── Gorilla
+      └── Pongo
+
+    """
+  with_tool(() => {
+    expect run_on(before, after, "--same Pan=Chimps") == CommandResult { stdout }
+  })
+}
+
+test "a wrong --same exits with 2, and is quoted" with scenarios {
+  with_tool(() => {
+    for value in ["Pan:Chimpanzees", "Pan=pan", "", "-x"] {
+      expect run_on(apes, moved_apes, "--same '{value}'")
+        == refusal(value, "expected two different names with one = between them")
+    }
+
+    first = "--same Pan=Chimpanzees"
+    expect run_on(apes, moved_apes, "{first} --same pan=Homo")
+      == refusal("pan=Homo", "an earlier --same has this old name")
+    expect run_on(
+      apes.replace("Hylobates", "Bonobo"),
+      moved_apes,
+      "{first} --same Bonobo=chimpanzees",
+    ) == refusal("Bonobo=chimpanzees", "an earlier --same has this new name")
+    expect run_on(apes, moved_apes, "--same Pan=Chimps")
+      == refusal("Pan=Chimps", "the new name is on no readable tree of the new file")
+    expect run_on(apes, moved_apes, "--same Chimpanzees=Pan")
+      == refusal("Chimpanzees=Pan", "the old name is on no readable tree of the old file")
+  })
+}
+
+test "a name in a caption, in prose or on a skipped tree is on no readable tree" with scenarios {
+  article =
+    `Prose {{clade|a|b|c}} {{clade|Small|b}} {{cladeR|Odd|b|c}}` + "\n -+-x\n  `-y\n Caption"
+  name = each("Prose", "Small", "Odd", "Caption")
+  with_tool(() => {
+    outcome = run_on(article, article + "s", "--wiki --same {name}=a")
+    expect outcome.exit_code == 2 and outcome.stdout == ""
+    expect outcome.stderr.ends_with(
+      "\"{name}=a\": the old name is on no readable tree of the old file\n"
+    )
+  })
+}
