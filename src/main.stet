@@ -267,7 +267,11 @@ fn run_wiki(options: Options) -> Verdict {
     }
   }
 
-  paired = pairing.pair_up(older.map(one => one.drawing.tree), newer.map(one => one.drawing.tree))
+  paired = pairing.pair_up(
+    older.map(one => one.drawing.tree),
+    newer.map(one => one.drawing.tree),
+    same.new_names,
+  )
   var sections = List<Text>(), has_changed = false
   for pair in paired.pairs {
     (before, after) = (older[pair.before], newer[pair.after])

@@ -1,4 +1,5 @@
 // Decides which tree of the new article is a version of which tree of the old one.
+import ./renames
 import ./tree { Group, Species, Tree }
 
 // Positions in the old and the new article's trees.
@@ -23,7 +24,8 @@ spec fn Pairing.new_count(self, at: Int) -> Int {
   @pairs.count(pair => pair.after == at) + @new_only.count_of(at)
 }
 
-pub fn pair_up(older: [Tree], newer: [Tree]) -> Pairing {
+// An old tip counts as its name in `new_names`, against each new tree that has that tip.
+pub fn pair_up(older: [Tree], newer: [Tree], new_names: Map<Species, Species>) -> Pairing {
   // Each tree is listed exactly once, and nothing else is.
   claim every at: Int { result.old_count(at) == Int(0 <= at < older.size) }
   claim every at: Int { result.new_count(at) == Int(0 <= at < newer.size) }
@@ -37,8 +39,8 @@ pub fn pair_up(older: [Tree], newer: [Tree]) -> Pairing {
     new_only: List.filled_by(newer.size, at => at),
   }
 
-  pairing.accept(twins(older, newer))
-  pairing.accept(overlaps(older, newer, pairing))
+  pairing.accept(twins(older, newer, new_names))
+  pairing.accept(overlaps(older, newer, new_names, pairing))
 
   // The rest have no tips in common, so they all tie.
   while not pairing.old_only.is_empty() and not pairing.new_only.is_empty() {
@@ -91,20 +93,47 @@ fn Pairing.accept(edit self, offers: [Pair]) {
   @new_only.retain(at => free_new.has(at))
 }
 
-// The first old tree with each outline goes with the first new one, and so on.
-fn twins(older: [Tree], newer: [Tree]) -> List<Pair> {
+// Each old tree goes with the first free new one that has its tips and groups.
+fn twins(older: [Tree], newer: [Tree], new_names: Map<Species, Species>) -> List<Pair> {
+  // Which renames apply depends on the pair, so trees are looked up with those names left blank.
+  blanks = Map.of(new_names.keys() + new_names.values(), name => (name, Species("")))
   var waiting = Map<Outline, List<Int>>(), pairs = List<Pair>()
-  for after, whole in reverse newer { waiting.get_or_insert(outline(whole), []).push(after) }
-  for before, whole in older {
-    edit alike = waiting.get(outline(whole)) else continue
-    if alike.pop() is some(after) { pairs.push(Pair { before, after }) }
+  for after, whole in reverse newer {
+    waiting.get_or_insert(outline(whole.renamed(blanks)), []).push(after)
+  }
+
+  // A tree with an old name can also take its renamed form, so it waits for those that can't.
+  old_name_counts = older.map(whole => whole.tips().count(tip => new_names.has(tip)))
+  for before in List.filled_by(older.size, at => at).sorted_by(at => old_name_counts[at]) {
+    whole = older[before]
+    edit alike = waiting.get(outline(whole.renamed(blanks))) else continue
+    at = alike.find_last_where(
+      after => blanks.is_empty() or are_twins(whole, newer[after], new_names)
+    ) else continue
+    pairs.push(Pair { before, after: alike.remove(at) })
   }
 
   pairs
 }
 
+fn are_twins(before: Tree, after: Tree, new_names: Map<Species, Species>) -> Bool {
+  new_tips = Set.of(after.tips())
+  var applied = Map<Species, Species>()
+  for tip in before.tips() {
+    if new_names.get(tip) is some(name) and new_tips.has(name) { applied[tip] = name }
+  }
+
+  renamed = before.renamed(renames.new_keys(applied))
+  renamed.tips().all(tip => new_tips.has(tip)) and outline(renamed) == outline(after)
+}
+
 // Every two free trees with a tip in common, from the most tips to the fewest.
-fn overlaps(older: [Tree], newer: [Tree], pairing: Pairing) -> List<Pair> {
+fn overlaps(
+  older: [Tree],
+  newer: [Tree],
+  new_names: Map<Species, Species>,
+  pairing: Pairing,
+) -> List<Pair> {
   var holders = Map<Species, List<Int>>(), counted = List<(Int, Pair)>()
   for after in pairing.new_only {
     for tip in newer[after].tips() { holders.get_or_insert(tip, []).push(after) }
@@ -112,8 +141,19 @@ fn overlaps(older: [Tree], newer: [Tree], pairing: Pairing) -> List<Pair> {
 
   for before in pairing.old_only {
     var common = Map<Int, Int>()
-    for tip in older[before].tips() {
-      for after in holders.get(tip) else continue { common.increment(after) }
+    tips = older[before].tips()
+    given_away = Set.of(tips.filter_map(tip => new_names.get(tip)))
+    for tip in tips {
+      var by_new_name = Set<Int>()
+      if new_names.get(tip) is some(name) and holders.get(name) is some(found) {
+        by_new_name.extend(found)
+      }
+
+      for after in by_new_name { common.increment(after) }
+      if given_away.has(tip) { continue }
+      for after in holders.get(tip) else continue {
+        if not by_new_name.has(after) { common.increment(after) }
+      }
     }
 
     for after, count in common { counted.push((count, Pair { before, after })) }

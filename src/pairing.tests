@@ -1,8 +1,9 @@
 import random
 import ./samples { flipped, parse, random_tree }
 
-fn paired(older: Str, newer: Str) -> List<(Int, Int)> {
-  pairing = pair_up(older.words().map(word => parse(word)), newer.words().map(word => parse(word)))
+fn paired(older: Str, newer: Str, same: [Text] = []) -> List<(Int, Int)> {
+  trees = [older, newer].map(article => article.words().map(word => parse(word)))
+  pairing = pair_up(trees[0], trees[1], renames.Renames(same).new_names)
   pairing.pairs.map(pair => (pair.before, pair.after))
 }
 
@@ -17,21 +18,48 @@ test "the most tips in common come first, and then the earliest trees" {
   expect paired("(a,b) (c,d)", "(x,y)") == [(0, 0)]
 }
 
-// The ticket's rule, one pair at a time.
-fn model(older: [Tree], newer: [Tree]) -> Pairing {
+test "a renamed tip counts as the same tip" {
+  expect paired("((a,b),c)", "((y,b),c) (a,(b,c)) ((x,b),c)", ["a=x"]) == [(0, 2)]
+  expect paired("(a,b,c,d)", "(y,b,c) (x,b,c)", ["a=x"]) == [(0, 1)]
+  expect paired("((a,c),b) ((b,c),a)", "((a,c),b) ((b,c),a)", ["a=b", "b=a"]) == [(0, 1), (1, 0)]
+  expect paired("(a,b,c) (a,b,c)", "(x,b,c) (a,b,c)", ["a=x"]) == [(0, 0), (1, 1)]
+}
+
+test "a rename doesn't part trees that were only reordered" {
+  older = "((a,b),c,d) ((a,c),b,d) ((x,b),c,d) ((x,c),b,d)"
+  newer = "((x,c),b,d) ((x,b),c,d) ((a,c),b,d) ((a,b),c,d)"
+  expect paired(older, newer, ["a=x"]) == [(0, 3), (1, 2), (2, 1), (3, 0)]
+}
+
+// The tip of `second` that's the same as this tip of `first`, or "" if there's none.
+fn counterpart(tip: Species, first: Tree, second: Tree, same: Map<Species, Species>) -> Species {
+  if same.get(tip) is some(name) and second.tips().has(name) { return name }
+  is_another = first.tips().any(other => same.get(other) is some(name) and name == tip)
+  if second.tips().has(tip) and not is_another { tip } else { "" }
+}
+
+// The tickets' rule, one pair at a time.
+fn model(older: [Tree], newer: [Tree], new_names: Map<Species, Species>) -> Pairing {
   var pairs = List<Pair>()
   var old_only = List.filled_by(older.size, at => at)
   var new_only = List.filled_by(newer.size, at => at)
   loop {
     free = old_only.flat_map(before => new_only.map(after => Pair { before, after }))
-    same = free.first_where(pair => {
+    alike = free.filter(pair => {
       (first, second) = (older[pair.before], newer[pair.after])
-      Set.of(first.tips()) == Set.of(second.tips())
-        and Set.of(first.groups()) == Set.of(second.groups())
+      lists = ([first.tips()] + first.groups()).map(
+        tips => tips.map(tip => counterpart(tip, first, second, new_names)).sorted()
+      )
+      Set.of(lists) == Set.of([second.tips().sorted()] + second.groups())
+    })
+
+    same = alike.min_by(pair => {
+      (older[pair.before].tips().count(tip => new_names.has(tip)), pair.before, pair.after)
     })
 
     closest = free.min_by(pair => {
-      common = older[pair.before].tips().count(tip => newer[pair.after].tips().has(tip))
+      (first, second) = (older[pair.before], newer[pair.after])
+      common = first.tips().count(tip => counterpart(tip, first, second, new_names) != "")
       (-common, pair.before, pair.after)
     })
 
@@ -55,5 +83,13 @@ test "trees are paired as the model says" (seed: Int) {
     List.filled_by(rng.below(7), _ => flipped(edit rng, stock[rng.below(stock.size)]))
   })
 
-  expect pair_up(articles[0], articles[1]) == model(articles[0], articles[1])
+  expect pair_up(articles[0], articles[1], Map()) == model(articles[0], articles[1], Map())
+
+  // These may swap names or hand them on, and only some of the new trees follow them.
+  var names = List.filled_by(8, at => "s{at}")
+  rng.shuffle(edit names)
+  all = Map.of(List.filled_by(8, at => at), at => ("s{at}", names[at]))
+  same = all.filter((old_name, new_name) => old_name != new_name and rng.below(3) > 0)
+  newer = articles[1].map(whole => if rng.below(2) == 0 { whole } else { whole.renamed(all) })
+  expect pair_up(articles[0], newer, same) == model(articles[0], newer, same)
 }

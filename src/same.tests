@@ -225,3 +225,75 @@ test "a name in a caption, in prose or on a skipped tree is on no readable tree"
     )
   })
 }
+
+test "a rename applies throughout an article, and in pairing" with scenarios {
+  before = """
+    \{\{clade|\{\{clade|Homo|Pan}}|Gorilla|Pongo}}
+    \{\{clade|\{\{clade|Homo|Pan}}|Gorilla|Macaca}}
+    \{\{clade|Lion|Tiger|Lynx}}
+    """
+  after = """
+    \{\{clade|Lynx|Lion|Tiger}}
+    \{\{clade|\{\{clade|Homo|Chimpanzees}}|Gorilla|Macaques}}
+    \{\{clade|\{\{clade|Chimpanzees|Homo}}|Orangutans|Gorilla}}
+    """
+  stdout = """
+    == Old line 1, new line 3 ==
+    Unchanged: both drawings claim the same groups.
+    Compared on 4 shared species.
+
+    Renamed species (2):
+      Pan -> Chimpanzees
+      Pongo -> Orangutans
+
+    What both drawings agree on:
+    ──┬──┬── Homo
+      │  └── Chimpanzees
+      ├── Gorilla
+      └── Orangutans
+
+    == Old line 2, new line 2 ==
+    Unchanged: both drawings claim the same groups.
+    Compared on 3 shared species.
+
+    Renamed species (1):
+      Pan -> Chimpanzees
+
+    Species only in the old drawing (1):
+      Macaca
+
+    Species only in the new drawing (1):
+      Macaques
+
+    What both drawings agree on:
+    ──┬──┬── Homo
+      │  └── Chimpanzees
+      └── Gorilla
+
+    == Old line 3, new line 1 ==
+    Unchanged: both drawings claim the same groups.
+    Compared on 3 shared species.
+
+    What both drawings agree on:
+    ──┬── Lion
+      ├── Tiger
+      └── Lynx
+
+    """
+  with_tool(() => {
+    expect run_on(before, after, "--wiki --same Pan=Chimpanzees --same Pongo=Orangutans")
+      == CommandResult { stdout }
+  })
+}
+
+test "a tree that keeps either name is still compared on it" with scenarios {
+  (before, after) = (`{{clade|Pan|x|y}}`, `{{clade|Chimps|x|y}}`)
+  name = each("Pan", "Chimps")
+  here = "\n" + `{{clade|{{clade|#|a}}|b|c}}`.replace("#", name)
+  there = "\n" + `{{clade|a|{{clade|#|b}}|c}}`.replace("#", name)
+  with_tool(() => {
+    outcome = run_on(before + here, after + there, "--wiki --same Pan=Chimps")
+    expected = run_on(here, there, "--wiki")
+    expect outcome.exit_code == 1 and outcome.stdout.ends_with(expected.stdout)
+  })
+}
