@@ -46,9 +46,9 @@ pub fn Clade.rows(self) -> List<Text> {
 }
 
 // This clade and those beyond it, in the order of their rows.
-fn Clade.all(self) -> List<Clade> { [self] + @branches.flat_map(branch => branch.all()) }
+pub fn Clade.all(self) -> List<Clade> { [self] + @branches.flat_map(branch => branch.all()) }
 
-fn Clade.has_tip(self, name: Str) -> Bool {
+pub fn Clade.has_tip(self, name: Str) -> Bool {
   @all().any(clade => clade.name == name and clade.branches.is_empty())
 }
 

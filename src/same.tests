@@ -1,7 +1,10 @@
 // These tests run the real main with --same, on a simulated machine.
+import random
 import server/scenarios { CommandResult, run_command, write_file }
+import ./clades { Clade, random_clade }
 import ./main as tool
-import ./samples { drawn, parse }
+import ./samples { SpeciesCount, drawn, flipped, parse, random_tree }
+import ./wikitext { as_template, unnamed }
 
 fn with_tool(scene: fn()) { scenarios.run(tool.main, autostart: false, scene) }
 
@@ -295,5 +298,91 @@ test "a tree that keeps either name is still compared on it" with scenarios {
     outcome = run_on(before + here, after + there, "--wiki --same Pan=Chimps")
     expected = run_on(here, there, "--wiki")
     expect outcome.exit_code == 1 and outcome.stdout.ends_with(expected.stdout)
+  })
+}
+
+// Former names for some of these species. Each is one of `spare`, or is another's name now.
+fn former_names(edit rng: random.Rng, species: [Text], spare: [Text]) -> Map<Text, Text> {
+  chosen = species.filter(_ => rng.below(2) == 0)
+  var choices = chosen + spare, former = Map<Text, Text>()
+  rng.shuffle(edit choices)
+  for at, name in chosen {
+    if choices[at] != name { former[name] = choices[at] }
+  }
+
+  former
+}
+
+fn as_options(former: Map<Text, Text>) -> Text {
+  former.map((name, was) => "--same {was}={name}").join(" ")
+}
+
+fn as_it_was(clade: Clade, former: Map<Text, Text>) -> Clade {
+  branches = clade.branches.map(branch => as_it_was(branch, former))
+  Clade { ..clade, name: former.get(clade.name) else clade.name, branches }
+}
+
+fn without_section(printed: Str, title: Str) -> Text {
+  printed.split_text("\n\n").filter(block => not block.starts_with(title)).join("\n\n")
+}
+
+test "renamed tips and inner names compare as if they had kept their names" (
+  seed: Int,
+  size: SpeciesCount,
+  is_rooted: Bool,
+) with scenarios {
+  var rng = random.new(seed)
+  before = random_clade(edit rng, size, "x")
+  after = random_clade(edit rng, size, "y")
+  new_names = Set.of(after.all().map(clade => clade.name))
+  old_names = Set.of(before.all().map(clade => clade.name))
+  shared = old_names.intersection(new_names)
+    .keys()
+    .filter(name => before.has_tip(name) or after.has_tip(name))
+  former = former_names(edit rng, shared, ["a", "z"] + new_names.difference(old_names).keys())
+  rows = former.keys().sorted().map(name => "\n  {former[name]} -> {name}")
+  section = if rows.is_empty() { "" } else { "\n\nRenamed species ({rows.size}):{rows.join("")}" }
+  options = if is_rooted { "--rooted" } else { "" }
+  with_tool(() => {
+    new_page = after.rows().join("\n")
+    kept = run_on(before.rows().join("\n"), new_page, options)
+    old_page = as_it_was(before, former).rows().join("\n")
+    outcome = run_on(old_page, new_page, "{options} {as_options(former)}")
+    expect outcome.exit_code == kept.exit_code
+    expect outcome.stdout == kept.stdout.replace(" shared species.", " shared species.{section}")
+  })
+}
+
+test "an article's trees are paired and compared as if they had kept their names" (seed: Int)
+    with scenarios {
+  var rng = random.new(seed)
+  stock = List.filled_by(4, _ => {
+    size = 3 + rng.below(3)
+    random_tree(edit rng, size)
+  })
+
+  articles = List.filled_by(2, _ => {
+    List.filled_by(1 + rng.below(5), _ => flipped(edit rng, stock[rng.below(stock.size)]))
+  })
+
+  tips = articles.map(trees => Set.of(trees.flat_map(whole => whole.tips())))
+  former = former_names(edit rng, tips[0].intersection(tips[1]).keys(), ["a", "z"])
+  unchanged = Map<Text, Text>()
+  pages = [(articles[0], unchanged), (articles[0], former), (articles[1], unchanged)].map(
+    ((trees, names)) => {
+      // The same seed gives each tree the same lines.
+      var layout = random.new(seed)
+      trees.map(whole => as_template(edit layout, [as_it_was(unnamed(whole), names)])).join("\n")
+    }
+  )
+
+  with_tool(() => {
+    kept = run_on(pages[0], pages[2], "--wiki")
+    outcome = run_on(pages[1], pages[2], "--wiki {as_options(former)}")
+    expect (outcome.exit_code, outcome.stderr) == (kept.exit_code, "")
+
+    // What's only in the old drawing is spelled as it was.
+    expect without_section(without_section(outcome.stdout, "Renamed"), "Species only in the old")
+      == without_section(kept.stdout, "Species only in the old")
   })
 }

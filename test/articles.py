@@ -21,12 +21,12 @@ def balanced(names):
     return clade(balanced(names[:half]), balanced(names[half:])) if half else names[0]
 
 
-def check(title, before, after, exit_code, phrase, count):
+def check(title, before, after, exit_code, phrase, count, options=()):
     for name, text in ("old", before), ("new", after):
         with open(name, "w", encoding="utf-8") as file:
             file.write(text)
     start = time.monotonic()
-    command = [os.environ["PROGRAM"], "--wiki", "old", "new"]
+    command = [os.environ["PROGRAM"], "--wiki", *options, "old", "new"]
     run = subprocess.run(command, capture_output=True, encoding="utf-8", timeout=60)
     print(f"{title}: {time.monotonic() - start:.2f} s")
     assert run.returncode == exit_code, (title, run.returncode, run.stderr[-500:])
@@ -45,6 +45,12 @@ before = [ladder(["a", "b", "c", name]) for name in few]
 after = [ladder(["a", "c", "b", name]) for name in few]
 check("many trees reordered", "\n".join(before), "\n".join(before[::-1]), 0, "Unchanged", SIZE)
 check("many trees changed", "\n".join(before), "\n".join(after[::-1]), 1, "Changed", SIZE)
+
+same = [f"--same=Species {number}=Kind {number}" for number in range(SIZE)]
+for title, trees, exit_code in ("reordered", before, 0), ("changed", after, 1):
+    renamed = "\n".join(trees[::-1]).replace("Species", "Kind")
+    phrase = "Compared on 4 shared species.\n\nRenamed species (1)"
+    check(f"many trees renamed and {title}", "\n".join(before), renamed, exit_code, phrase, SIZE, same)
 
 # Prose takes time in step with its size, whatever it leaves open.
 REPEATS = 100 * SIZE

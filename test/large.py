@@ -26,12 +26,13 @@ def balanced(names):
     return [left + row for left, row in zip(margin, upper + lower)]
 
 
-def check(title, before, after, exit_code, expected):
+def check(title, before, after, exit_code, expected, options=()):
     for name, rows in ("old", before), ("new", after):
         with open(name, "w", encoding="utf-8") as file:
             file.write("\n".join(rows))
     start = time.monotonic()
-    run = subprocess.run([os.environ["PROGRAM"], "old", "new"], capture_output=True, encoding="utf-8")
+    command = [os.environ["PROGRAM"], *options, "old", "new"]
+    run = subprocess.run(command, capture_output=True, encoding="utf-8")
     print(f"{title}: {time.monotonic() - start:.2f} s")
     assert (run.returncode, run.stderr) == (exit_code, ""), (title, run.returncode, run.stderr)
     assert expected in run.stdout, (title, run.stdout[:500])
@@ -52,6 +53,11 @@ check("shuffled ladder", ladder(names), ladder(shuffled), 1, "Changed")
 
 noted = [f"<i>{name}</i>[1] -- note on {name}:0.5" for name in moved]
 check("inner names", ladder(names), ladder(noted), 1, f"moved species (1):\n  {names[third]}\n")
+
+# Each species takes the next one's name.
+handed_on = names[1:] + names[:1]
+same = [f"--same={was}={name}" for was, name in zip(names, handed_on)]
+check("all renamed", balanced(names), balanced(handed_on), 0, f"Renamed species ({SIZE:,})", same)
 
 
 def check_ends_soon(title, rows):
