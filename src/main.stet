@@ -7,7 +7,7 @@ import ./comparison { Verdict }
 import ./inner_names
 import ./moves
 import ./pairing
-import ./renames { Renames }
+import ./renames { Matched, Renames }
 import ./report
 import ./tracing { Drawing, Place }
 import ./tree { Species, Tree, has_no_repeats, tips_of }
@@ -81,6 +81,8 @@ fn rename_trouble(refused: renames.Refused) -> Trouble {
 fn names_on(drawing: Drawing) -> Set<Species> { Set.of(drawing.names().keys()) }
 
 fn read_renames(options: Options) -> Renames {
+  claim if succeeds { result.new_names.size == options.same.size }
+
   Renames(options.same.map(value => value.text())) catch e { fail rename_trouble(e) }
 }
 
@@ -106,8 +108,24 @@ fn judge(
   after: Drawing,
   subject: Str,
 ) -> Judgment {
-  applied = same.between(drawn, after)
-  before = drawn.renamed(renames.new_keys(applied))
+  // A rename is compared whenever one of its names is a tip, and the other is on its own tree.
+  claim if succeeds {
+    last comparison.compare returned outcome and every old_name, new_name in same.new_names {
+      if renames.meet(drawn, old_name, after, new_name) { outcome.shared.has(new_name) }
+    }
+  }
+
+  // So is a name that both drawings have, if only under its new name.
+  claim if succeeds {
+    last comparison.compare returned outcome and every name: Species {
+      if renames.meet(drawn, name, after, name) {
+        outcome.shared.has(name)
+          or (same.new_names.has(name) and outcome.shared.has(same.new_names[name]))
+      }
+    }
+  }
+
+  Matched { drawing: before, renamed } = same.matched(drawn, after)
   tree_before = tree_to_compare(options.before, before, after)
   tree_after = tree_to_compare(options.after, after, before)
   root: comparison.Root = if options.rooted { :fixed } else { :movable }
@@ -121,8 +139,6 @@ fn judge(
   var spellings = copy before.spellings
   for species, name in after.spellings { spellings[species] = name }
   for name in inner_names.shared(after, before) { spellings[name.species] = name.spelling }
-  old_names = drawn.names()
-  renamed = applied.map((old_name, species) => report.Renamed { species, was: old_names[old_name] })
   text = report.write(found, renamed, moves.likely_moves(found), spellings)
   Judgment { verdict: found.verdict(), report: text }
 }
@@ -146,27 +162,32 @@ fn run(options: Options) -> Verdict {
       any load(new_file) returned newer {
         old_file == options.before
           and new_file == options.after
-          and inner_names.as_tips(older, newer) returns old_tree
+          and last read_renames returned given
+          and inner_names.as_tips(given.matched(older, newer).drawing, newer) returns old_tree
           and old_tree == first
-          and inner_names.as_tips(newer, older) returns new_tree
+          and inner_names.as_tips(newer, given.matched(older, newer).drawing) returns new_tree
           and new_tree == second
       }
     }
   }
 
   // No verdict leaves out a species that's at a tip of one drawing, and anywhere in the other.
+  // If it's an OLDNAME, it may be compared under its new name.
   claim if succeeds {
-    last comparison.compare returned outcome and every load returned one {
-      every load returned other {
-        if one != other {
-          every species: Species {
-            if tips_of(one.tree).has(species) and other.shows(species) {
-              outcome.shared.has(species)
+    last read_renames returned given
+      and last comparison.compare returned outcome
+      and every load returned one {
+        every load returned other {
+          if one != other {
+            every species: Species {
+              if tips_of(one.tree).has(species) and other.shows(species) {
+                outcome.shared.has(species)
+                  or (given.new_names.has(species) and outcome.shared.has(given.new_names[species]))
+              }
             }
           }
         }
       }
-    }
   }
 
   same = read_renames(options)
@@ -274,6 +295,9 @@ fn run_wiki(options: Options) -> Verdict {
   )
   var sections = List<Text>(), has_changed = false
   for pair in paired.pairs {
+    invariant has_changed
+      == any comparison.compare returned outcome { outcome.verdict() == :changed }
+
     (before, after) = (older[pair.before], newer[pair.after])
     subject = "the trees at {options.before}:{before.line} and {options.after}:{after.line}"
     judgment = judge(options, same, before.drawing, after.drawing, subject)

@@ -2,7 +2,7 @@
 import ./marks
 import ./names
 import ./tracing { Drawing }
-import ./tree { Species }
+import ./tree { Species, key_of, tips_of }
 
 pub table Problem | message: Str {
   malformed       | "expected two different names with one = between them"
@@ -21,6 +21,8 @@ pub type Renames {
 }
 
 pub fn Renames.new(values: [Text]) -> Renames {
+  claim if succeeds { result.new_names.size == values.size }
+
   var new_names = Map<Species, Species>(), typed = Map<Species, Text>(), taken = Set<Species>()
   for value in values {
     (old_name, new_name) = two_names(value) else fail Refused { value, problem: :malformed }
@@ -47,6 +49,9 @@ fn species_named(label: Str) -> Species? {
 
 // Each set has the names on all of a file's trees.
 pub fn Renames.refuse_missing(self, in_old: Set<Species>, in_new: Set<Species>) {
+  claim succeeds
+    == every old_name, new_name in @new_names { in_old.has(old_name) and in_new.has(new_name) }
+
   for old_name, new_name in @new_names {
     value = @values[old_name]
     if not in_old.has(old_name) { fail Refused { value, problem: :not_in_old } }
@@ -54,9 +59,58 @@ pub fn Renames.refuse_missing(self, in_old: Set<Species>, in_new: Set<Species>) 
   }
 }
 
+// Whether one name is at a tip of its drawing, and the other is anywhere in its own.
+pub spec fn meet(before: Drawing, old_name: Species, after: Drawing, new_name: Species) -> Bool {
+  (tips_of(before.tree).has(old_name) and after.shows(new_name))
+    or (before.shows(old_name) and tips_of(after.tree).has(new_name))
+}
+
+// A shared species, and how the old drawing spells it.
+pub data Renamed { species: Species, was: Text }
+
+// An old drawing whose keys match a new one's.
+pub data Matched { drawing: Drawing, renamed: List<Renamed> }
+
+pub fn Renames.matched(self, before: Drawing, after: Drawing) -> Matched {
+  claim if @new_names.is_empty() { result.drawing == before and result.renamed.is_empty() }
+
+  // Each rename that the drawings allow makes a shared species, and just those are listed.
+  claim every old_name, new_name in @new_names {
+    if meet(before, old_name, after, new_name) { meet(result.drawing, new_name, after, new_name) }
+  }
+
+  claim every species: Species {
+    (any row in result.renamed { row.species == species }) == any old_name, new_name in @new_names {
+      new_name == species and meet(before, old_name, after, new_name)
+    }
+  }
+
+  // A name that the drawings shared is still shared, unless it's shared under its new name.
+  claim every name: Species {
+    if meet(before, name, after, name) {
+      meet(result.drawing, name, after, name)
+        or (@new_names.has(name) and meet(before, name, after, @new_names[name]))
+    }
+  }
+
+  applied = @between(before, after)
+  spellings = before.names()
+  Matched {
+    drawing: before.renamed(new_keys(applied)),
+    renamed: applied.map((old_name, species) => Renamed { species, was: spellings[old_name] }),
+  }
+}
+
 // The renames that give these drawings a shared species. Applying any other could only part a name
 // that both of them still use.
-pub fn Renames.between(self, before: Drawing, after: Drawing) -> Map<Species, Species> {
+fn Renames.between(self, before: Drawing, after: Drawing) -> Map<Species, Species> {
+  claim every old_name: Species {
+    result.has(old_name)
+      == (@new_names.has(old_name) and meet(before, old_name, after, @new_names[old_name]))
+  }
+
+  claim every old_name, new_name in result { @new_names.get(old_name) == some(new_name) }
+
   (in_old, in_new) = (before.names(), after.names())
   @new_names.filter((old_name, new_name) => {
     (before.spellings.has(old_name) and in_new.has(new_name))
@@ -69,6 +123,15 @@ pub fn Renames.between(self, before: Drawing, after: Drawing) -> Map<Species, Sp
 // A species whose name has gone to another gets a line break after its key. No name has one, so it
 // matches nothing, and still sorts by its name.
 pub fn new_keys(applied: Map<Species, Species>) -> Map<Species, Species> {
+  claim every old_name, new_name in applied { key_of(old_name, result) == new_name }
+  claim every species: Species {
+    if result.has(species) {
+      applied.has(species) or any _, new_name in applied { new_name == species }
+    }
+  }
+
+  claim if applied.is_empty() { result.is_empty() }
+
   var keys = Map<Species, Species>()
   for _, new_name in applied { keys[new_name] = "{new_name}\n" }
   for old_name, new_name in applied { keys[old_name] = new_name }

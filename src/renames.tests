@@ -35,8 +35,8 @@ test "each name has to be in its own file" {
 fn matched(values: Str, before: Str, after: Str) -> Text {
   older = tracing.read_drawing(drawn(parse(before)))
   newer = tracing.read_drawing(drawn(parse(after)))
-  applied = Renames(values.words().map(word => "{word}")).between(older, newer)
-  written(older.renamed(new_keys(applied)).tree).replace("\n", "!")
+  same = Renames(values.words().map(word => "{word}"))
+  written(same.matched(older, newer).drawing.tree).replace("\n", "!")
 }
 
 test "renames apply all at once, and never give two tips one key" {

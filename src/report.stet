@@ -2,6 +2,7 @@
 import ./comparison { Comparison, Verdict }
 import ./moves { Move }
 import ./picture
+import ./renames { Renamed }
 import ./tree { Group, Species }
 
 table headline(verdict: Verdict) -> Str {
@@ -9,9 +10,6 @@ table headline(verdict: Verdict) -> Str {
   :rerooted => "Rerooted: the branches join up as before, and only the root has moved."
   :changed  => "Changed: the drawings claim different relationships."
 }
-
-// A shared species, and how the old drawing spells it.
-pub data Renamed { species: Species, was: Text }
 
 type Report { spellings: read Map<Species, Text>, text: Text = "" }
 

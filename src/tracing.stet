@@ -2,7 +2,7 @@
 import unicode
 import ./grid { Grid, Piece, is_source }
 import ./names
-import ./tree { Species, Tree, has_no_repeats, key_of, tips_of }
+import ./tree { Species, Tree, has_no_repeats, key_of, renamed_tips, tips_of }
 
 // Both count from 1.
 pub data Place { line: Int, column: Int }
@@ -30,6 +30,8 @@ pub spec fn Drawing.shows(self, species: Species) -> Bool {
 
 // The spelling of each name that's anywhere on the tree. A tip's comes before an inner name's.
 pub fn Drawing.names(self) -> Map<Species, Text> {
+  claim every species: Species { result.has(species) == @shows(species) }
+
   var all = copy @spellings
   for name in @inner_names {
     if not all.has(name.species) { all[name.species] = name.spelling }
@@ -40,8 +42,24 @@ pub fn Drawing.names(self) -> Map<Species, Text> {
 
 // The drawing with other keys for some of its species, which keep their spellings.
 pub fn Drawing.renamed(self, keys: Map<Species, Species>) -> Drawing {
+  claim tips_of(result.tree) == renamed_tips(tips_of(@tree), keys)
+  claim every species: Species {
+    if @shows(species) { result.shows(key_of(species, keys)) }
+  }
+
+  claim if keys.is_empty() { result == self }
+
   var spellings = Map<Species, Text>()
-  for tip in @tree.tips() {
+  tips = @tree.tips()
+  for at, tip in tips {
+    invariant every species: Species {
+      Int(spellings.has(species)) == renamed_tips(tips[..at], keys).count_of(species)
+    }
+
+    invariant if keys.is_empty() {
+      every species, spelling in spellings { @spellings.get(species) == some(spelling) }
+    }
+
     key = key_of(tip, keys)
     if spellings.has(key) { panic("no two species are given the same key") }
     spellings[key] = @spellings[tip]

@@ -135,10 +135,27 @@ pub fn key_of(species: Species, keys: Map<Species, Species>) -> Species {
   keys.get(species) else species
 }
 
+pub spec fn renamed_tips(tips: [Species], keys: Map<Species, Species>) -> [Species] {
+  tips.map(tip => keys.get(tip) else tip)
+}
+
 pub fn Tree.renamed(self, keys: Map<Species, Species>) -> Tree {
+  claim tips_of(result) == renamed_tips(tips_of(self), keys)
+  claim if keys.is_empty() { result == self }
+
   match self {
     :tip(species) => :tip(key_of(species, keys))
-    :fork(branches) => :fork(branches.map(branch => branch.renamed(keys)))
+    :fork(branches) => {
+      var done = List<Tree>()
+      for at, branch in branches {
+        invariant all_tips(done) == renamed_tips(all_tips(branches[..at]), keys)
+        invariant if keys.is_empty() { done == branches[..at] }
+
+        done.push(branch.renamed(keys))
+      }
+
+      :fork(done)
+    }
   }
 }
 
