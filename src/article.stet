@@ -71,10 +71,22 @@ fn template_reading(markup: Markup, template: Element) -> Reading {
 
 // The source of each tree that both articles have, and that has too few tips for any verdict.
 pub fn small_in_both(older: [Figure], newer: [Figure]) -> Set<Text> {
+  claim every text: Text {
+    result.has(text) == (has_small(older, text) and has_small(newer, text))
+  }
+
   small_trees(older).intersection(small_trees(newer))
 }
 
+spec fn has_small(own: [Figure], text: Text) -> Bool {
+  any figure in own {
+    figure.written == text and figure.reading is :readable(drawing) and drawing.spellings.size < 3
+  }
+}
+
 fn small_trees(own: [Figure]) -> Set<Text> {
+  claim every text: Text { result.has(text) == has_small(own, text) }
+
   var found = Set<Text>()
   for figure in own {
     :readable(drawing) = figure.reading else continue
@@ -86,6 +98,11 @@ fn small_trees(own: [Figure]) -> Set<Text> {
 
 // Makes those trees unreadable, so that they're skipped like any other.
 pub fn refuse_small(edit own: List<Figure>, small: Set<Text>) {
+  claim own.size == (old own).size
+  claim every at, figure in old own {
+    if small.has(figure.written) { own[at].reading is :unreadable(_) } else { own[at] == figure }
+  }
+
   for edit figure in own {
     if not small.has(figure.written) { continue }
     message = "this tree has fewer than {min_shared_species} tips"
