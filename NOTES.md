@@ -6,7 +6,8 @@
   them at a tip. In any other pair, names match as they do without it.
 - **What if it applies, but the old tree has a B too, or the new tree an A?** Here that's another species, so
   names can be swapped or handed on. Unless it has a `--same` of its own, it's listed as in only one drawing.
-  Rule 9 is taken as met, since the name is compared where `--same` says.
+  Rule 9 is taken as met, since the name is compared where `--same` says. That holds even for an unedited tree
+  with both names, which can then be Changed. Should that give exit code 2 instead?
 - **Is a small tree that's skipped still "readable"?** Here it isn't. So a `--same` name that's only on such
   a tree gives exit code 2, and so does an article with no other tree.
 
