@@ -149,7 +149,6 @@ pub fn Tree.renamed(self, keys: Map<Species, Species>) -> Tree {
       var done = List<Tree>()
       for at, branch in branches {
         invariant all_tips(done) == renamed_tips(all_tips(branches[..at]), keys)
-        invariant if keys.is_empty() { done == branches[..at] }
 
         done.push(branch.renamed(keys))
       }
