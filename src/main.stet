@@ -25,7 +25,7 @@ data Options {
   after: cli.File,          // the drawing after the edit
   rooted: Bool,             // count a new root as a change
   wiki: Bool,               // OLD and NEW are an article's source: compare all its trees
-  same: List<cli.AnyText>,  // OLD's OLDNAME is NEW's NEWNAME (may be repeated)
+  same: List<cli.AnyText>,  // OLD's OLDNAME is NEW's NEWNAME
 }
 
 Options is cli.Cli {
