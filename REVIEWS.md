@@ -90,3 +90,86 @@ README.md or NOTES.md allows each of these, but each could mislead a reviewer. I
   said to be on no readable tree.
 - README.md already warns in bold of three more, which behave as it says: trees that trade places, three shared
   species without `--rooted`, and a word in place of a `+`.
+
+## 2027-01-08, second review, at 95cc134
+The code is as it was, so the four bugs above are still open. Tried on the built program, where that review didn't look:
+- drawings that are padded, cut up or in other containers, tables beside trees, and articles with rival or
+  overlapping trees;
+- 30,000 randomly damaged copies of the samples. None panicked, and none was Changed or Rerooted against itself;
+- 6,000 single moves of a species or a group, on 5 to 12 species. A search never found fewer moved species than were named;
+- 3,383 drawings with linked inner names, lined up as the page shows them. Each was refused, and none misread;
+- 1,000 reports of Unchanged fed back in, each of which gave its own tree;
+- two samples cut short at every byte, pipes, a folder, and a full or closed output;
+- size. Articles of 1,000 edited trees took 1 s. With one species in 50 moved, a tree of 1,000 took 1 s, one of 5,000
+  took 18 s, and one of 10,000 took 65 s. No article has such a tree, so I don't count that as a bug.
+
+There are three more bugs, worst first.
+
+### 5. With `--wiki`, the end of a drawing is compared as if it were all of it
+Here's the old article. In the new one, Human and Frog trade places.
+```
+<syntaxhighlight lang="text">
+Tetrapoda
+|--+--Human
+|  `--Platypus
+|--Frog
+`--Reptilia
+   |--Turtle
+   |--Lizard
+   `--Pigeon
+</syntaxhighlight>
+```
+- **Run:** `--wiki`
+- **Right:** Changed, with exit code 1, as it is with `<pre>` for the tag. README.md doesn't promise to read this tag,
+  so exit code 2 would do too. But by rule 6, a drawing is read as it's drawn or refused.
+- **Got:** "Unchanged", "Compared on 3 shared species", exit code 0 and no warning. Human, Platypus and Frog are
+  mentioned nowhere, though this is the article's only tree.
+
+### 6. Two spaces between a name and its fork give the fork to the tip above
+```
+old                    new
+--+--Frog              --+--Frog
+  `--+--+--Turtle        `--+--+--Turtle
+     |  `--Lizard           |  `--+--Lizard
+     `--+--Pigeon           |     `--Mosasauridae
+        `--Ostrich          `-- Aves  +--Pigeon
+                                      `--Ostrich
+```
+- **Run:** with no options
+- **Right:** Unchanged, with Mosasauridae only in the new drawing, as it is with `--- Aves +` or `-- Aves--+`. Or else a
+  refusal, as it is when Mosasauridae has a shorter name. Rule 6 allows nothing else, since no word stands in place of
+  a `+`. And no outline has a name's first branch on the row of another name.
+- **Got:** Changed, with exit code 1 and no warning. It lists the gained group Lizard, Ostrich, Pigeon, which nobody
+  drew, and names Turtle as moved. Aves is listed as a species, and Mosasauridae isn't listed.
+
+### 7. With `--wiki`, a ruled table with a negative number is taken for a tree
+Here's the old article. The new one has `-0.6`.
+```
+{{clade|Lion|Tiger|Lynx}}
+ +------+------+
+ | Gene | Skew |
+ +------+------+
+ | cytb | -0.5 |
+ +------+------+
+```
+- **Run:** `--wiki`
+- **Right:** Unchanged, with exit code 0, as it is without the minus signs. NOTES.md says that a ruled table is prose.
+- **Got:** exit code 2 and no report: "old:5:12: this name could be a tip, or lead into the line on its right". Editing
+  a cell of an indented wiki table with rows such as ` |- align=center` also gives exit code 2.
+
+### For the owner to decide
+README.md or NOTES.md allows each of these too, and I ran them all.
+- **Adding a tree can hide a change to another.** The old article has ((Homo, Pan), Gorilla, Pongo). The new one swaps
+  Homo and Gorilla there, and adds an overview above it with the old groups and Mus. The overview wins the tie, the
+  edited tree is "New line 2 only", and the exit code is 0. Should a tree with just the same tips win a tie?
+- **Adding or removing species can give Changed, if the article has two rival trees of the same species.** Remove one
+  species from the first and add one to the second, and each is paired with the other, though neither moved.
+- **Replacing one tree with an unrelated one leaves the whole article with no verdict.** The two are paired though they
+  have no tip in common, and aren't listed as leftovers.
+- **More is passed over with no warning.** One case is the last branch of an indented drawing, if an empty row comes
+  before it. Another is a `<pre>` drawing whose branches end in a `+`, as in `+---+ Homo`, which counts as prose. A real
+  change in either gives exit code 0, the second if the article has another tree.
+- **A tip whose name is in a template is known by whatever text is left.** If the names trade places in
+  `{{color|red|Homo}} (1 sp.)` and `{{color|red|Gorilla}} (2 spp.)`, it's Unchanged, on the species "(1 sp.)" and "(2 spp.)".
+- **A spare bar, as in `{{clade|` and then `|1=a`, makes a template unreadable,** since branch 1 is then given twice.
+  So any edit to that tree gives exit code 2.
