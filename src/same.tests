@@ -20,6 +20,11 @@ fn refusal(value: Str, reason: Str) -> CommandResult {
   CommandResult { exit_code: 2, stderr: "cladediff: --same \"{value}\": {reason}\n" }
 }
 
+fn withheld(values: Str, subject: Str) -> Text {
+  reason = "the new tree has the old name at a tip, or the old tree the new name"
+  "cladediff: --same {values}: withheld from {subject}, since {reason}\n"
+}
+
 const apes = """
   --+-- Macaca
     `--+-- Hylobates
@@ -298,6 +303,164 @@ test "a tree that keeps either name is still compared on it" with scenarios {
     outcome = run_on(before + here, after + there, "--wiki --same Pan=Chimps")
     expected = run_on(here, there, "--wiki")
     expect outcome.exit_code == 1 and outcome.stdout.ends_with(expected.stdout)
+  })
+}
+
+test "a rename doesn't part an unedited tree from itself" with scenarios {
+  before = """
+    \{\{clade|\{\{clade|\{\{clade|Homo|Gorilla}}|Pongo}}|Hylobates|\{\{clade|Macaca|Chimp}}}}
+    \{\{clade|\{\{clade|\{\{clade|\{\{clade|Homo|Pan}}|Gorilla}}|Pongo}}|Hylobates|Macaca}}
+    \{\{clade|Pan|Mus|Bos|Sus}}
+    """
+  after = """
+    \{\{clade|\{\{clade|\{\{clade|\{\{clade|Homo|Chimp}}|Gorilla}}|Pongo}}|Hylobates|Macaca}}
+    \{\{clade|\{\{clade|\{\{clade|\{\{clade|Homo|Pan}}|Gorilla}}|Pongo}}|Hylobates|Macaca}}
+    \{\{clade|Chimp|Mus|Bos|Sus}}
+    """
+  stdout = """
+    == Old line 1, new line 1 ==
+    Changed: the drawings claim different relationships.
+    Compared on 6 shared species.
+
+    Likely moved species (1):
+      Chimp
+
+    Lost groups (3):
+      - Chimp, Macaca
+      - Gorilla, Homo
+      - Gorilla, Homo, Pongo
+
+    Gained groups (3):
+      + Chimp, Homo
+      + Chimp, Gorilla, Homo
+      + Chimp, Gorilla, Homo, Pongo
+
+    What both drawings agree on:
+    ──┬── Homo
+      ├── Gorilla
+      ├── Pongo
+      ├── Hylobates
+      ├── Macaca
+      └── Chimp
+
+    == Old line 2, new line 2 ==
+    Unchanged: both drawings claim the same groups.
+    Compared on 6 shared species.
+
+    What both drawings agree on:
+    ──┬──┬──┬──┬── Homo
+      │  │  │  └── Pan
+      │  │  └── Gorilla
+      │  └── Pongo
+      ├── Hylobates
+      └── Macaca
+
+    == Old line 3, new line 3 ==
+    Unchanged: both drawings claim the same groups.
+    Compared on 4 shared species.
+
+    Renamed species (1):
+      Pan -> Chimp
+
+    What both drawings agree on:
+    ──┬── Chimp
+      ├── Mus
+      ├── Bos
+      └── Sus
+
+    """
+  with_tool(() => {
+    expect run_on(before, after, "--wiki --same Pan=Chimp")
+      == CommandResult { exit_code: 1, stdout }
+  })
+}
+
+test "a rename is withheld from an article's tree that has both names" with scenarios {
+  before = """
+    \{\{clade|\{\{clade|\{\{clade|Pan|Chimps}}|Homo}}|Gorilla|\{\{clade|Pongo|Hylobates}}}}
+    \{\{clade|\{\{clade|Pan|Mus}}|Bos|\{\{clade|Sus|Chimps}}}}
+    \{\{clade|Pan|Lion|Tiger|Lynx}}
+    """
+  after = """
+    \{\{clade|\{\{clade|Chimps|Homo}}|Gorilla|\{\{clade|\{\{clade|Pongo|Pan}}|Hylobates}}}}
+    \{\{clade|\{\{clade|Pan|Mus}}|Bos|\{\{clade|Sus|Chimps}}}}
+    \{\{clade|Chimps|Lion|Tiger|Lynx}}
+    """
+  stdout = """
+    == Old line 1, new line 1 ==
+    Changed: the drawings claim different relationships.
+    Compared on 6 shared species.
+
+    Likely moved species (1):
+      Pan
+
+    Lost groups (3):
+      - Chimps, Pan
+      - Hylobates, Pongo
+      - Chimps, Homo, Pan
+
+    Gained groups (3):
+      + Chimps, Homo
+      + Pan, Pongo
+      + Hylobates, Pan, Pongo
+
+    What both drawings agree on:
+    ──┬── Pan
+      ├── Chimps
+      ├── Homo
+      ├── Gorilla
+      ├── Pongo
+      └── Hylobates
+
+    == Old line 2, new line 2 ==
+    Unchanged: both drawings claim the same groups.
+    Compared on 5 shared species.
+
+    What both drawings agree on:
+    ──┬──┬── Pan
+      │  └── Mus
+      ├── Bos
+      └──┬── Sus
+         └── Chimps
+
+    == Old line 3, new line 3 ==
+    Unchanged: both drawings claim the same groups.
+    Compared on 4 shared species.
+
+    Renamed species (1):
+      Pan -> Chimps
+
+    What both drawings agree on:
+    ──┬── Chimps
+      ├── Lion
+      ├── Tiger
+      └── Lynx
+
+    """
+  stderr = withheld("\"Pan=Chimps\"", "the trees at old:1 and new:1")
+  with_tool(() => {
+    expect run_on(before, after, "--wiki --same Pan=Chimps")
+      == CommandResult { exit_code: 1, stdout, stderr }
+  })
+}
+
+test "without --wiki, a rename that's withheld exits with 2" with scenarios {
+  before = """
+    --+--+--+-- Pan
+      |  |  `-- Homo
+      |  `-- Gorilla
+      |-- Chimps
+      `-- Pongo
+    """
+  after = """
+    --+--+--+-- Chimps
+      |  |  `-- Homo
+      |  `-- Gorilla
+      `-- Pongo
+    """
+  stderr = withheld("\"Pan=Chimps\"", "the drawings")
+  with_tool(() => {
+    expect run_on(before, after, "--same Pan=Chimps") == CommandResult { exit_code: 2, stderr }
   })
 }
 
