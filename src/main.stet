@@ -125,6 +125,21 @@ fn judge(
     }
   }
 
+  // Each tip whose name is on the other tree is itself compared. No namesake stands in for it.
+  claim if succeeds {
+    last comparison.compare returned outcome and every at, tip in tips_of(drawn.tree) {
+      if after.shows(tip) {
+        outcome.shared.has(tips_of(same.matched(drawn, after).drawing.tree)[at])
+      }
+    }
+  }
+
+  claim if succeeds {
+    last comparison.compare returned outcome and every tip in tips_of(after.tree) {
+      if drawn.shows(tip) { outcome.shared.has(tip) }
+    }
+  }
+
   Matched { drawing: before, renamed } = same.matched(drawn, after)
   tree_before = tree_to_compare(options.before, before, after)
   tree_after = tree_to_compare(options.after, after, before)

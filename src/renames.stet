@@ -93,6 +93,15 @@ pub fn Renames.matched(self, before: Drawing, after: Drawing) -> Matched {
     }
   }
 
+  // Each tip whose name is on the other tree still has a match there.
+  claim every at, tip in tips_of(before.tree) {
+    if after.shows(tip) { after.shows(tips_of(result.drawing.tree)[at]) }
+  }
+
+  claim every tip in tips_of(after.tree) {
+    if before.shows(tip) { result.drawing.shows(tip) }
+  }
+
   applied = @between(before, after)
   spellings = before.names()
   Matched {

@@ -4,7 +4,7 @@ import server/scenarios { CommandResult, run_command, write_file }
 import ./clades { Clade, random_clade }
 import ./main as tool
 import ./samples { SpeciesCount, drawn, flipped, parse, random_tree }
-import ./wikitext { as_template, unnamed }
+import ./wikitext { as_template, prose, unnamed }
 
 fn with_tool(scene: fn()) { scenarios.run(tool.main, autostart: false, scene) }
 
@@ -547,5 +547,56 @@ test "an article's trees are paired and compared as if they had kept their names
     // What's only in the old drawing is spelled as it was.
     expect without_section(without_section(outcome.stdout, "Renamed"), "Species only in the old")
       == without_section(kept.stdout, "Species only in the old")
+  })
+}
+
+// Options that give some of these names to others among them, as no editor would.
+fn any_renames(edit rng: random.Rng, names: [Text]) -> Text {
+  var others = copy names, former = Map<Text, Text>()
+  rng.shuffle(edit others)
+  for at, name in names {
+    if others[at] != name and rng.below(3) > 0 { former[name] = others[at] }
+  }
+
+  as_options(former)
+}
+
+test "whatever is renamed, new prose and a new order leave each tree with itself" (seed: Int)
+    with scenarios {
+  var rng = random.new(seed)
+  clades = List.filled_by(1 + rng.below(5), _ => {
+    size = 3 + rng.below(3)
+    random_clade(edit rng, size, "x")
+  })
+
+  names = Set.of(clades.flat_map(clade => clade.all().map(part => part.name))).keys()
+  same = any_renames(edit rng, names)
+  var trees = clades.map(clade => as_template(edit rng, [clade]))
+  before = trees.join("\n")
+  rng.shuffle(edit trees)
+  after = trees.join(prose(edit rng))
+  with_tool(() => {
+    outcome = run_on(before, after, "--wiki --rooted {same}")
+    expect outcome.stdout.count("\nUnchanged:") == trees.size
+    expect outcome == run_on(before, after, "--wiki --rooted")
+  })
+}
+
+test "whatever is renamed, a tip whose name is on the other tree isn't left out" (
+  seed: Int,
+  size: SpeciesCount,
+) with scenarios {
+  var rng = random.new(seed)
+  trees = [random_clade(edit rng, size, "x"), random_clade(edit rng, size, "y")]
+  names = trees.map(clade => Set.of(clade.all().map(part => part.name)))
+  shared = names[0].intersection(names[1]).keys()
+  same = any_renames(edit rng, shared)
+  pages = trees.map(clade => "<pre>\n{clade.rows().join("\n")}\n</pre>")
+  with_tool(() => {
+    for mode in ["", "--wiki"] {
+      blocks = run_on(pages[0], pages[1], "{mode} {same}").stdout.split_text("\n\n")
+      left_out = blocks.filter(block => block.starts_with("Species only")).join("\n").lines()
+      expect not shared.any(name => left_out.has("  {name}"))
+    }
   })
 }
