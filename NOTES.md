@@ -31,7 +31,8 @@ With `--wiki`, those hold for each pair of trees, and so do these:
 10. Every tree of each article is in exactly one pair, listed as a leftover or warned about, or else
     there's no verdict.
 11. A tree gives the same report whether it is a template or a drawing.
-12. Editing only prose, comments or citations, or reordering whole trees, never gives Changed or Rerooted.
+12. Editing only prose, comments or citations, or reordering whole trees, never gives Changed or Rerooted,
+    whatever is renamed.
 
 With `--same`, in either mode:
 
@@ -102,5 +103,5 @@ With `--same`, in either mode:
 - In a drawing, markup neither ends a name nor breaks a line, and `<br>` and `&nbsp;` add nothing to a gap.
   The page of `[[page|words]]` is markup too.
 - Inner names play no part in pairing. A renamed tip counts as the same tip.
-- When trees with the same tips and groups are paired, old trees with fewer OLDNAMEs at their tips choose
-  first. Otherwise a renamed tree could take the partner of an unedited one, against rule 12.
+- Among trees that have the same tips and groups once renamed, old trees with fewer OLDNAMEs at their tips
+  choose first.

@@ -9,11 +9,13 @@ pub data Pair { before: Int, after: Int }
 pub data Pairing { pairs: List<Pair>, old_only: List<Int>, new_only: List<Int> }
 
 // Two trees have the same outline if they have the same tips and groups.
-pub data Outline { tips: List<Species>, groups: List<Group> }
+data Outline { tips: List<Species>, groups: List<Group> }
 
-pub fn outline(whole: Tree) -> Outline {
+fn outline(whole: Tree) -> Outline {
   Outline { tips: whole.tips().sorted(), groups: whole.groups().sorted() }
 }
+
+pub fn are_alike(before: Tree, after: Tree) -> Bool { outline(before) == outline(after) }
 
 // How often a tree is listed, in a pair or as a leftover.
 spec fn Pairing.old_count(self, at: Int) -> Int {
@@ -24,7 +26,8 @@ spec fn Pairing.new_count(self, at: Int) -> Int {
   @pairs.count(pair => pair.after == at) + @new_only.count_of(at)
 }
 
-// An old tip counts as its name in `new_names`, against each new tree that has that tip.
+// Trees that are alike without renaming are paired first. After that, an old tip counts as its name
+// in `new_names`, against each new tree that has that tip.
 pub fn pair_up(older: [Tree], newer: [Tree], new_names: Map<Species, Species>) -> Pairing {
   // Each tree is listed exactly once, and nothing else is.
   claim every at: Int { result.old_count(at) == Int(0 <= at < older.size) }
@@ -39,7 +42,8 @@ pub fn pair_up(older: [Tree], newer: [Tree], new_names: Map<Species, Species>) -
     new_only: List.filled_by(newer.size, at => at),
   }
 
-  pairing.accept(twins(older, newer, new_names))
+  pairing.accept(twins(older, newer, Map(), pairing))
+  if not new_names.is_empty() { pairing.accept(twins(older, newer, new_names, pairing)) }
   pairing.accept(overlaps(older, newer, new_names, pairing))
 
   // The rest have no tips in common, so they all tie.
@@ -93,18 +97,23 @@ fn Pairing.accept(edit self, offers: [Pair]) {
   @new_only.retain(at => free_new.has(at))
 }
 
-// Each old tree goes with the first free new one that has its tips and groups.
-fn twins(older: [Tree], newer: [Tree], new_names: Map<Species, Species>) -> List<Pair> {
+// Each free old tree goes with the first free new one that has its tips and groups.
+fn twins(
+  older: [Tree],
+  newer: [Tree],
+  new_names: Map<Species, Species>,
+  pairing: Pairing,
+) -> List<Pair> {
   // Which renames apply depends on the pair, so trees are looked up with those names left blank.
   blanks = Map.of(new_names.keys() + new_names.values(), name => (name, Species("")))
   var waiting = Map<Outline, List<Int>>(), pairs = List<Pair>()
-  for after, whole in reverse newer {
-    waiting.get_or_insert(outline(whole.renamed(blanks)), []).push(after)
+  for after in reverse pairing.new_only {
+    waiting.get_or_insert(outline(newer[after].renamed(blanks)), []).push(after)
   }
 
-  // A tree with an old name can also take its renamed form, so it waits for those that can't.
+  // A tree with more old names has more renamed forms to take, so it waits for those with fewer.
   old_name_counts = older.map(whole => whole.tips().count(tip => new_names.has(tip)))
-  for before in List.filled_by(older.size, at => at).sorted_by(at => old_name_counts[at]) {
+  for before in pairing.old_only.sorted_by(at => old_name_counts[at]) {
     whole = older[before]
     edit alike = waiting.get(outline(whole.renamed(blanks))) else continue
     at = alike.find_last_where(
@@ -124,7 +133,7 @@ fn are_twins(before: Tree, after: Tree, new_names: Map<Species, Species>) -> Boo
   }
 
   renamed = before.renamed(renames.new_keys(applied))
-  renamed.tips().all(tip => new_tips.has(tip)) and outline(renamed) == outline(after)
+  renamed.tips().all(tip => new_tips.has(tip)) and are_alike(renamed, after)
 }
 
 // Every two free trees with a tip in common, from the most tips to the fewest.

@@ -21,8 +21,12 @@ test "the most tips in common come first, and then the earliest trees" {
 test "a renamed tip counts as the same tip" {
   expect paired("((a,b),c)", "((y,b),c) (a,(b,c)) ((x,b),c)", ["a=x"]) == [(0, 2)]
   expect paired("(a,b,c,d)", "(y,b,c) (x,b,c)", ["a=x"]) == [(0, 1)]
-  expect paired("((a,c),b) ((b,c),a)", "((a,c),b) ((b,c),a)", ["a=b", "b=a"]) == [(0, 1), (1, 0)]
-  expect paired("(a,b,c) (a,b,c)", "(x,b,c) (a,b,c)", ["a=x"]) == [(0, 0), (1, 1)]
+  expect paired("((a,c),b)", "((a,b),c) ((b,c),a)", ["a=b", "b=a"]) == [(0, 1)]
+}
+
+test "trees that are alike without renaming are paired first" {
+  expect paired("((a,c),b) ((b,c),a)", "((a,c),b) ((b,c),a)", ["a=b", "b=a"]) == [(0, 0), (1, 1)]
+  expect paired("(a,b,c) (a,b,c)", "(x,b,c) (a,b,c)", ["a=x"]) == [(0, 1), (1, 0)]
 }
 
 test "a rename doesn't part trees that were only reordered" {
@@ -45,6 +49,12 @@ fn model(older: [Tree], newer: [Tree], new_names: Map<Species, Species>) -> Pair
   var new_only = List.filled_by(newer.size, at => at)
   loop {
     free = old_only.flat_map(before => new_only.map(after => Pair { before, after }))
+    unedited = free.first_where(pair => {
+      (first, second) = (older[pair.before], newer[pair.after])
+      Set.of(first.tips()) == Set.of(second.tips())
+        and Set.of(first.groups()) == Set.of(second.groups())
+    })
+
     alike = free.filter(pair => {
       (first, second) = (older[pair.before], newer[pair.after])
       lists = ([first.tips()] + first.groups()).map(
@@ -63,7 +73,7 @@ fn model(older: [Tree], newer: [Tree], new_names: Map<Species, Species>) -> Pair
       (-common, pair.before, pair.after)
     })
 
-    chosen = same else closest else break
+    chosen = unedited else same else closest else break
     pairs.push(chosen)
     old_only.retain(at => at != chosen.before)
     new_only.retain(at => at != chosen.after)

@@ -35,6 +35,8 @@ pub fn Renames.new(values: [Text]) -> Renames {
   Renames { new_names, values: typed }
 }
 
+pub fn Renames.empty() -> Renames { Renames { new_names: Map(), values: Map() } }
+
 fn two_names(value: Str) -> (Species, Species)? {
   [left, right] = value.split('=').list() else return none
   (old_name, new_name) = (try species_named(left), try species_named(right))
