@@ -1,15 +1,7 @@
 # Notes
 
 ## Open questions about the spec
-- **Does `--same A=B` apply to two trees that both still say A, or both say B?** Here it doesn't, since rule 9
-  needs that name compared. It applies to each pair whose old tree has A and whose new tree has B, one of
-  them at a tip. In any other pair, names match as they do without it.
-- **What if it applies, but the old tree has a B too, or the new tree an A?** Here that's another species, so
-  names can be swapped or handed on. Unless it has a `--same` of its own, it's listed as in only one drawing.
-  Rule 9 is taken as met, since the name is compared where `--same` says. That holds even for an unedited tree
-  with both names, which can then be Changed. Should that give exit code 2 instead?
-- **Is a small tree that's skipped still "readable"?** Here it isn't. So a `--same` name that's only on such
-  a tree gives exit code 2, and so does an article with no other tree.
+None.
 
 ## Rules that must always hold
 1. Swapping the branches at a fork never counts as a change.
@@ -23,8 +15,8 @@
 7. Without the species that are named as moved, the two trees don't contradict each other.
 8. Adding a footnote mark, an italics or bold tag, or a branch length to a tip never changes the report,
    though it may get a crowded drawing refused.
-9. When there's a verdict, a name with a letter that's at a tip of one drawing, and anywhere on the
-   other's tree, has been compared.
+9. When there's a verdict, every tip whose name has a letter, and is anywhere on the other tree, has
+   itself been compared, whatever is renamed.
 
 With `--wiki`, those hold for each pair of trees, and so do these:
 
@@ -36,7 +28,7 @@ With `--wiki`, those hold for each pair of trees, and so do these:
 
 With `--same`, in either mode:
 
-13. A renamed species compares just as if it had kept its name.
+13. A renamed species compares as if both trees used its new name, which may change the moved species.
 
 ## Other rules
 - Rerooted is a verdict of its own, with exit code 0, and `--rooted` is an option. The groups that a
@@ -73,7 +65,12 @@ With `--same`, in either mode:
 
 ### With `--same`
 - All the renames apply at once, so `A=B` and `B=C` don't make A into C.
-- A renamed species is sorted by its new name, which also decides which of several equally moved species is named.
+- `A=B` applies to each pair whose old tree has A and whose new tree has B, one of them at a tip, unless it's
+  withheld. In any other pair, names match as they do without it.
+- Renames that hand a name on, as those two do, are withheld together if either leaves a tip over. One message
+  quotes all that are withheld from a pair.
+- An inner name never gets a rename withheld. An inner A in the new tree, or B in the old, is another species.
+- A renamed species is sorted by its new name.
 - Two names that match, as in `Pan=pan`, aren't different, and text with no letter or digit is no name.
 - A rename between two inner names is allowed, but isn't compared or listed.
 - Its names are read like a plain drawing's, even with `--wiki`. So leave out templates and `&nbsp;`.
@@ -87,7 +84,8 @@ With `--same`, in either mode:
   that differ only in markup, but trace as different trees, get no verdict.
 - "Character for character" counts comments and `<ref>`s, but not line endings or invisible characters.
 - A tree with fewer than three tips that both articles have, character for character, is skipped like an
-  unreadable one. Renaming one of its tips is an edit, even with `--same`.
+  unreadable one, and doesn't count as readable. So a `--same` name that's only on such a tree gives exit code 2,
+  and so does an article with no other tree. Renaming one of its tips is an edit, even with `--same`.
 - A row with nothing but comments, `<ref>`s and spaces is no row, so it doesn't cut a drawing in two.
   Markup that runs over several lines is all in the row where it begins.
 - A comment hides a `</ref>`. A `<ref>` within another needs its own `</ref>`.
@@ -102,6 +100,7 @@ With `--same`, in either mode:
   branch. So is a drawing within a `{{clade}}`.
 - In a drawing, markup neither ends a name nor breaks a line, and `<br>` and `&nbsp;` add nothing to a gap.
   The page of `[[page|words]]` is markup too.
-- Inner names play no part in pairing. A renamed tip counts as the same tip.
+- Inner names play no part in pairing. A renamed tip counts as the same tip, except against a tree where its
+  rename would be withheld.
 - Among trees that have the same tips and groups once renamed, old trees with fewer OLDNAMEs at their tips
   choose first.

@@ -109,9 +109,14 @@ fn judge(
   subject: Str,
 ) -> Judgment {
   // A rename is compared whenever one of its names is a tip, and the other is on its own tree.
+  // With --wiki it may be withheld instead, with a warning, if one is at a tip of the wrong tree.
   claim if succeeds {
     last comparison.compare returned outcome and every old_name, new_name in same.new_names {
-      if renames.meet(drawn, old_name, after, new_name) { outcome.shared.has(new_name) }
+      if renames.meet(drawn, old_name, after, new_name) and not outcome.shared.has(new_name) {
+        options.wiki
+          and warn called
+          and (tips_of(after.tree).has(old_name) or tips_of(drawn.tree).has(new_name))
+      }
     }
   }
 
@@ -140,7 +145,15 @@ fn judge(
     }
   }
 
-  Matched { drawing: before, renamed } = same.matched(drawn, after)
+  Matched { drawing: before, renamed, withheld } = same.matched(drawn, after)
+  if not withheld.is_empty() {
+    values = withheld.map((old_name, _) => "\"{same.values[old_name]}\"").join(", ")
+    reason = "the new tree has the old name at a tip, or the old tree the new name"
+    message = "--same {values}: withheld from {subject}, since {reason}"
+    if not options.wiki { fail Trouble { message } }
+    warn(message)
+  }
+
   tree_before = tree_to_compare(options.before, before, after)
   tree_after = tree_to_compare(options.after, after, before)
   root: comparison.Root = if options.rooted { :fixed } else { :movable }

@@ -27,7 +27,7 @@ spec fn Pairing.new_count(self, at: Int) -> Int {
 }
 
 // Trees that are alike without renaming are paired first. After that, an old tip counts as its name
-// in `new_names`, against each new tree that has that tip.
+// in `new_names`, against each new tree that has that tip, unless the rename is withheld there.
 pub fn pair_up(older: [Tree], newer: [Tree], new_names: Map<Species, Species>) -> Pairing {
   // Each tree is listed exactly once, and nothing else is.
   claim every at: Int { result.old_count(at) == Int(0 <= at < older.size) }
@@ -144,24 +144,29 @@ fn overlaps(
   pairing: Pairing,
 ) -> List<Pair> {
   var holders = Map<Species, List<Int>>(), counted = List<(Int, Pair)>()
+  new_tips = newer.map(whole => Set.of(whole.tips()))
   for after in pairing.new_only {
-    for tip in newer[after].tips() { holders.get_or_insert(tip, []).push(after) }
+    for tip in new_tips[after] { holders.get_or_insert(tip, []).push(after) }
   }
 
   for before in pairing.old_only {
-    var common = Map<Int, Int>()
-    tips = older[before].tips()
-    given_away = Set.of(tips.filter_map(tip => new_names.get(tip)))
-    for tip in tips {
-      var by_new_name = Set<Int>()
-      if new_names.get(tip) is some(name) and holders.get(name) is some(found) {
-        by_new_name.extend(found)
-      }
+    var common = Map<Int, Int>(), offers = Map<Int, Map<Species, Species>>()
+    old_tips = Set.of(older[before].tips())
+    for tip in old_tips {
+      for after in holders.get(tip) else continue { common.increment(after) }
+    }
 
-      for after in by_new_name { common.increment(after) }
-      if given_away.has(tip) { continue }
-      for after in holders.get(tip) else continue {
-        if not by_new_name.has(after) { common.increment(after) }
+    for tip in old_tips {
+      name = new_names.get(tip) else continue
+      for after in holders.get(name) else continue {
+        offers.get_or_insert(after, Map())[tip] = name
+      }
+    }
+
+    // A renamed tip has been counted already if the new tree has its old name too.
+    for after, offered in offers {
+      for tip, _ in renames.without_clashes(offered, old_tips, new_tips[after]) {
+        if not new_tips[after].has(tip) { common.increment(after) }
       }
     }
 

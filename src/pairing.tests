@@ -35,11 +35,28 @@ test "a rename doesn't part trees that were only reordered" {
   expect paired(older, newer, ["a=x"]) == [(0, 3), (1, 2), (2, 1), (3, 0)]
 }
 
+test "a rename that's withheld plays no part in pairing" {
+  expect paired("(a,b,c,x)", "(b,c,x) ((a,b),c,x)", ["a=x"]) == [(0, 1)]
+}
+
 // The tip of `second` that's the same as this tip of `first`, or "" if there's none.
 fn counterpart(tip: Species, first: Tree, second: Tree, same: Map<Species, Species>) -> Species {
-  if same.get(tip) is some(name) and second.tips().has(name) { return name }
-  is_another = first.tips().any(other => same.get(other) is some(name) and name == tip)
-  if second.tips().has(tip) and not is_another { tip } else { "" }
+  (old_tips, new_tips) = (first.tips(), second.tips())
+  offered = same.filter((old_name, new_name) => old_tips.has(old_name) and new_tips.has(new_name))
+
+  // Renames that hand names on to each other are applied together, or withheld together.
+  var linked = Set.of([tip])
+  for _ in 0..offered.size {
+    for old_name, new_name in offered {
+      if linked.has(old_name) or linked.has(new_name) { linked.extend([old_name, new_name]) }
+    }
+  }
+
+  leaves_no_tip = linked.all(name => {
+    old_tips.has(name) == offered.has(name) and new_tips.has(name) == offered.values().has(name)
+  })
+
+  if leaves_no_tip { offered[tip] } else if new_tips.has(tip) { tip } else { "" }
 }
 
 // The tickets' rule, one pair at a time.

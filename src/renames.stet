@@ -17,7 +17,7 @@ pub data Refused { value: Text, problem: Problem }
 // Both maps go by the old name.
 pub type Renames {
   pub readonly new_names: Map<Species, Species>,
-  values: Map<Species, Text>,  // As they were typed.
+  pub readonly values: Map<Species, Text>,  // As they were typed.
 }
 
 pub fn Renames.new(values: [Text]) -> Renames {
@@ -70,20 +70,31 @@ pub spec fn meet(before: Drawing, old_name: Species, after: Drawing, new_name: S
 // A shared species, and how the old drawing spells it.
 pub data Renamed { species: Species, was: Text }
 
-// An old drawing whose keys match a new one's.
-pub data Matched { drawing: Drawing, renamed: List<Renamed> }
+// An old drawing whose keys match a new one's. The withheld renames go by their old names.
+pub data Matched { drawing: Drawing, renamed: List<Renamed>, withheld: Map<Species, Species> }
 
 pub fn Renames.matched(self, before: Drawing, after: Drawing) -> Matched {
   claim if @new_names.is_empty() { result.drawing == before and result.renamed.is_empty() }
 
-  // Each rename that the drawings allow makes a shared species, and just those are listed.
+  // Each rename that the drawings allow is withheld, or else makes a shared species and is listed.
   claim every old_name, new_name in @new_names {
-    if meet(before, old_name, after, new_name) { meet(result.drawing, new_name, after, new_name) }
+    if meet(before, old_name, after, new_name) and not result.withheld.has(old_name) {
+      meet(result.drawing, new_name, after, new_name)
+    }
   }
 
   claim every species: Species {
     (any row in result.renamed { row.species == species }) == any old_name, new_name in @new_names {
-      new_name == species and meet(before, old_name, after, new_name)
+      new_name == species
+        and meet(before, old_name, after, new_name)
+        and not result.withheld.has(old_name)
+    }
+  }
+
+  // It's only withheld if one of its names is at a tip of the wrong tree.
+  claim every old_name, new_name in @new_names {
+    if result.withheld.has(old_name) {
+      tips_of(after.tree).has(old_name) or tips_of(before.tree).has(new_name)
     }
   }
 
@@ -104,11 +115,13 @@ pub fn Renames.matched(self, before: Drawing, after: Drawing) -> Matched {
     if before.shows(tip) { result.drawing.shows(tip) }
   }
 
-  applied = @between(before, after)
+  offered = @between(before, after)
+  applied = without_clashes(offered, Set.of(before.tree.tips()), Set.of(after.tree.tips()))
   spellings = before.names()
   Matched {
     drawing: before.renamed(new_keys(applied)),
     renamed: applied.map((old_name, species) => Renamed { species, was: spellings[old_name] }),
+    withheld: offered.filter((old_name, _) => not applied.has(old_name)),
   }
 }
 
@@ -129,10 +142,46 @@ fn Renames.between(self, before: Drawing, after: Drawing) -> Map<Species, Specie
   })
 }
 
+// Whether a rename would leave a tip with one of its names, that no applied rename takes.
+spec fn clashes(
+  old_name: Species,
+  new_name: Species,
+  applied: Map<Species, Species>,
+  old_tips: Set<Species>,
+  new_tips: Set<Species>,
+) -> Bool {
+  (new_tips.has(old_name) and not any _, taken in applied { taken == old_name })
+    or (old_tips.has(new_name) and not applied.has(new_name))
+}
+
+// Withholding one rename can leave a tip that the next clashes with. A swap is kept whole.
+pub fn without_clashes(
+  offered: Map<Species, Species>,
+  old_tips: Set<Species>,
+  new_tips: Set<Species>,
+) -> Map<Species, Species> {
+  claim every old_name, new_name in result { offered.get(old_name) == some(new_name) }
+  claim every old_name, new_name in offered {
+    result.has(old_name) == not clashes(old_name, new_name, result, old_tips, new_tips)
+  }
+
+  var applied = copy offered
+  loop {
+    taken = Set.of(applied.values())
+    kept = applied.filter((old_name, new_name) => {
+      (taken.has(old_name) or not new_tips.has(old_name))
+        and (applied.has(new_name) or not old_tips.has(new_name))
+    })
+
+    if kept.size == applied.size { return applied }
+    applied = kept
+  }
+}
+
 // The keys that an old tree's species need, to match the new tree's under these renames.
 //
 // A species whose name has gone to another gets a line break after its key. No name has one, so it
-// matches nothing, and still sorts by its name.
+// matches nothing.
 pub fn new_keys(applied: Map<Species, Species>) -> Map<Species, Species> {
   claim every old_name, new_name in applied { key_of(old_name, result) == new_name }
   claim every species: Species {

@@ -31,19 +31,35 @@ test "each name has to be in its own file" {
   }
 }
 
-// The old tree as it's compared. A ! marks a species whose name has gone to another.
+// The old tree as it's compared, and then the old name of each rename that's withheld.
 fn matched(values: Str, before: Str, after: Str) -> Text {
   older = tracing.read_drawing(drawn(parse(before)))
   newer = tracing.read_drawing(drawn(parse(after)))
   same = Renames(values.words().map(word => "{word}"))
-  written(same.matched(older, newer).drawing.tree).replace("\n", "!")
+  found = same.matched(older, newer)
+  written(found.drawing.tree) + found.withheld.map((old_name, _) => " not {old_name}").join("")
 }
 
 test "renames apply all at once, and never give two tips one key" {
   expect matched("a=x", "((a,b),c)", "(x,b,c)") == "((x,b),c)"
   expect matched("a=b b=a", "((a,c),b)", "(a,b,c)") == "((b,c),a)"
   expect matched("a=b b=c", "((a,b),d)", "(b,c,d)") == "((b,c),d)"
-  expect matched("a=b", "((a,b),c)", "(b,c)") == "((b,b!),c)"
+}
+
+test "a rename is withheld if a tip with one of its names would be left over" {
+  expect matched("a=b", "((a,b),c)", "(b,c)") == "((a,b),c) not a"
+  expect matched("a=b c=d", "(a,c)", "(a,b,d)") == "(a,d) not a"
+  expect matched("a=b", "(a -- x,c)", "(a,b)") == "(x,c) not a"
+
+  // An inner name is no obstacle.
+  expect matched("a=b", "(a,b -- x)", "(b,a -- y)") == "(b,x)"
+}
+
+test "only a rename that's applied takes a tip" {
+  expect matched("a=b b=c", "(a,b)", "(b,d)") == "(a,b) not a"
+  expect matched("a=b b=c c=d", "(a,b,c)", "(a,b,c,d)") == "(a,b,c) not a not b not c"
+  expect matched("a=b b=c c=d", "(a,b,c,d)", "(b,c,d)") == "(a,b,c,d) not a not b not c"
+  expect matched("a=b b=c c=a", "(a,b,c)", "(a,b,c)") == "(b,c,a)"
 }
 
 test "a rename applies only between its two names, with one at a tip" {

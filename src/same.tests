@@ -3,7 +3,9 @@ import random
 import server/scenarios { CommandResult, run_command, write_file }
 import ./clades { Clade, random_clade }
 import ./main as tool
+import ./pairing
 import ./samples { SpeciesCount, drawn, flipped, parse, random_tree }
+import ./tree { Tree }
 import ./wikitext { as_template, prose, unnamed }
 
 fn with_tool(scene: fn()) { scenarios.run(tool.main, autostart: false, scene) }
@@ -170,32 +172,16 @@ test "a rename between two inner names isn't compared" with scenarios {
   })
 }
 
-test "another species with either name is only in its own drawing" with scenarios {
+test "another tip with either name stops the comparison" with scenarios {
   before = picture_of("((Pan,Homo),Gorilla,(CHIMPS,Chimps b,Pongo))")
   after = picture_of("((Chimps,Homo),Gorilla,(pan,Pongo))")
-  stdout = """
-    Unchanged: both drawings claim the same groups.
-    Compared on 4 shared species.
-
-    Renamed species (1):
-      Pan -> Chimps
-
-    Species only in the old drawing (2):
-      CHIMPS
-      Chimps b
-
-    Species only in the new drawing (1):
-      pan
-
-    What both drawings agree on:
-    ──┬──┬── Chimps
-      │  └── Homo
-      ├── Gorilla
-      └── Pongo
-
-    """
   with_tool(() => {
-    expect run_on(before, after, "--same Pan=Chimps") == CommandResult { stdout }
+    expect run_on(before, after, "--same Pan=Chimps")
+      == CommandResult { exit_code: 2, stderr: withheld("\"Pan=Chimps\"", "the drawings") }
+    expect run_on(before, after, "--same Pan=Chimps --same Homo=Pongo").stderr
+      == withheld("\"Pan=Chimps\", \"Homo=Pongo\"", "the drawings")
+    expect run_on(before, after, "--same Pan=Chimps --same Chimps=Pan").stdout
+      .starts_with("Unchanged: both drawings claim the same groups.\nCompared on 5 shared")
   })
 }
 
@@ -502,18 +488,41 @@ test "renamed tips and inner names compare as if they had kept their names" (
   shared = old_names.intersection(new_names)
     .keys()
     .filter(name => before.has_tip(name) or after.has_tip(name))
-  former = former_names(edit rng, shared, ["a", "z"] + new_names.difference(old_names).keys())
+  chosen = former_names(edit rng, shared, ["a", "z"] + new_names.difference(old_names).keys())
+
+  // A name that has gone to a new tip gets its rename withheld, so the species needs another.
+  former = Map.of_pairs(chosen.map((name, was) => {
+    (name, if after.has_tip(was) and not chosen.has(was) { "was{name}" } else { was })
+  }))
+
   rows = former.keys().sorted().map(name => "\n  {former[name]} -> {name}")
   section = if rows.is_empty() { "" } else { "\n\nRenamed species ({rows.size}):{rows.join("")}" }
   options = if is_rooted { "--rooted" } else { "" }
   with_tool(() => {
     new_page = after.rows().join("\n")
     kept = run_on(before.rows().join("\n"), new_page, options)
+    if chosen != former {
+      refused = run_on(as_it_was(before, chosen).rows().join("\n"), new_page, as_options(chosen))
+      expect refused.exit_code == 2 and refused.stderr.contains(": withheld from the drawings")
+    }
+
     old_page = as_it_was(before, former).rows().join("\n")
     outcome = run_on(old_page, new_page, "{options} {as_options(former)}")
     expect outcome.exit_code == kept.exit_code
     expect outcome.stdout == kept.stdout.replace(" shared species.", " shared species.{section}")
   })
+}
+
+// Whether a name is handed on between species that some tree lacks, which gets renames withheld, or
+// the former names make an old tree just like a new one, to which no rename then applies.
+fn could_mislead(former: Map<Text, Text>, older: [Tree], newer: [Tree]) -> Bool {
+  is_partial = former.any((name, was) => {
+    former.has(was)
+      and (older + newer).any(whole => not (whole.tips().has(name) and whole.tips().has(was)))
+  })
+
+  is_partial
+    or older.any(before => newer.any(after => pairing.are_alike(before.renamed(former), after)))
 }
 
 test "an article's trees are paired and compared as if they had kept their names" (seed: Int)
@@ -529,7 +538,11 @@ test "an article's trees are paired and compared as if they had kept their names
   })
 
   tips = articles.map(trees => Set.of(trees.flat_map(whole => whole.tips())))
-  former = former_names(edit rng, tips[0].intersection(tips[1]).keys(), ["a", "z"])
+  var former = former_names(edit rng, tips[0].intersection(tips[1]).keys(), ["a", "z"])
+  if could_mislead(former, articles[0], articles[1]) {
+    former = Map.of(former.keys(), name => (name, "was{name}"))
+  }
+
   unchanged = Map<Text, Text>()
   pages = [(articles[0], unchanged), (articles[0], former), (articles[1], unchanged)].map(
     ((trees, names)) => {
