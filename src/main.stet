@@ -78,6 +78,12 @@ fn rename_trouble(refused: renames.Refused) -> Trouble {
   Trouble { message: "--same \"{refused.value}\": {refused.problem.message}" }
 }
 
+fn withheld_message(same: Renames, withheld: Map<Species, Species>, subject: Str) -> Text {
+  values = withheld.map((old_name, _) => "\"{same.values[old_name]}\"").join(", ")
+  reason = "the new tree has the old name at a tip, or the old tree the new name"
+  "--same {values}: withheld from {subject}, since {reason}"
+}
+
 fn names_on(drawing: Drawing) -> Set<Species> { Set.of(drawing.names().keys()) }
 
 fn read_renames(options: Options) -> Renames {
@@ -147,9 +153,7 @@ fn judge(
 
   Matched { drawing: before, renamed, withheld } = same.matched(drawn, after)
   if not withheld.is_empty() {
-    values = withheld.map((old_name, _) => "\"{same.values[old_name]}\"").join(", ")
-    reason = "the new tree has the old name at a tip, or the old tree the new name"
-    message = "--same {values}: withheld from {subject}, since {reason}"
+    message = withheld_message(same, withheld, subject)
     if not options.wiki { fail Trouble { message } }
     warn(message)
   }
@@ -162,6 +166,14 @@ fn judge(
     fail Trouble {
       message: "{subject} share {e.count} species, and it takes {needed} to compare them",
     }
+  }
+
+  prove every name: Species {
+    if renames.meet(before, name, after, name) { found.shared.has(name) }
+  }
+
+  prove every at, tip in tips_of(drawn.tree) {
+    if after.shows(tip) { found.shared.has(tips_of(before.tree)[at]) }
   }
 
   var spellings = copy before.spellings

@@ -44,6 +44,8 @@ pub fn pair_up(older: [Tree], newer: [Tree], new_names: Map<Species, Species>) -
 
   pairing.accept(twins(older, newer, Map(), pairing))
   if not new_names.is_empty() { pairing.accept(twins(older, newer, new_names, pairing)) }
+  prove every at: Int { pairing.old_count(at) == Int(0 <= at < older.size) }
+  prove every at: Int { pairing.new_count(at) == Int(0 <= at < newer.size) }
   pairing.accept(overlaps(older, newer, new_names, pairing))
 
   // The rest have no tips in common, so they all tie.

@@ -102,11 +102,14 @@ pub fn Renames.matched(self, before: Drawing, after: Drawing) -> Matched {
   claim every name: Species {
     if meet(before, name, after, name) {
       meet(result.drawing, name, after, name)
-        or (@new_names.has(name) and meet(before, name, after, @new_names[name]))
+        or (@new_names.has(name)
+          and meet(before, name, after, @new_names[name])
+          and not result.withheld.has(name))
     }
   }
 
   // Each tip whose name is on the other tree still has a match there.
+  claim tips_of(result.drawing.tree).size == tips_of(before.tree).size
   claim every at, tip in tips_of(before.tree) {
     if after.shows(tip) { after.shows(tips_of(result.drawing.tree)[at]) }
   }
@@ -117,11 +120,39 @@ pub fn Renames.matched(self, before: Drawing, after: Drawing) -> Matched {
 
   offered = @between(before, after)
   applied = without_clashes(offered, Set.of(before.tree.tips()), Set.of(after.tree.tips()))
+  withheld = offered.filter((old_name, _) => not applied.has(old_name))
+  prove every old_name: Species {
+    withheld.has(old_name) == (offered.has(old_name) and not applied.has(old_name))
+  }
+
+  prove every old_name, new_name in applied {
+    @new_names.get(old_name) == some(new_name) and meet(before, old_name, after, new_name)
+  }
+
+  prove every old_name, new_name in @new_names {
+    (applied.get(old_name) == some(new_name))
+      == (meet(before, old_name, after, new_name) and not withheld.has(old_name))
+  }
+
+  prove every _, new_name in applied {
+    if tips_of(before.tree).has(new_name) { applied.has(new_name) }
+  }
+
+  prove every old_name, _ in applied {
+    if tips_of(after.tree).has(old_name) {
+      any _, taken in applied { taken == old_name }
+    }
+  }
+
+  keys = new_keys(applied)
+  drawing = before.renamed(keys)
+  prove every _, new_name in applied { meet(drawing, new_name, after, new_name) }
+  prove every tip in tips_of(before.tree) { applied.has(tip) or not keys.has(tip) }
   spellings = before.names()
   Matched {
-    drawing: before.renamed(new_keys(applied)),
+    drawing,
     renamed: applied.map((old_name, species) => Renamed { species, was: spellings[old_name] }),
-    withheld: offered.filter((old_name, _) => not applied.has(old_name)),
+    withheld,
   }
 }
 
@@ -167,6 +198,11 @@ pub fn without_clashes(
 
   var applied = copy offered
   loop {
+    invariant every old_name, new_name in applied { offered.get(old_name) == some(new_name) }
+    invariant every old_name, new_name in offered {
+      applied.has(old_name) or clashes(old_name, new_name, applied, old_tips, new_tips)
+    }
+
     taken = Set.of(applied.values())
     kept = applied.filter((old_name, new_name) => {
       (taken.has(old_name) or not new_tips.has(old_name))
