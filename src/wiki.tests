@@ -493,6 +493,84 @@ test "a citation that pushes a line onto another fork gives no verdict" with sce
   })
 }
 
+test "a drawing in a syntaxhighlight or source block is read whole" with scenarios {
+  before = """
+    <syntaxhighlight lang="text">
+    Tetrapoda
+    |--+--Human
+    |  `--Platypus
+    |--Frog
+    `--Reptilia
+       |--Turtle
+       |--Lizard
+       `--Pigeon
+    </syntaxhighlight>
+    """
+  after = """
+    <syntaxhighlight lang="text">
+    Tetrapoda
+    |--+--Frog
+    |  `--Platypus
+    |--Human
+    `--Reptilia
+       |--Turtle
+       |--Lizard
+       `--Pigeon
+    </syntaxhighlight>
+    """
+  stdout = """
+    == Old line 1, new line 1 ==
+    Changed: the drawings claim different relationships.
+    Compared on 6 shared species.
+
+    Likely moved species (1):
+      Human (or equally Frog or Platypus)
+
+    Lost groups (1):
+      - Human, Platypus
+
+    Gained groups (1):
+      + Frog, Platypus
+
+    What both drawings agree on:
+    ──┬── Human
+      ├── Platypus
+      ├── Frog
+      └──┬── Turtle
+         ├── Lizard
+         └── Pigeon
+
+    """
+  tag = each("syntaxhighlight", "source", "SyntaxHighlight")
+  with_tool(() => {
+    expect run_on(before.replace("syntaxhighlight", tag), after.replace("syntaxhighlight", tag))
+      == CommandResult { exit_code: 1, stdout }
+  })
+}
+
+test "a drawing with only some of its rows indented is unreadable" with scenarios {
+  before = """
+    Tetrapoda
+    |--+--Human
+    |  `--Platypus
+    |--Frog
+    `--Reptilia
+       |--Turtle
+       |--Lizard
+       `--Pigeon
+    """
+  after = before.replace("+--Human", "+--Frog").replace("|--Frog", "|--Human")
+  reason = "only some rows of this drawing begin with a space"
+  with_tool(() => {
+    expect run_on(before, after) == refusal("old:1:1: {reason}")
+    expect run_on("{before}\n{plain}", "{after}\n{plain}") == refusal("old:1:1: {reason}")
+
+    skipped = run_on("Prose.\n{before}\n{plain}", "{plain}\nMore prose.\n{before}\nAnd more.")
+    expect skipped.exit_code == 0 and skipped.stdout.count("== ") == 1
+    expect skipped.stderr.count("{reason}; skipped the tree") == 2
+  })
+}
+
 fn without_wiki(before: Str, after: Str, options: Str = "") -> CommandResult {
   write_file("old", before)
   write_file("new", after)
