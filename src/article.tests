@@ -1,5 +1,7 @@
 import random
-import ./samples
+import ./samples { SpeciesCount, random_tree }
+import ./sketches { Style, sketch }
+import ./wikitext
 
 // Each tree's line, and then the tree or the place of its trouble.
 fn listed(article: Str) -> List<Text> {
@@ -46,6 +48,57 @@ test "each block with a drawn tree is a tree, on the line where it opens" {
   ]
   expect listed(article.join("\n"))
     == ["2 (a,b)", "7 (c,d)", "11 (e,f)", "12 (g,h)", "14 at 14:11", "17 at 19:3"]
+}
+
+// A drawing at the left margin. It may have no stem, so that its first fork is at the margin too.
+fn flush_left(edit rng: random.Rng, whole: Tree) -> Text {
+  page = sketch(edit rng, whole, Style.all, room: 1)
+  cut = if rng.below(2) == 0 { 0 } else { page.rows[page.stem].bytes.skip(0, "-") }
+  page.rows.map(row => row[cut..]).join("\n")
+}
+
+test "a drawing is read whole or refused whole, wherever its rows begin" (
+  seed: Int,
+  size: SpeciesCount,
+) {
+  var rng = random.new(seed)
+  for _ in 0..10 {
+    whole = random_tree(edit rng, size)
+    found = figures("Prose.\n\n{flush_left(edit rng, whole)}\nProse.")
+    expect found.size <= 1
+    for figure in found {
+      expect match figure.reading {
+        :readable(drawing) => drawing.tree == whole
+        :unreadable(_) => whole.tips().all(tip => figure.written.contains(tip))
+      }
+
+      expect not figure.written.contains("Prose")
+    }
+  }
+}
+
+const neighbors: List<Text> = [
+  "Few agree -- see [[Aves|birds]] and x <y.",
+  "The tree  --  after Smith -- is as follows:",
+  "== Phylogeny ==",
+  "----",
+  ":: A reply",
+  "* apes - monkeys",
+  "|- valign=top\n| a || b\n|-\n|",
+  "|}",
+  "<pre>a</pre>",
+]
+
+test "prose right against an indented drawing is no part of it" (seed: Int, size: SpeciesCount) {
+  var rng = random.new(seed)
+  for _ in 0..10 {
+    whole = random_tree(edit rng, size)
+    indented = flush_left(edit rng, whole).lines().map(row => " {row}\n").join("")
+    (above, below) = (wikitext.one_of(edit rng, neighbors), wikitext.one_of(edit rng, neighbors))
+    expect figures("{above}\n{indented}{below}") is [figure]
+      and figure.reading is :readable(drawing)
+      and drawing.tree == whole
+  }
 }
 
 // Cut at the commas, these are scraps of markup and of drawings.

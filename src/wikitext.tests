@@ -76,8 +76,9 @@ pub fn as_template(edit rng: Rng, branches: [Clade]) -> Text {
 }
 
 pub fn as_block(edit rng: Rng, rows: [Text]) -> Text {
-  if rng.below(2) == 0 { return "<pre>\n{rows.join("\n")}\n</pre>" }
-  rows.map(row => " {row}").join("\n")
+  if rng.below(2) == 0 { return rows.map(row => " {row}").join("\n") }
+  opening = one_of(edit rng, ["pre", "syntaxhighlight lang=\"text\"", "source"])
+  "<{opening}>\n{rows.join("\n")}\n</{opening.cut(' ').0}>"
 }
 
 // A template, or a drawing in any layout.
