@@ -90,6 +90,7 @@ With `--same`, in either mode:
   Markup that runs over several lines is all in the row where it begins.
 - A comment hides a `</ref>`. A `<ref>` within another needs its own `</ref>`.
 - A `<pre>` block may be within a template, and a template within a `<pre>` block. `<nowiki>` hides nothing.
+- What's said here of `<pre>` goes for `<syntaxhighlight>` and `<source>`. Only its own closing tag ends each.
 - An unclosed tree or `<pre>` runs to the end of the article, or a tree to the end of the `<pre>` that it's
   in. Any other unclosed template, link or tag is text.
 - Parameters' names are in lower case, and their numbers have no leading zero. So `Label1=`, `0=` and

@@ -11,9 +11,11 @@ pub type Kind =
   | template  // Any other.
   | link
   | picture
-  | pre  // From the opening tag to the closing one.
+  | pre  // Any of `pre_tags`, from the opening tag to the closing one.
   | tag
   | space  // `<br>` or `&nbsp;`.
+
+const pre_tags: List<Text> = ["pre", "syntaxhighlight", "source"]
 
 pub fn Kind.is_tree(self) -> Bool { self is :clade | :unclosed_clade | :other_clade }
 
@@ -122,6 +124,7 @@ pub fn Markup.text_of(self, parts: [Part]) -> Text {
 }
 
 type OpenLink { start: Int, has_open_bracket: Bool = false }
+type OpenPre { name: Text, tag: Span }
 
 // The elements found so far, and those that haven't closed yet, from the outermost in.
 type Scan {
@@ -129,7 +132,7 @@ type Scan {
   found: Map<Int, Element> = Map(),
   templates: List<Int> = [],
   links: List<OpenLink> = [],
-  pre: Span? = none,  // Its opening tag. Nothing inside it can close what's outside.
+  pre: OpenPre? = none,  // Nothing inside it can close what's outside.
 }
 
 fn elements_of(text: Str) -> Map<Int, Element> {
@@ -173,9 +176,9 @@ fn Scan.step(edit self, at: Int) -> Int {
 }
 
 fn Scan.add_tag(edit self, tag: tags.Tag, span: Span) {
-  if tag.name == "pre" and tag.role == :opens and @pre is none {
-    @pre = span
-  } else if tag.name == "pre" and tag.role == :closes and @pre is not none {
+  if pre_tags.has(tag.name) and tag.role == :opens and @pre is none {
+    @pre = OpenPre { name: tag.name, tag: span }
+  } else if tag.role == :closes and @pre is some(open) and open.name == tag.name {
     @close_pre(span)
   } else {
     @add_empty(if tag.name == "br" { :space } else { :tag }, span)
@@ -193,7 +196,7 @@ fn Scan.add_bracketed(edit self, kind: Kind, start: Int, at: Int) {
 }
 
 fn Scan.close_pre(edit self, closing: Span) {
-  opening = @pre.take() else return
+  opening = @pre.take()?.tag else return
   @abandon(opening.start, closing.start)
   @found[opening.start] = Element {
     kind: :pre,
@@ -226,7 +229,7 @@ fn Scan.close_link(edit self, at: Int) -> Bool {
   true
 }
 
-fn Scan.is_outside_pre(self, at: Int) -> Bool { @pre is some(opening) and at < opening.start }
+fn Scan.is_outside_pre(self, at: Int) -> Bool { @pre is some(open) and at < open.tag.start }
 
 // Whatever has opened since `start` will never close. It's only text, unless it's a tree.
 fn Scan.abandon(edit self, start: Int, end: Int) {

@@ -52,6 +52,14 @@ test "a template's name says whether it's a tree" {
   expect kind_of(each(`{{clade|a`, `{{cladeR|{{a}}`)) == :unclosed_clade
 }
 
+test "a block is closed only by its own tag" {
+  (tag, other) = each(("pre", "source"), ("source", "syntaxhighlight"), ("syntaxhighlight", "pre"))
+  markup = Markup(Source("<{tag}>a<{other}></{other}>b</{tag}>c"))
+  expect markup.element_at(0) is some(block)
+    and block.kind == :pre
+    and markup.source.part(block.inside) == "a<{other}></{other}>b"
+}
+
 const scraps: List<Text> = [
   `{{`,
   `{{clade|`,
@@ -65,6 +73,8 @@ const scraps: List<Text> = [
   `]`,
   `<pre>`,
   `</pre>`,
+  `<source>`,
+  `</source>`,
   `<a b=`,
   `>`,
   `|`,
