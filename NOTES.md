@@ -78,6 +78,8 @@ With `--same`, in either mode:
 ### With `--wiki`
 - A block is prose unless at least two lines leave joints or corners in it, and some line leads to a name.
   So `a -- b`, a list with dashes and a ruled table are prose.
+- A drawing that's only partly indented is one unreadable tree, made of all the rows that its lines and names join.
+  If just its root's name or stem is in an unindented row, it's read without that row.
 - A branch with only spaces, comments and `<ref>`s is empty. One with only dropped markup, such as
   `|1={{color|red|Homo}}`, is refused as a tip with no name.
 - Comments and `<ref>`s keep their columns in a drawing, like other markup and the `<pre>` tag. Two drawings

@@ -22,10 +22,18 @@ pub data Figure {
 pub fn figures(article: Str) -> List<Figure> {
   markup = Markup(Source(article))
   runs = Map.of(blocks.indented_runs(markup), run => (run.start, run))
-  var found = List<Figure>(), template_end = 0
+  partial = Map.of(blocks.partly_indented(markup), span => (span.start, span))
+  var found = List<Figure>(), template_end = 0, partial_end = 0
   for at in 0..markup.source.text.size {
     if at < template_end { continue }
-    if runs.get(at) is some(run) and Block.at(markup, run) is some(block) {
+    if partial.get(at) is some(span) {
+      message = "only some rows of this drawing begin with a space"
+      refusal = Refusal { place: markup.source.place(at), message }
+      found.push(figure_at(markup, span, :unreadable(refusal)))
+      partial_end = span.end
+    } else if at >= partial_end
+        and runs.get(at) is some(run)
+        and Block.at(markup, run) is some(block) {
       found.push(figure_at(markup, run, block_reading(block)))
     }
 

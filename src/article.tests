@@ -50,6 +50,29 @@ test "each block with a drawn tree is a tree, on the line where it opens" {
     == ["2 (a,b)", "7 (c,d)", "11 (e,f)", "12 (g,h)", "14 at 14:11", "17 at 19:3"]
 }
 
+test "a partly indented drawing is one tree, unless only its root is left out" {
+  article = [
+    "Root",
+    " |-a",
+    " `-b",
+    "Prose.",
+    "  ,-c",
+    "  |-d",
+    "--+",
+    "  |-e",
+    "  `-f",
+    "Prose.",
+    " -+-g",
+    "  `-h",
+    "Prose.",
+    "  ,-jjj",
+    "  |  +-k",
+    "  |  +-l",
+    "--+--+",
+  ]
+  expect listed(article.join("\n")) == ["2 (a,b)", "5 at 5:1", "11 (g,h)", "14 at 14:1"]
+}
+
 // A drawing at the left margin. It may have no stem, so that its first fork is at the margin too.
 fn flush_left(edit rng: random.Rng, whole: Tree) -> Text {
   page = sketch(edit rng, whole, Style.all, room: 1)

@@ -7,22 +7,78 @@ import ./source { Span }
 import ./tracing { Drawing, Place, Unreadable }
 
 // The runs of rows that begin with a space, outside templates and `<pre>` blocks.
-pub fn indented_runs(markup: Markup) -> List<Span> {
-  text = markup.source.text
-  var runs = List<Span>(), at = 0
-  while at < text.size {
-    start = at
-    is_indented = text[at] == ' '
-    at = row_end(markup, start, is_indented)
-    if not is_indented { continue }
-    if edit runs.last() is some(run) and run.end == start {
-      run.end = at
-    } else {
-      runs.push(Span { start, end: at })
+pub fn indented_runs(markup: Markup) -> List<Span> { runs_in(markup, row_spans(markup)) }
+
+fn runs_in(markup: Markup, rows: [Span]) -> List<Span> {
+  rows.split_where(row => not is_indented(markup, row.start)).filter_map(run => covering(run))
+}
+
+fn is_indented(markup: Markup, row_start: Int) -> Bool { markup.source.text[row_start] == ' ' }
+
+// The spans have to be in order.
+fn covering(spans: [Span]) -> Span? { (try spans.first()).joined(try spans.last()) }
+
+// Each drawing of which a run would pass for a tree, though it has tips or branches outside that
+// run. A span has all the drawing's rows, so that an edit of any of them counts, and whole runs.
+pub fn partly_indented(markup: Markup) -> List<Span> {
+  var found = List<Span>()
+  for passage in row_spans(markup).split_where(row => parts_drawings(markup, row)) {
+    if passage.all(row => is_indented(markup, row.start)) { continue }
+    runs = runs_in(markup, passage).filter(run => Block.at(markup, run) is not none)
+    if runs.is_empty() { continue }
+
+    for extent in extents(markup, covering(passage) else continue) {
+      first = runs.partition_point(run => run.end <= extent.whole.start)
+      end = runs.partition_point(run => run.start < extent.whole.end)
+      touched = covering(runs[first..end]) else continue
+      if end - first == 1 and touched.holds(extent.branches) { continue }
+
+      span = extent.whole.joined(touched)
+      if edit found.last() is some(last) and span.start < last.end {
+        last = last.joined(span)
+      } else {
+        found.push(span)
+      }
     }
   }
 
-  runs
+  found
+}
+
+// No line runs through an empty row, or out of a `<pre>` block.
+fn parts_drawings(markup: Markup, row: Span) -> Bool {
+  if is_indented(markup, row.start) { return false }
+  markup.source.part(row) == "\n"
+    or any at in row.start..row.end { markup.element_at(at)?.kind == :pre }
+}
+
+// The rows of some lines and names that are joined, and the rows of their tips and branches.
+data Extent { whole: Span, branches: Span }
+
+fn extents(markup: Markup, span: Span) -> List<Extent> {
+  rows = rows_of(markup, span)
+  layout = layout_of(rows)
+  sources = layout.sources()
+  spans = layout.pieces.map(piece => {
+    Span { start: rows[piece.row].start, end: rows.get(piece.row + 1)?.start else span.end }
+  })
+
+  layout.joined_sets().filter_map(pieces => {
+    needed = pieces.filter(at => layout.is_tip_or_branch(at, sources))
+    branches = try covering(needed.map(at => spans[at]))
+    Extent { whole: try covering(pieces.map(at => spans[at])), branches }
+  })
+}
+
+fn row_spans(markup: Markup) -> List<Span> {
+  var rows = List<Span>(), start = 0
+  while start < markup.source.text.size {
+    end = row_end(markup, start, is_indented(markup, start))
+    rows.push(Span { start, end })
+    start = end
+  }
+
+  rows
 }
 
 // A row goes on past the line breaks in its markup, but a `<pre>` block is no part of an indented
@@ -51,8 +107,12 @@ pub type Block { rows: List<Row>, layout: Grid }
 // Returns none for prose.
 pub fn Block.at(markup: Markup, span: Span) -> Block? {
   rows = rows_of(markup, span)
-  layout = Grid.of(rows.size, row => marks.split(rows[row].characters, rows[row].columns))
+  layout = layout_of(rows)
   if layout.has_branches() { Block { rows, layout } } else { none }
+}
+
+fn layout_of(rows: [Row]) -> Grid {
+  Grid.of(rows.size, row => marks.split(rows[row].characters, rows[row].columns))
 }
 
 // Its places are the article's.
@@ -71,6 +131,7 @@ fn Block.in_article(self, place: Place) -> Place {
 }
 
 type Row {
+  start: Int,  // Its position in the source.
   characters: List<Char> = [],
   columns: List<Int> = [0],  // Where each character is drawn, and then the column after the last.
   places: List<Place> = [],  // Where each is in the article.
@@ -79,13 +140,15 @@ type Row {
 
 fn rows_of(markup: Markup, span: Span) -> List<Row> {
   source = markup.source
-  var rows = List<Row>(), row = Row {}
+  var rows = List<Row>(), row = Row { start: span.start }
   for part in markup.parts(span) {
     match part {
       :text(text) => for (offset, character) in unicode.char_indices(source.part(text)) {
         place = source.place(text.start + offset)
         row.add(character, place, marks.width(character, place.column - 1))
-        if character == '\n' { rows.push(replace(edit row, Row {})) }
+        if character == '\n' {
+          rows.push(replace(edit row, Row { start: text.start + offset + 1 }))
+        }
       }
       :space(at) => row.add(' ', source.place(at), 0)
       :dropped(_) => {}

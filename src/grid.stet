@@ -1,4 +1,5 @@
 // Lays out a drawing's marks, and joins those that touch.
+import graph
 import unicode
 import ./marks { Mark, Shape }
 
@@ -308,6 +309,26 @@ pub fn Grid.has_branches(self) -> Bool {
       and not shape.is_level()
   )
   branches >= 2 and @pieces.any(piece => piece.shape() is none and piece.source is not none)
+}
+
+// Each set of pieces that are joined to each other. The sets and their pieces are in reading order.
+pub fn Grid.joined_sets(self) -> List<List<Int>> {
+  var joins = graph.UnionFind()
+  for at, piece in @pieces {
+    if piece.source is some(source) { _ = joins.union(at, source) }
+    if piece.above is some(upper) { _ = joins.union(at, upper) }
+  }
+
+  labels = joins.labels(@pieces.size)
+  List.filled_by(@pieces.size, at => at).group_by(at => labels[at]).values()
+}
+
+// Whether a piece is a tip, or leaves an upright line of several rows. A tree needs all of those,
+// though it can do without its root's stem and name.
+pub fn Grid.is_tip_or_branch(self, at: Int, sources: Sources) -> Bool {
+  source = @pieces[@pieces[at].source else return false]
+  is_tip = @pieces[at].shape() is none and not sources.has(at)
+  is_tip or source.above is not none or source.below is not none
 }
 
 // Whether anything leads to the upright line that begins at `top`.

@@ -7,6 +7,12 @@ import ./tracing { Place }
 // The bytes of a Source's text from `start` up to `end`.
 pub data Span { start: Int, end: Int }
 
+pub fn Span.holds(self, inner: Span) -> Bool { @start <= inner.start and inner.end <= @end }
+
+pub fn Span.joined(self, other: Span) -> Span {
+  Span { start: min(@start, other.start), end: max(@end, other.end) }
+}
+
 pub data Unclosed { place: Place, what: Text }
 
 pub type Source {

@@ -58,6 +58,10 @@ tree = clade("a", "b", "c") + "\n"
 for text in ["{{x", "{{x|}}", "[[", "[[File:", "]]", "}}", "<a ", '<a b="', "<pre>", "<ref/>", "<!---->\n", " x\n"]:
     check(f"prose {text!r}", tree + text * REPEATS, tree, 0, "Unchanged", 1)
 
+for title, text in ("one", "-+-a\n +-b\n +-c\n"), ("many", "-+-a\n +-b\n `-c\nx\n"):
+    article = tree + text * (REPEATS // 10)
+    check(f"{title} partly indented", article, tree, 2, "only some rows", 1)
+
 check("nested prose", "{{x|" * REPEATS + tree + "}}" * REPEATS, tree, 0, "Unchanged", 1)
 check("deep tree", "{{clade|" * 10_000 + "a|b|c|x=" + "x" * 10 * REPEATS + "}}" * 10_000, tree, 0, "Unchanged", 1)
 check("unclosed trees", tree + "{{clade|" * REPEATS, tree, 2, "never closed", 1)
