@@ -571,6 +571,88 @@ test "a drawing with only some of its rows indented is unreadable" with scenario
   })
 }
 
+test "formulas and the prefix Template: hide no tree or branch" with scenarios {
+  before = """
+    The rate is <math>\{\{n}^2}/2</math>.
+     --+--+-- Homo
+       |  `-- Pan
+       |-- Gorilla
+       `-- Pongo
+    It decays as <math>e^\{-t^\{2}}</math>.
+    \{\{clade|\{\{clade|Oryza|Avena}}|Bambusa|Zea <math>\\mathrm\{C_\{4}}</math>|Poa}}
+    \{\{Template:Clade|Lion|Tiger|Lynx|Puma}}
+    \{\{clade|Oak|Ash|Elm}}
+    """
+  after = """
+    The rate is <math>\{\{n}^2}/2</math>.
+     --+-- Homo
+       |-- Pan
+       |-- Gorilla
+       `-- Pongo
+    It decays as <math>e^\{-t^\{2}}</math>.
+    \{\{clade|\{\{clade|Oryza|Avena|Poa}}|Bambusa|Zea <math>\\mathrm\{C_\{4}}</math>}}
+    \{\{Template:Clade|\{\{template:clade|Lion|Tiger}}|Lynx|Puma}}
+    \{\{clade|Oak|Ash|Elm}}
+    """
+  stdout = """
+    == Old line 2, new line 2 ==
+    Changed: the drawings claim different relationships.
+    Compared on 4 shared species.
+
+    Lost groups (1):
+      - Homo, Pan
+
+    What both drawings agree on:
+    ──┬── Homo
+      ├── Pan
+      ├── Gorilla
+      └── Pongo
+
+    == Old line 7, new line 7 ==
+    Changed: the drawings claim different relationships.
+    Compared on 5 shared species.
+
+    Lost groups (1):
+      - Avena, Oryza
+
+    Gained groups (1):
+      + Avena, Oryza, Poa
+
+    What both drawings agree on:
+    ──┬── Oryza
+      ├── Avena
+      ├── Bambusa
+      ├── Zea \\mathrm\{C \{4}}
+      └── Poa
+
+    == Old line 8, new line 8 ==
+    Changed: the drawings claim different relationships.
+    Compared on 4 shared species.
+
+    Gained groups (1):
+      + Lion, Tiger
+
+    What both drawings agree on:
+    ──┬── Lion
+      ├── Tiger
+      ├── Lynx
+      └── Puma
+
+    == Old line 9, new line 9 ==
+    Unchanged: both drawings claim the same groups.
+    Compared on 3 shared species.
+
+    What both drawings agree on:
+    ──┬── Oak
+      ├── Ash
+      └── Elm
+
+    """
+  with_tool(() => {
+    expect run_on(before, after) == CommandResult { exit_code: 1, stdout }
+  })
+}
+
 fn without_wiki(before: Str, after: Str, options: Str = "") -> CommandResult {
   write_file("old", before)
   write_file("new", after)
