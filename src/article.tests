@@ -1,4 +1,5 @@
 import random
+import ./names
 import ./samples { SpeciesCount, random_tree }
 import ./sketches { Style, sketch }
 import ./wikitext
@@ -121,6 +122,32 @@ test "prose right against an indented drawing is no part of it" (seed: Int, size
     expect figures("{above}\n{indented}{below}") is [figure]
       and figure.reading is :readable(drawing)
       and drawing.tree == whole
+  }
+}
+
+test "whatever formulas hold, each tree around them is found with all its branches" (
+  seed: Int,
+  size: SpeciesCount,
+) {
+  var rng = random.new(seed), article = "", expected = List<Tree>()
+  for _ in 0..5 {
+    whole = random_tree(edit rng, size)
+    written = match rng.below(2) {
+      0 => samples.written(whole).replace("(", "\{\{clade|").replace(",", "|").replace(")", "}}")
+      else => wikitext.as_block(edit rng, samples.drawn(whole).lines().map(row => "{row}"))
+    }
+
+    (in_prose, in_tip) = (wikitext.formula(edit rng), wikitext.formula(edit rng))
+    article += "It's <Math display=block>{in_prose}</math>.\n"
+    article += written.replace("s0", "s0 <math>{in_tip}</math>") + "\n"
+    species = names.species(names.plain("s0 {in_tip}")) else panic("the name has a letter")
+    expected.push(whole.renamed(Map.of_pairs([("s0", species)])))
+  }
+
+  found = figures(article)
+  expect found.size == expected.size
+  for at, figure in found {
+    expect figure.reading is :readable(drawing) and drawing.tree == expected[at]
   }
 }
 

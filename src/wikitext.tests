@@ -45,6 +45,25 @@ const paragraphs: List<Text> = [
   "<pre>\n+---+---+\n| a | b |\n+---+---+\n</pre>",
 ]
 
+const formula_scraps: List<Text> = [
+  `{{`,
+  `}}`,
+  `{`,
+  `}`,
+  `|`,
+  `=`,
+  `[[`,
+  `]]`,
+  `x^2`,
+  `\frac`,
+  `{{clade|x|y|z}}`,
+]
+
+// What goes between `<math>` and `</math>`. Its brackets needn't match.
+pub fn formula(edit rng: Rng) -> Text {
+  List.filled_by(rng.below(6), _ => one_of(edit rng, formula_scraps)).join("")
+}
+
 // It has whole rows, and can't join an indented run before or after it.
 pub fn prose(edit rng: Rng) -> Text { "\n{one_of(edit rng, paragraphs)}\n\n" }
 
@@ -72,7 +91,8 @@ pub fn as_template(edit rng: Rng, branches: [Clade]) -> Text {
 
   if is_numbered { rng.shuffle(edit parameters) }
   bar = one_of(edit rng, ["|", "\n |"])
-  "\{\{{one_of(edit rng, ["clade", "Cladex"])}{bar}{parameters.join(bar)}}}"
+  prefix = one_of(edit rng, ["", "", "Template:", " TEMPLATE : ", "template:_"])
+  "\{\{{prefix}{one_of(edit rng, ["clade", "Cladex"])}{bar}{parameters.join(bar)}}}"
 }
 
 pub fn as_block(edit rng: Rng, rows: [Text]) -> Text {
