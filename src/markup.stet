@@ -245,7 +245,13 @@ fn Scan.abandon(edit self, start: Int, end: Int) {
 // These two take the text after the opening brackets.
 fn template_kind(text: Str) -> Kind {
   (written, _) = unicode.split_prefix_where(text, c => c is not '|' | '{' | '}')
-  name = unicode.words(written.lower_ascii().replace("_", " ")).join(" ")
+  page = written.lower_ascii().replace("_", " ")
+  bare = match page.cut(':') {
+    (prefix, some(rest)) if unicode.trim(prefix) == "template" => rest
+    else => page[..]
+  }
+
+  name = unicode.words(bare).join(" ")
   match name {
     "clade" | "cladex" => :clade
     "clade gallery" => :template

@@ -49,6 +49,10 @@ test "a template's name says whether it's a tree" {
   expect kind_of(each(`{{clade}}`, `{{ CladeX |a}}`, `{{cla<!-- -->de|a}}`)) == :clade
   expect kind_of(each(`{{cladeR|a}}`, `{{Clade hidden}}`, `{{clade gallery/a}}`)) == :other_clade
   expect kind_of(each(`{{Clade gallery|a}}`, `{{clade_gallery}}`, `{{cladogram}}`)) == :template
+  expect kind_of(each(`{{Template:Clade}}`, `{{ tEMPLATE_: cladex|a}}`)) == :clade
+  expect kind_of(`{{Template:cladeR}}`) == :other_clade
+    and kind_of(`{{Template:nowrap}}`) == :nowrap
+  expect kind_of(each(`{{Template:Clade gallery}}`, `{{Template}}`, `{{User:Clade}}`)) == :template
   expect kind_of(each(`{{clade|a`, `{{cladeR|{{a}}`)) == :unclosed_clade
 }
 
