@@ -95,6 +95,8 @@ With `--same`, in either mode:
 - What's said here of `<pre>` goes for `<syntaxhighlight>` and `<source>`. Only its own closing tag ends each.
 - An unclosed tree or `<pre>` runs to the end of the article, or a tree to the end of the `<pre>` that it's
   in. Any other unclosed template, link or tag is text.
+- A formula's square brackets and `=` are plain text too, and in a drawing its `|` and `=` are never a line.
+  A `<math>` is no formula unless its `</math>` comes before the next `<math>`, `<pre>` or `</pre>`.
 - Parameters' names are in lower case, and their numbers have no leading zero. So `Label1=`, `0=` and
   `01=` are ignored.
 - A template with one branch is no fork, and one with none is refused. An empty branch or label still

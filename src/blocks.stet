@@ -112,7 +112,10 @@ pub fn Block.at(markup: Markup, span: Span) -> Block? {
 }
 
 fn layout_of(rows: [Row]) -> Grid {
-  Grid.of(rows.size, row => marks.split(rows[row].characters, rows[row].columns))
+  Grid.of(
+    rows.size,
+    row => marks.split(rows[row].characters, rows[row].columns, rows[row].literals),
+  )
 }
 
 // Its places are the article's.
@@ -136,6 +139,7 @@ type Row {
   columns: List<Int> = [0],  // Where each character is drawn, and then the column after the last.
   places: List<Place> = [],  // Where each is in the article.
   next: Place? = none,       // Where the next one will be, unless there's markup before it.
+  literals: List<Int> = [],  // The positions of the characters that are only ever text.
 }
 
 fn rows_of(markup: Markup, span: Span) -> List<Row> {
@@ -151,6 +155,10 @@ fn rows_of(markup: Markup, span: Span) -> List<Row> {
         }
       }
       :space(at) => row.add(' ', source.place(at), 0)
+      :literal(written, character) => {
+        row.add(character, source.place(written.start), written.end - written.start)
+        row.literals.push(row.characters.size - 1)
+      }
       :dropped(_) => {}
     }
   }

@@ -67,8 +67,12 @@ pub fn split_row(row: Str) -> List<Mark> {
   split(characters, screen_columns(characters))
 }
 
-// `columns` has the column of each character, and then the column after the last.
-pub fn split(characters: [Char], columns: [Int]) -> List<Mark> {
+// `columns` has the column of each character, and then the column after the last. The characters at
+// `literals` are part of a label, whatever they look like.
+pub fn split(written: [Char], columns: [Int], literals: [Int] = []) -> List<Mark> {
+  var characters = copy written
+  for at in literals { characters[at] = 'x' }
+
   var marks = List<Mark>(), at = 0, last_end = 0
   while at < characters.size {
     first = at
@@ -82,7 +86,7 @@ pub fn split(characters: [Char], columns: [Int]) -> List<Mark> {
     } else {
       start = last_end + leading_markup_start(characters[last_end..first])
       at = label_end(characters, columns, first)
-      marks.push(label_mark(characters[start..at], columns[start..at + 1], gap))
+      marks.push(label_mark(written[start..at], characters[start..at], columns[start..at + 1], gap))
     }
 
     last_end = at
@@ -108,10 +112,10 @@ fn leading_markup_start(before: [Char]) -> Int {
   start
 }
 
-fn label_mark(characters: [Char], columns: [Int], gap: Int) -> Mark {
-  text: Text = unicode.trim(Text.from_chars(characters.filter(character => character != markup)))
+fn label_mark(written: [Char], characters: [Char], columns: [Int], gap: Int) -> Mark {
+  text: Text = unicode.trim(Text.from_chars(written.filter(character => character != markup)))
   spaced =
-    Text.from_chars(characters.map(character => if character == markup { ' ' } else { character }))
+    Text.from_chars(written.map(character => if character == markup { ' ' } else { character }))
   name_size = names.before_annotations(spaced).char_count()
   end = columns[characters.size]
   Mark {

@@ -13,7 +13,8 @@ pub type Kind =
   | picture
   | pre  // Any of `pre_tags`, from the opening tag to the closing one.
   | tag
-  | space  // `<br>` or `&nbsp;`.
+  | space          // `<br>` or `&nbsp;`.
+  | literal(Char)  // It's only ever text, as a formula's braces and bars are.
 
 const pre_tags: List<Text> = ["pre", "syntaxhighlight", "source"]
 
@@ -63,14 +64,14 @@ fn Markup.first_value(self, template: Element) -> Span? {
 // Returns the span's end if it has none outside its elements.
 fn Markup.next_separator(self, span: Span, separator: u8) -> Int {
   var at = span.start
-  while at < span.end and @source.text[at] != separator {
+  while at < span.end and (@source.text[at] != separator or @elements.has(at)) {
     at = @elements.get(at)?.span.end else (at + 1)
   }
 
   at
 }
 
-pub type Part = text(Span) | space(Int) | dropped(Element)
+pub type Part = text(Span) | space(Int) | literal(Span, Char) | dropped(Element)
 
 // What a span has for a name, in order. An ordinary link's brackets stay, for names.stet to read.
 pub fn Markup.parts(self, span: Span) -> List<Part> {
@@ -93,6 +94,7 @@ fn Markup.add_parts(self, span: Span, edit parts: List<Part>) {
     at = start
     match element.kind {
       :space => parts.push(:space(at))
+      :literal(character) => parts.push(:literal(element.span, character))
       :pre => @add_parts(element.inside, edit parts)
       :nowrap if @first_value(element) is some(value) => @add_parts(value, edit parts)
       else => parts.push(:dropped(element))
@@ -116,6 +118,7 @@ pub fn Markup.text_of(self, parts: [Part]) -> Text {
     match part {
       :text(span) => text.add(@source.part(span))
       :space(_) => text.add(" ")
+      :literal(_, character) => text.push_char(character)
       :dropped(_) => {}
     }
   }
@@ -133,6 +136,7 @@ type Scan {
   templates: List<Int> = [],
   links: List<OpenLink> = [],
   pre: OpenPre? = none,  // Nothing inside it can close what's outside.
+  formula_end: Int = 0,  // Where the latest formula has its `</math>`.
 }
 
 fn elements_of(text: Str) -> Map<Int, Element> {
@@ -156,6 +160,11 @@ fn Scan.step(edit self, at: Int) -> Int {
     return at + 6
   }
 
+  if at < @formula_end and rest[0] is '{' | '}' | '[' | ']' | '|' | '=' {
+    @add_empty(:literal(Char(rest[0])), Span { start: at, end: at + 1 })
+    return at + 1
+  }
+
   if rest.starts_with("\{\{") and not rest.starts_with("\{\{\{") {
     @templates.push(at)
     return at + 2
@@ -176,6 +185,10 @@ fn Scan.step(edit self, at: Int) -> Int {
 }
 
 fn Scan.add_tag(edit self, tag: tags.Tag, span: Span) {
+  if tag.name == "math" and tag.role == :opens and formula_end(@text, span.end) is some(end) {
+    @formula_end = end
+  }
+
   if pre_tags.has(tag.name) and tag.role == :opens and @pre is none {
     @pre = OpenPre { name: tag.name, tag: span }
   } else if tag.role == :closes and @pre is some(open) and open.name == tag.name {
@@ -183,6 +196,18 @@ fn Scan.add_tag(edit self, tag: tags.Tag, span: Span) {
   } else {
     @add_empty(if tag.name == "br" { :space } else { :tag }, span)
   }
+}
+
+// Each `<math>` needs its own `</math>`, or one that lacks it would hide every tree before the
+// next.
+fn formula_end(text: Str, start: Int) -> Int? {
+  for at in start..text.size {
+    tag = tags.tag_at(text, at) else continue
+    if tag.name == "math" and tag.role == :closes { return at }
+    if tag.name == "math" or pre_tags.has(tag.name) { break }
+  }
+
+  none
 }
 
 fn Scan.add_empty(edit self, kind: Kind, span: Span) {

@@ -43,6 +43,17 @@ test "a template's parameters are parted at its own bars and first equals signs"
   expect parameters_of(`{{t|[[a|b}}]]`) == ["-:[[a", "-:b"]
 }
 
+test "a formula's brackets, bars and equals signs are text" {
+  formula = each(`{{a}}`, `}}`, `|a|`, `a=b`, `[[File:a]]`)
+  expect shown("<math>{formula}</math>") == formula
+  expect parameters_of("\{\{t|<math>{formula}</math>|z}}") == ["-:<math>{formula}</math>", "-:z"]
+}
+
+test "a formula without its own closing tag hides nothing" {
+  later = each("", "<math>c</math>", "<pre></math></pre>")
+  expect parameters_of("\{\{t|<math>a|b}}{later}") == ["-:<math>a", "-:b"]
+}
+
 fn kind_of(article: Str) -> Kind? { Markup(Source(article)).element_at(0)?.kind }
 
 test "a template's name says whether it's a tree" {
@@ -79,6 +90,8 @@ const scraps: List<Text> = [
   `</pre>`,
   `<source>`,
   `</source>`,
+  `<math>`,
+  `</math>`,
   `<a b=`,
   `>`,
   `|`,
