@@ -253,6 +253,11 @@ test "a species that moves and gains a footnote is still compared" with scenario
   })
 }
 
+test "a link's leading colon or an exponent doesn't make another species" with scenarios {
+  after = mammals.replace("Pan", "[[:Pan]]").replace("Homo", "Homo:1e-05")
+  with_tool(() => { expect run_on(mammals, after) == run_on(mammals, mammals) })
+}
+
 test "two tips that differ only in their footnotes are refused" with scenarios {
   after = mammals.replace("Pan", "Pan[2]").replace("Homo", "Pan[1]")
   with_tool(() => {

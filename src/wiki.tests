@@ -653,6 +653,49 @@ test "formulas and the prefix Template: hide no tree or branch" with scenarios {
   })
 }
 
+test "a species that moves and is written with other markup is still compared" with scenarios {
+  before = """
+    \{\{clade|\{\{clade|\{\{clade|Homo sapiens|Pan}}|Gorilla}}|\{\{clade|Pongo|\{\{extinct}}Gigantopithecus}}|\{\{clade|Hylobates|Nomascus}}|\{\{clade|Macaca|Papio|Colobus}}}}
+    """
+  after = """
+    \{\{clade|\{\{clade|\{\{clade|\{\{clade|Homo&thinsp;sapiens|&dagger;Gigantopithecus}}|Pan&#160;}}|[[:Gorilla]]}}|Pongo:1e-05|\{\{clade|Hylobates:2.5E-6|&#x4E;omascus}}|\{\{clade|Macaca|Papio|Colobus}}}}
+    """
+  stdout = """
+    == Old line 1, new line 1 ==
+    Changed: the drawings claim different relationships.
+    Compared on 10 shared species.
+
+    Likely moved species (1):
+      †Gigantopithecus
+
+    Lost groups (3):
+      - †Gigantopithecus, Pongo
+      - Homo sapiens, Pan
+      - Gorilla, Homo sapiens, Pan
+
+    Gained groups (3):
+      + †Gigantopithecus, Homo sapiens
+      + †Gigantopithecus, Homo sapiens, Pan
+      + †Gigantopithecus, Gorilla, Homo sapiens, Pan
+
+    What both drawings agree on:
+    ──┬── Homo sapiens
+      ├── Pan
+      ├── Gorilla
+      ├── Pongo
+      ├── †Gigantopithecus
+      ├──┬── Hylobates
+      │  └── Nomascus
+      └──┬── Macaca
+         ├── Papio
+         └── Colobus
+
+    """
+  with_tool(() => {
+    expect run_on(before, after) == CommandResult { exit_code: 1, stdout }
+  })
+}
+
 fn without_wiki(before: Str, after: Str, options: Str = "") -> CommandResult {
   write_file("old", before)
   write_file("new", after)
