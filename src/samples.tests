@@ -98,15 +98,16 @@ fn footnote_or_tag(edit rng: random.Rng) -> Text {
   if rng.below(2) == 0 { "[{rng.below(120)}]" } else { tags[rng.below(tags.size)] }
 }
 
+fn branch_length(edit rng: random.Rng) -> Text {
+  (whole, fraction) = (":{rng.below(20)}", ".{rng.below(200)}")
+  exponent = ["e", "E"][rng.below(2)] + ["", "+", "-"][rng.below(3)] + rng.below(12).zero_pad(2)
+  whole + [fraction, fraction, exponent, fraction + exponent][rng.below(4)]
+}
+
 // A footnote mark, a tag or a branch length, to go after a name.
 pub fn annotation(edit rng: random.Rng) -> Text {
   gap = " ".repeat(rng.below(2))
-  gap
-    + if rng.below(2) == 0 {
-      footnote_or_tag(edit rng)
-    } else {
-      ":{rng.below(20)}.{rng.below(200)}"
-    }
+  gap + if rng.below(2) == 0 { footnote_or_tag(edit rng) } else { branch_length(edit rng) }
 }
 
 // The name with a few annotations after it, and then footnote marks and tags anywhere.

@@ -733,6 +733,52 @@ test "templates and drawings with markup give the report that plain drawings do"
   })
 }
 
+// Each is how an editor may write a character, and then the character.
+const entities: List<(Text, Text)> = [
+  ("&dagger;", "†"),
+  ("&thinsp;", "\u{2009}"),
+  ("&ensp;", "\u{2002}"),
+  ("&emsp;", "\u{2003}"),
+  ("&amp;", "&"),
+  ("&ndash;", "–"),
+  ("&mdash;", "—"),
+  ("&times;", "×"),
+  ("&#160;", "\u{a0}"),
+  ("&#x200b;", "\u{200b}"),
+  ("&#27;", "\u{1b}"),
+]
+
+fn numbered(edit rng: random.Rng, character: Char) -> Text {
+  code = Int(character)
+  one_of(edit rng, ["&#{code};", "&#x{code.hex(1)};", "&#X{code.hex(6).upper_ascii()};"])
+}
+
+test "a name with any of its characters as entities gives the same report" (seed: Int)
+    with scenarios {
+  var rng = random.new(seed), spelled = Map<Text, Text>(), escaped = Map<Text, Text>()
+  trees = List.filled_by(2, _ => random_tree(edit rng, 6))
+  for tip in trees[0].tips() {
+    pieces = List.filled_by(rng.below(5), _ => entities[rng.below(entities.size)])
+      + "{tip} é鳥--+─🦤:".char_list()
+        .map(character => (numbered(edit rng, character), "{character}"))
+    spelled[tip] = pieces.map(piece => piece.1).join("")
+    escaped[tip] = pieces.map(piece => piece.0).join("")
+  }
+
+  templates = trees.map(whole => as_template(edit rng, [wikitext.unnamed(whole.renamed(spelled))]))
+  after = trees[1].renamed(escaped)
+  forms = [
+    as_template(edit rng, [wikitext.unnamed(after)]),
+    as_block(edit rng, sketches.sketch(edit rng, after, sketches.Style.all, room: 1).rows),
+  ]
+
+  with_tool(() => {
+    expected = run_on(templates[0], templates[1])
+    expect expected.stdout.contains("Compared on 6 shared species.")
+    for form in forms { expect run_on(templates[0], form) == expected }
+  })
+}
+
 test "comments and citations anywhere in a template, or after a row, change nothing" (seed: Int)
     with scenarios {
   var rng = random.new(seed)

@@ -10,6 +10,7 @@ pub fn one_of(edit rng: Rng, choices: [Text]) -> Text { choices[rng.below(choice
 const dressings: List<Text> = [
   `#`,
   `''[[Genus -- #|#]]''`,
+  `[[:#]]`,
   `{{extinct}}#`,
   `<span style="color:red">#</span>`,
   `{{nowrap|#}}&nbsp;[[File:a--b.png|50px|alt=A [[b|c]]]]`,
