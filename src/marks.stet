@@ -238,5 +238,9 @@ fn interrupts_label(characters: [Char], at: Int) -> Bool {
 fn begins_branch_length(characters: [Char], first: Int) -> Bool {
   var end = first + 1
   while characters.get(end) is some('0'..='9' | '.') { end += 1 }
-  names.is_branch_length(Text.from_chars(characters[first..end]))
+
+  // An exponent is known by its first digit, which may have a sign before it.
+  [end, end + 2, end + 3].any(last => {
+    names.is_branch_length(Text.from_chars(characters[first..].first_items(last - first)))
+  })
 }

@@ -65,7 +65,20 @@ fn before_tag(text: Str) -> Str? {
 
 fn before_footnote(text: Str) -> Str? { before_digits(try text.strip_suffix("]"), "[") }
 
-fn before_length(text: Str) -> Str? { before_digits(try before_digits(text, "."), ":") }
+// A length has a point, an exponent or both, so `Coli:7` has none.
+fn before_length(text: Str) -> Str? {
+  whole = match before_exponent(text) {
+    some(number) => before_digits(number, ".") else number
+    none => try before_digits(text, ".")
+  }
+
+  before_digits(whole, ":")
+}
+
+fn before_exponent(text: Str) -> Str? {
+  signed = try (before_digits(text, "-") else before_digits(text, "+") else before_digits(text, ""))
+  signed.strip_suffix("e") else signed.strip_suffix("E")
+}
 
 // What comes before the `opener` and one or more digits that end the text.
 fn before_digits(text: Str, opener: Str) -> Str? {
@@ -77,14 +90,14 @@ fn is_end_of_branch(character: Char) -> Bool {
   character.is_space() or character is '>' | '→' | '►' | '▶' | '/' | '\\' | '`' | '.' | '·' | '…'
 }
 
-// Replaces each [[page]] with its page, and each [[page|words]] with its words.
+// Replaces each [[page]] or [[:page]] with its page, and each [[page|words]] with its words.
 fn without_links(label: Str) -> Text {
   var text = "", rest = label
   while rest.cut_text("[[") is (before, some(opened))
       and opened.cut_text("]]") is (link, some(after)) {
     (page, words) = link.cut('|')
     text.add(before)
-    text.add(words else page)
+    text.add(words else (page.trim_start().strip_prefix(":") else page))
     rest = after
   }
 

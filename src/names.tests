@@ -1,6 +1,8 @@
 test "markup is no part of a name" {
   expect plain("''[[Homo  sapiens]]''") == "Homo sapiens"
   expect plain("'''''[[Panthera leo|Lion]]s''''' and [[tiger]]s") == "Lions and tigers"
+  expect plain(each("[[:Pan]]", "[[ : Pan]]", "[[:Chimp|Pan]]")) == "Pan"
+  expect plain("[[:en:Pan]] [[a|:b]]") == "en:Pan :b"
   expect plain("Grévy's_zebra") == "Grévy's zebra"
   expect plain("[[unclosed") == "[[unclosed"
 }
@@ -47,6 +49,7 @@ test "footnote marks, tags and branch lengths are no part of a name" {
   expect plain(each("Pan [1][12]", "[3] P[4]an", "<B><i>Pan</I></b>", "Pan[<b>1</b>]")) == "Pan"
   expect plain(each("Pan:0.12", "Pan :10.0 [2]", "''Pan:0.1''", "Pan:0.1:0.2")) == "Pan"
   expect plain(each("[[Pan]][1]", "[[Pan[1]]]", "[[Chimp|Pan]]:0.5")) == "Pan"
+  expect plain(each("Pan:1e-05", "Pan:2.5E-6", "Pan :1e5", "Pan:0.1e+10:1E0")) == "Pan"
   expect plain("Homo [1] erectus") == "Homo erectus"
   expect plain("Coli:7:0.12") == "Coli:7" and plain("Coli [[7]]") == "Coli 7"
   expect species(plain("Dodo:0.12 †")) == "dodo"
@@ -61,6 +64,13 @@ test "other text stays in a name" {
     ":0.7a",
     ":0.7.1",
     ":0,7",
+    ":7e",
+    ":7e-",
+    ":e7",
+    ":7.e1",
+    ":7e--1",
+    ":7e1.5",
+    " 7e1",
     ":0.7 west",
     " [west]",
     "[]",
