@@ -73,7 +73,8 @@ With `--same`, in either mode:
 - A renamed species is sorted by its new name.
 - Two names that match, as in `Pan=pan`, aren't different, and text with no letter or digit is no name.
 - A rename between two inner names is allowed, but isn't compared or listed.
-- Its names are read like a plain drawing's, even with `--wiki`. So leave out templates and `&nbsp;`.
+- Its names are read like a plain drawing's, even with `--wiki`. So leave out templates, and write
+  each entity as its character.
 
 ### With `--wiki`
 - A block is prose unless at least two lines leave joints or corners in it, and some line leads to a name.
@@ -97,6 +98,9 @@ With `--same`, in either mode:
   in. Any other unclosed template, link or tag is text.
 - A formula's square brackets and `=` are plain text too, and in a drawing its `|` and `=` are never a line.
   A `<math>` is no formula unless its `</math>` comes before the next `<math>`, `<pre>` or `</pre>`.
+- An entity is read once, so `&amp;dagger;` is the text `&dagger;`. It's never a line, a bar or a template's brace,
+  and keeps its columns. One for a space or a line break is like `&nbsp;`, one for an invisible character is dropped,
+  and one whose number is no character is text.
 - Parameters' names are in lower case, and their numbers have no leading zero. So `Label1=`, `0=` and
   `01=` are ignored.
 - A template with one branch is no fork, and one with none is refused. An empty branch or label still

@@ -164,7 +164,7 @@ pub fn visible_characters(row: Str) -> List<Char> {
 
 // Web pages leave such characters in copied text. Dropping them also keeps a drawing from sending
 // commands to the reader's terminal.
-fn is_invisible(character: Char) -> Bool {
+pub fn is_invisible(character: Char) -> Bool {
   if character is '\t' | ' '..='~' { return false }
   character.is_unsafe_to_print() or unicode.is_default_ignorable(character)
 }

@@ -1,5 +1,7 @@
 // Finds an article's templates, links and tags, and the text that they leave for a reader.
 import unicode
+import ./entities
+import ./marks
 import ./source { Source, Span }
 import ./tags
 
@@ -13,8 +15,8 @@ pub type Kind =
   | picture
   | pre  // Any of `pre_tags`, from the opening tag to the closing one.
   | tag
-  | space          // `<br>` or `&nbsp;`.
-  | literal(Char)  // It's only ever text, as a formula's braces and bars are.
+  | space          // `<br>`, or an entity such as `&nbsp;`.
+  | literal(Char)  // It's only ever text: any other entity, or a formula's brace or bar.
 
 const pre_tags: List<Text> = ["pre", "syntaxhighlight", "source"]
 
@@ -94,6 +96,7 @@ fn Markup.add_parts(self, span: Span, edit parts: List<Part>) {
     at = start
     match element.kind {
       :space => parts.push(:space(at))
+      :literal(character) if marks.is_invisible(character) => {}
       :literal(character) => parts.push(:literal(element.span, character))
       :pre => @add_parts(element.inside, edit parts)
       :nowrap if @first_value(element) is some(value) => @add_parts(value, edit parts)
@@ -155,9 +158,10 @@ fn Scan.step(edit self, at: Int) -> Int {
     return tag.end
   }
 
-  if rest.starts_with("&nbsp;") {
-    @add_empty(:space, Span { start: at, end: at + 6 })
-    return at + 6
+  if entities.entity_at(@text, at) is some(entity) {
+    kind: Kind = if entity.character.is_space() { :space } else { :literal(entity.character) }
+    @add_empty(kind, Span { start: at, end: entity.end })
+    return entity.end
   }
 
   if at < @formula_end and rest[0] is '{' | '}' | '[' | ']' | '|' | '=' {

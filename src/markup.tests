@@ -20,7 +20,17 @@ test "the text in tags, links and nowrap stays" {
 }
 
 test "breaks and fixed spaces are spaces" {
-  expect shown("a{each("<br>", "<BR />", "</br>", "&nbsp;")}b") == "a b"
+  expect shown("a{each("<br>", "<BR />", "</br>", "&nbsp;", "&#10;", "&#9;", "&emsp;")}b") == "a b"
+}
+
+test "an entity is its character, and is read only once" {
+  expect shown("&#80;&#x61;&#X006E;&#0;&#173;&times;&amp;dagger;&#38;#80;") == "Pan×&dagger;&#80;"
+}
+
+test "any other entity is text" {
+  text = each("&Dagger;", "&eacute;", "&amp", "&;", "&#;", "&#x;", "&#1a;", "&#-1;", "&#xD800;")
+  expect shown(text) == text
+  expect shown("&#1114112;&#99999999999999999999;") == "&#1114112;&#99999999999999999999;"
 }
 
 test "markup that never closes is text" {
@@ -38,7 +48,14 @@ fn parameters_of(article: Str) -> List<Text> {
 test "a template's parameters are parted at its own bars and first equals signs" {
   expect parameters_of(`{{t}}`).is_empty()
   expect parameters_of(`{{t|a| b =c=d||}}`) == ["-:a", "b:c=d", "-:", "-:"]
-  inner = each(`[[a|b=c]]`, `{{a|b=c}}`, `<a b="|">`, `<pre>|=}}</pre>`, `[[a|{{b|]]}}|c]]`)
+  inner = each(
+    `[[a|b=c]]`,
+    `&#124;&#61;`,
+    `{{a|b=c}}`,
+    `<a b="|">`,
+    `<pre>|=}}</pre>`,
+    `[[a|{{b|]]}}|c]]`,
+  )
   expect parameters_of("\{\{t|{inner}|z}}") == ["-:{inner}", "-:z"]
   expect parameters_of(`{{t|[[a|b}}]]`) == ["-:[[a", "-:b"]
 }
@@ -97,6 +114,8 @@ const scraps: List<Text> = [
   `|`,
   `=`,
   `&nbsp;`,
+  `&#`,
+  `91;`,
   `鳥`,
 ]
 

@@ -26,7 +26,8 @@ test "branches are in numerical order, and other parameters are ignored" {
 }
 
 test "an empty branch is skipped, and one branch is no fork" {
-  expect reading("\{\{clade|a|{each("", " \n", "<!-- x -->", "&nbsp;<br>")}|b}}") == "(a,b)"
+  expect reading("\{\{clade|a|{each("", " \n", "<!-- x -->", "&nbsp;<br>", "&#160;&#x200b;")}|b}}")
+    == "(a,b)"
   expect reading(`{{clade|{{cladex|{{clade|a}}|b}}}}`) == "(a,b)"
 }
 

@@ -55,7 +55,7 @@ for title, trees, exit_code in ("reordered", before, 0), ("changed", after, 1):
 # Prose takes time in step with its size, whatever it leaves open.
 REPEATS = 100 * SIZE
 tree = clade("a", "b", "c") + "\n"
-for text in ["{{x", "{{x|}}", "[[", "[[File:", "]]", "}}", "<a ", '<a b="', "<pre>", "<math>{", "<ref/>", "<!---->\n", " x\n"]:
+for text in ["{{x", "{{x|}}", "[[", "[[File:", "]]", "}}", "<a ", '<a b="', "<pre>", "<math>{", "&#1", "&#1;", "<ref/>", "<!---->\n", " x\n"]:
     check(f"prose {text!r}", tree + text * REPEATS, tree, 0, "Unchanged", 1)
 
 for title, text in ("one", "-+-a\n +-b\n +-c\n"), ("many", "-+-a\n +-b\n `-c\nx\n"):
