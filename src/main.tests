@@ -532,6 +532,47 @@ test "a word in place of a fork's plus stops the comparison" with scenarios {
   })
 }
 
+test "a fork two spaces from its name isn't hung from the tip above" with scenarios {
+  before = """
+    --+--Frog
+      `--+--+--Turtle
+         |  `--Lizard
+         `--+--Pigeon
+            `--Ostrich
+    """
+  after = """
+    --+--Frog
+      `--+--+--Turtle
+         |  `--+--Lizard
+         |     `--Mosasauridae
+         `-- Aves  +--Pigeon
+                   `--Ostrich
+    """
+  reason = "this branch could hang from the name above, or belong to the name on its left"
+  with_tool(() => {
+    expect run_on(before, after) == refusal("new:5:16: {reason}")
+  })
+}
+
+test "a letter in place of a fork's first plus doesn't take in its tip" with scenarios {
+  before = """
+    -+- Gorilla
+     |- Pongo
+     |- Hylobates
+     `-+- Pan
+       `- Homo
+    """
+  after = """
+    -+- Gorilla
+     |- Homo
+     |- Hylobates
+     `-o- Pan
+       `- Pongo
+    """
+  reason = "this name seems to begin with a fork, and the branch to a tip"
+  with_tool(() => { expect run_on(before, after) == refusal("new:4:4: {reason}") })
+}
+
 test "a species that's an inner name twice stops the comparison" with scenarios {
   before = """
     --+--+--Homo
