@@ -396,6 +396,46 @@ test "with names right against their forks, any layout is read right or refused"
   }
 }
 
+// The tips are long enough to reach over the forks in the next row.
+fn with_long_tips(whole: Tree) -> Tree {
+  whole.renamed(Map.of(whole.tips(), tip => (tip, "{tip} of the longest kind")))
+}
+
+test "with any gap between a name and its fork, any layout is read right or refused" (
+  seed: Int,
+  size: SpeciesCount,
+  styles: Styles,
+) {
+  var rng = random.new(seed)
+  for _ in 0..30 {
+    whole = with_long_tips(random_tree(edit rng, size))
+    named = " Aves{" ".repeat(rng.below(5))}"
+    page = sketch(edit rng, whole, styles, arm_ends: ["-", "--", named]).rows.join("\n")
+    found = read_drawing(page) catch _ { continue }
+    expect found.tree == whole
+  }
+}
+
+test "with a letter or a number for any joint, a tree is read right or refused" (
+  seed: Int,
+  size: SpeciesCount,
+) {
+  var rng = random.new(seed)
+  whole = random_tree(edit rng, size)
+  line = each("-", "–", "=")
+  var drawing = drawn(whole).replace("── ", "─ ").replace("─", line)
+  for (box, ascii) in [("│", "|"), ("├", "|"), ("└", "`"), ("┬", "+")] {
+    drawing = drawing.replace(box, ascii)
+  }
+
+  for at, byte in drawing.bytes {
+    if byte != '+' { continue }
+    joint = rng.choice(["o", "X", "é", "7", "95", "0.9"]) else continue
+    found = read_drawing("{drawing[..at]}{joint}{drawing[at + 1..]}") catch _ { continue }
+    expect found.tree == whole
+  }
+}
+
 // The rows of a drawing that has to be read, with a blank one before and after.
 fn uncrowded_rows(edit rng: random.Rng, whole: Tree, styles: [Style]) -> List<Text> {
   loop {
