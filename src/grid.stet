@@ -224,6 +224,16 @@ pub fn Grid.has_two_readings(self, top: Int, sources: Sources) -> Bool {
   false
 }
 
+// The joint of a fork's first branch, if the fork hangs from a name above, but only spaces part
+// that joint from another name on its left. Text that no line leads to is no name.
+pub fn Grid.joint_beside_other_name(self, top: Int, sources: Sources) -> Int? {
+  if @pieces[top].source != try @label_over(top) { return none }
+  joint = try @bar(top).first_where(at => sources.has(at))
+  left = @pieces[joint - 1]
+  is_name = left.row == @pieces[joint].row and left.shape() is none and left.source is not none
+  if is_name { joint } else { none }
+}
+
 // PHYLIP writes a number in place of a fork's `+`, which cuts the upright line in two.
 fn Grid.runs_into_number(self, bottom: Int, sources: Sources) -> Bool {
   piece = @pieces[bottom]

@@ -62,6 +62,18 @@ pub fn Mark.ends_in_arrowhead(self) -> Bool {
   @content is :label(text) and ["<", "←", "◄", "◀"].any(head => text.ends_with(head))
 }
 
+// Whether this label's name begins as `o- Pan` does, with what could be a joint and a short branch.
+pub fn Mark.begins_like_fork(self) -> Bool {
+  :label(text) = @content else return false
+  (word, some(_)) = names.plain(text).cut(' ') else return false
+  var joint = word.char_list()
+  line = joint.pop() else return false
+  is_letter = joint is [only] and unicode.is_letter(only)
+  shapes.get(line) == :dash
+    and not is_punctuation(line)
+    and (is_letter or is_number(Text.from_chars(joint)))
+}
+
 pub fn split_row(row: Str) -> List<Mark> {
   characters = visible_characters(row)
   split(characters, screen_columns(characters))

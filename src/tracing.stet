@@ -83,6 +83,8 @@ pub type Problem =
   | two_readings
   | doubtful_tip
   | text_on_branch
+  | two_names
+  | fork_in_name
   | nameless_tip
   | repeated_species(Text)
 
@@ -95,6 +97,8 @@ pub fn Problem.message(self) -> Text {
     :two_readings => "this branch could hang from the name above, or belong to the fork below"
     :doubtful_tip => "this name could be a tip, or lead into the line on its right"
     :text_on_branch => "this text seems to run into a branch"
+    :two_names => "this branch could hang from the name above, or belong to the name on its left"
+    :fork_in_name => "this name seems to begin with a fork, and the branch to a tip"
     :nameless_tip => "this tip's name has no letter or digit"
     :repeated_species(name) => "\"{name}\" is at more than one tip"
   }
@@ -120,6 +124,7 @@ pub fn read_grid(layout: Grid) -> Drawing {
   refuse_loose_ends(layout)
   refuse_two_readings(layout)
   refuse_text_on_branches(layout)
+  refuse_wrong_names(layout)
 
   nodes = connect(layout)
   Drawing.of(nodes, find_root(nodes), stray_labels(layout))
@@ -235,6 +240,18 @@ fn refuse_text_on_branches(layout: Grid) {
     if layout.label_hiding_joint(at, sources) is some(label) {
       fail unreadable(layout.pieces[label], :text_on_branch)
     }
+  }
+}
+
+// Either of these would give a fork to a name that's meant as a tip.
+fn refuse_wrong_names(layout: Grid) {
+  sources = layout.sources()
+  for at, piece in layout.pieces {
+    if layout.joint_beside_other_name(at, sources) is some(joint) {
+      fail unreadable(layout.pieces[joint], :two_names)
+    }
+
+    if sources.has(at) and piece.mark.begins_like_fork() { fail unreadable(piece, :fork_in_name) }
   }
 }
 

@@ -226,6 +226,30 @@ test "a name that touches another fork is neither made a species nor lost" {
   expect traced(" +-a +-b\n-+---+-c") == "(a,(b,c))"
 }
 
+test "a fork doesn't hang from the name above if its first branch is beside another" {
+  drawing = """
+    -+--Mosasauridae
+     |         |
+     `-- Aves  +--a
+               `--b
+    """
+  expect traced(drawing.replace("Aves  +", each("Aves  +", "95    |", "Avian ├")))
+    == "3:12: this branch could hang from the name above, or belong to the name on its left"
+
+  // A note isn't a name, and a later branch may have a tip beside it.
+  expect traced("--Mosasauridae\nnote  +--a\n      `--b") == "(a,b)"
+  expect traced("-+--Mosasauridae\n |      +--a\n `--c   `--b") == "((a,b),c)"
+}
+
+test "an inner name doesn't begin with a joint and a short branch" {
+  form = each("--#\n  `- a", "--#--a")
+  expect traced(
+    form.replace("#", each("o- Pan", "95%- Pan", "0.9– ''Pan''", "o-_Pan", "7[1]- Pan"))
+  ) == "1:3: this name seems to begin with a fork, and the branch to a tip"
+  expect traced(form.replace("#", each("T-cell", "Rh- types", "B - types", "B? types"))) == "a"
+  expect traced("-+- B- type\n `- 1- Pan") == "(b- type,1- pan)"
+}
+
 test "two branches that leave one piece both count when forks are parted" {
   drawing = """
          __a
@@ -401,6 +425,18 @@ fn with_long_tips(whole: Tree) -> Tree {
   whole.renamed(Map.of(whole.tips(), tip => (tip, "{tip} of the longest kind")))
 }
 
+// Whether the line after this text goes on upward. The name could then be a tip beside an outline.
+fn is_beside_later_row(rows: [Text], named: Str) -> Bool {
+  for at in 1..rows.size {
+    for column, cell in cells(rows[at - 1]) {
+      is_after_name = between(rows[at], column - named.size, column).join("") == named
+      if is_after_name and "+|!:├┣╠│┃║".contains(cell) { return true }
+    }
+  }
+
+  false
+}
+
 test "with any gap between a name and its fork, any layout is read right or refused" (
   seed: Int,
   size: SpeciesCount,
@@ -410,16 +446,14 @@ test "with any gap between a name and its fork, any layout is read right or refu
   for _ in 0..30 {
     whole = with_long_tips(random_tree(edit rng, size))
     named = " Aves{" ".repeat(rng.below(5))}"
-    page = sketch(edit rng, whole, styles, arm_ends: ["-", "--", named]).rows.join("\n")
-    found = read_drawing(page) catch _ { continue }
+    rows = sketch(edit rng, whole, styles, arm_ends: ["-", "--", named]).rows
+    if named.ends_with("  ") and is_beside_later_row(rows, named) { continue }
+    found = read_drawing(rows.join("\n")) catch _ { continue }
     expect found.tree == whole
   }
 }
 
-test "with a letter or a number for any joint, a tree is read right or refused" (
-  seed: Int,
-  size: SpeciesCount,
-) {
+test "with a letter or a number for any joint, a tree is refused" (seed: Int, size: SpeciesCount) {
   var rng = random.new(seed)
   whole = random_tree(edit rng, size)
   line = each("-", "–", "=")
@@ -431,8 +465,7 @@ test "with a letter or a number for any joint, a tree is read right or refused" 
   for at, byte in drawing.bytes {
     if byte != '+' { continue }
     joint = rng.choice(["o", "X", "é", "7", "95", "0.9"]) else continue
-    found = read_drawing("{drawing[..at]}{joint}{drawing[at + 1..]}") catch _ { continue }
-    expect found.tree == whole
+    expect read_drawing("{drawing[..at]}{joint}{drawing[at + 1..]}") fails Unreadable { .. }
   }
 }
 
