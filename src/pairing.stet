@@ -128,13 +128,13 @@ fn twins(
 }
 
 fn are_twins(before: Tree, after: Tree, new_names: Map<Species, Species>) -> Bool {
-  new_tips = Set.of(after.tips())
-  var applied = Map<Species, Species>()
-  for tip in before.tips() {
-    if new_names.get(tip) is some(name) and new_tips.has(name) { applied[tip] = name }
+  (old_tips, new_tips) = (Set.of(before.tips()), Set.of(after.tips()))
+  var offered = Map<Species, Species>()
+  for tip in old_tips {
+    if new_names.get(tip) is some(name) and new_tips.has(name) { offered[tip] = name }
   }
 
-  renamed = before.renamed(renames.new_keys(applied))
+  renamed = before.renamed(renames.without_clashes(offered, old_tips, new_tips))
   renamed.tips().all(tip => new_tips.has(tip)) and are_alike(renamed, after)
 }
 

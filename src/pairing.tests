@@ -37,6 +37,7 @@ test "a rename doesn't part trees that were only reordered" {
 
 test "a rename that's withheld plays no part in pairing" {
   expect paired("(a,b,c,x)", "(b,c,x) ((a,b),c,x)", ["a=x"]) == [(0, 1)]
+  expect paired("((a,b),c,x)", "((a,c),y,x) ((a,y),c,x)", ["a=x", "b=y"]) == [(0, 1)]
 }
 
 // The tip of `second` that's the same as this tip of `first`, or "" if there's none.

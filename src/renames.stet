@@ -218,7 +218,7 @@ pub fn without_clashes(
 //
 // A species whose name has gone to another gets a line break after its key. No name has one, so it
 // matches nothing.
-pub fn new_keys(applied: Map<Species, Species>) -> Map<Species, Species> {
+fn new_keys(applied: Map<Species, Species>) -> Map<Species, Species> {
   claim every old_name, new_name in applied { key_of(old_name, result) == new_name }
   claim every species: Species {
     if result.has(species) {
