@@ -71,10 +71,10 @@ With `--same`, in either mode:
 
 ### With `--same`
 - All the renames apply at once, so `A=B` and `B=C` don't make A into C.
-- `A=B` applies to each pair whose old tree has A and whose new tree has B, one of them at a tip, unless it's
-  withheld. In any other pair, names match as they do without it.
 - Renames that hand a name on, as those two do, are withheld together if either leaves a tip over. One message
   quotes all that are withheld from a pair.
+- `A=B` can only apply to a pair whose old tree has A and whose new tree has B, one of them at a tip. In any other
+  pair, such as two trees that both still say A or both say B, names match as they do without it.
 - An inner name never gets a rename withheld. An inner A in the new tree, or B in the old, is another species.
 - A renamed species is sorted by its new name.
 - Two names that match, as in `Pan=pan`, aren't different, and text with no letter or digit is no name.

@@ -1,7 +1,8 @@
 # Reviews
 Bugs 1, 2, 5 and 6 are fixed, and bug 3 is now the rule. Bugs 4 and 7 are open. Of the points for the owner, these are
-fixed: the unedited tree with both names of a `--same`, `{{Template:clade|…}}`, and the markup that made another species,
-apart from `<sup>`. The rest stay as they are, and README.md gives as a limit each that can cause a wrong verdict.
+fixed: the unedited tree with both names of a `--same`, `{{Template:clade|…}}`, and the markup that made another
+species, apart from `<sup>`. The rest stay as they are, and README.md gives as a limit each that can cause a wrong
+verdict.
 
 ## 2027-01-08, at a5e0284
 Tried on the built program: about 120 names with odd markup or punctuation, in templates and drawings; 3,200 random
