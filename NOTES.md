@@ -1,11 +1,5 @@
 # Notes
 
-## Open questions about the spec
-- **Should a fork be refused too when a name stands two spaces left of a later branch?** Only its first branch
-  is looked at. So if `-- Aves  +--Ostrich` is a fork's second row, and its first is right under a long tip, it's
-  read as an outline that hangs from that tip, with Aves as a tip beside it. A tightly packed outline looks just
-  the same, so refusing it would refuse some drawings that are read right today.
-
 ## Rules that must always hold
 1. Swapping the branches at a fork never counts as a change.
 2. A tree that was only rerooted is never called changed, unless I ask for that, and any other
@@ -53,7 +47,8 @@ With `--same`, in either mode:
   a number too and has several rows of the fork under it.
 - A tip's name within one space of another fork's `+`, `|` or first `_` could be that fork's name, so
   the drawing is refused. Beside a fork of just two rows and two branches, it's a tip.
-- Text that no line leads to is no name, so a note left of an outline's first branch doesn't get it refused.
+- A fork that would hang from a name above is refused for a name on its left only if that's beside its first branch.
+  A name beside a later branch is a tip, which is one of README.md's limits. Text that no line leads to is no name.
 - In an inner name such as `o- Pan`, the dash may be `=` or any other that lines are drawn with, except `?`. A
   template's label may begin that way, since it has no lines.
 - Text that takes in an ASCII joint gets the drawing refused, as `95,- Pan` does, or `Aves +` where no
