@@ -2,19 +2,14 @@
 import random
 import server/scenarios { CommandResult, run_command, write_file }
 import ./clades { obstacles, random_clade }
-import ./picture
-import ./samples { SpeciesCount, annotated, drawn, grafted, parse, random_tree, rerooted }
-import ./sketches { Style, sketch }
-
-fn with_tool(scene: fn()) { scenarios.run(main, autostart: false, scene) }
-
-fn run_on(before: Str, after: Str, options: Str = "") -> CommandResult {
-  write_file("old", before)
-  write_file("new", after)
-  run_command("{options} old new")
+import ./command {
+  listed_under, only_in_new, only_in_old, refusal, run_on, with_tool, without_sections,
 }
-
-fn picture_of(notation: Str) -> Text { drawn(parse(notation)) }
+import ./picture
+import ./samples {
+  SpeciesCount, annotated, drawn, grafted, parse, picture_of, random_tree, rerooted,
+}
+import ./sketches { Style, sketch }
 
 const apes = "((((Human,Chimp),Gorilla),Orangutan),Gibbon)"
 
@@ -121,10 +116,6 @@ test "stray text is reported, and a name with a comma is quoted" with scenarios 
   })
 }
 
-fn refusal(message: Str) -> CommandResult {
-  CommandResult { exit_code: 2, stderr: "cladediff: {message}\n" }
-}
-
 test "what can't be compared exits with 2, and has no report" with scenarios {
   with_tool(() => {
     expect run_on(picture_of(apes), "-+-a\n `--") == refusal("new:2:3: this line leads nowhere")
@@ -135,13 +126,6 @@ test "what can't be compared exits with 2, and has no report" with scenarios {
     expect run_command("old binary") == refusal("binary: the text isn't UTF-8")
     expect run_command("old").exit_code == 2
   })
-}
-
-// The lines under a heading of the report, without their indent.
-fn section(printed: Str, title: Str) -> List<Text> {
-  block =
-    printed.split_text("\n\n").first_where(each => each.starts_with("{title} (")) else return []
-  block.lines()[1..].map(line => "{line.trim()}")
 }
 
 fn group_lines(sign: Str, groups: [tree.Group]) -> List<Text> {
@@ -167,18 +151,17 @@ test "in any layout, the report has all that the comparison found" (
     outcome = run_on(old_page, new_page, if root == :fixed { "--rooted" } else { "" })
     expect outcome.exit_code == Int(found.verdict() == :changed) and outcome.stderr == ""
 
-    printed = outcome.stdout
-    expect section(printed, "Species only in the old drawing") == ["x", "y"]
-    expect section(printed, "Species only in the new drawing") == ["z"]
-    expect section(printed, "Likely moved species").map(line => "{line.cut(' ').0}")
+    expect listed_under(outcome, only_in_old) == ["x", "y"]
+    expect listed_under(outcome, only_in_new) == ["z"]
+    expect listed_under(outcome, "Likely moved species").map(line => "{line.cut(' ').0}")
       == moves.likely_moves(found).map(move => move.species)
-    expect section(printed, "Lost groups") == group_lines("-", found.lost.groups)
-    expect section(printed, "Gained groups") == group_lines("+", found.gained.groups)
-    expect section(printed, "Groups lost only by moving the root")
+    expect listed_under(outcome, "Lost groups") == group_lines("-", found.lost.groups)
+    expect listed_under(outcome, "Gained groups") == group_lines("+", found.gained.groups)
+    expect listed_under(outcome, "Groups lost only by moving the root")
       == group_lines("-", found.lost.root_groups)
-    expect section(printed, "Groups gained only by moving the root")
+    expect listed_under(outcome, "Groups gained only by moving the root")
       == group_lines("+", found.gained.root_groups)
-    expect printed.cut_text("agree on:\n") is (_, some(agreed))
+    expect outcome.stdout.cut_text("agree on:\n") is (_, some(agreed))
       and tracing.read_drawing(agreed).tree == found.agreement
   })
 }
@@ -480,10 +463,7 @@ fn extended(edit rng: random.Rng, branch: tree.Tree, chosen: [tree.Species]) -> 
   }
 }
 
-fn without_unshared(outcome: CommandResult) -> CommandResult {
-  blocks = outcome.stdout.split_text("\n\n").filter(block => not block.starts_with("Species only"))
-  CommandResult { ..outcome, stdout: blocks.join("\n\n") }
-}
+const unshared = [only_in_old, only_in_new]
 
 test "in any layout, tips that become inner names compare as they did" (seed: Int, is_rooted: Bool)
     with scenarios {
@@ -502,11 +482,10 @@ test "in any layout, tips that become inner names compare as they did" (seed: In
   with_tool(() => {
     expected = run_on(bare[0], bare[1], options)
     outcome = run_on(grown[0], grown[1], options)
-    expect without_unshared(outcome) == expected
-    for side, age in ["old", "new"] {
+    expect without_sections(outcome, unshared) == expected
+    for side, title in unshared {
       beyond = chosen[side].sorted().flat_map(name => ["{name}a", "{name}b"])
-      expect section(outcome.stdout, "Species only in the {age} drawing")
-        == beyond.filter(tip => grown[side].contains(tip))
+      expect listed_under(outcome, title) == beyond.filter(tip => grown[side].contains(tip))
     }
   })
 }
@@ -613,7 +592,7 @@ test "names anywhere in two outlines are compared or refused as the model says" 
       if reasons.is_empty() {
         expected =
           run_on(drawn(before.cut_back(before, after)), drawn(after.cut_back(after, before)))
-        expect without_unshared(outcome) == without_unshared(expected)
+        expect without_sections(outcome, unshared) == without_sections(expected, unshared)
       } else {
         expect outcome.exit_code == 2 and outcome.stdout == ""
         expect reasons.any(reason => outcome.stderr.starts_with("cladediff: {reason}"))

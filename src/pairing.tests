@@ -60,7 +60,8 @@ fn counterpart(tip: Species, first: Tree, second: Tree, same: Map<Species, Speci
   if leaves_no_tip { offered[tip] } else if new_tips.has(tip) { tip } else { "" }
 }
 
-// The tickets' rule, one pair at a time.
+// Chooses one pair at a time: two trees that are alike, or else two that are alike once renamed, or
+// else the two with the most tips in common.
 fn model(older: [Tree], newer: [Tree], new_names: Map<Species, Species>) -> Pairing {
   var pairs = List<Pair>()
   var old_only = List.filled_by(older.size, at => at)

@@ -1,26 +1,17 @@
 // These tests run the real main with --same, on a simulated machine.
 import random
-import server/scenarios { CommandResult, run_command, write_file }
+import server/scenarios { CommandResult }
 import ./clades { Clade, random_clade }
-import ./main as tool
+import ./command {
+  listed_under, only_in_new, only_in_old, refusal, run_on, run_on_articles, with_tool,
+  without_sections,
+}
 import ./pairing
-import ./samples { SpeciesCount, drawn, flipped, parse, random_tree }
+import ./samples { SpeciesCount, flipped, picture_of, random_tree }
 import ./tree { Tree }
 import ./wikitext { as_template, prose, unnamed }
 
-fn with_tool(scene: fn()) { scenarios.run(tool.main, autostart: false, scene) }
-
-fn run_on(before: Str, after: Str, options: Str = "") -> CommandResult {
-  write_file("old", before)
-  write_file("new", after)
-  run_command("{options} old new")
-}
-
-fn picture_of(notation: Str) -> Text { drawn(parse(notation)) }
-
-fn refusal(value: Str, reason: Str) -> CommandResult {
-  CommandResult { exit_code: 2, stderr: "cladediff: --same \"{value}\": {reason}\n" }
-}
+fn wrong_same(value: Str, reason: Str) -> CommandResult { refusal("--same \"{value}\": {reason}") }
 
 fn withheld(values: Str, subject: Str) -> Text {
   reason = "the new tree has the old name at a tip, or the old tree the new name"
@@ -189,21 +180,21 @@ test "a wrong --same exits with 2, and is quoted" with scenarios {
   with_tool(() => {
     for value in ["Pan:Chimpanzees", "Pan=pan", "", "-x"] {
       expect run_on(apes, moved_apes, "--same '{value}'")
-        == refusal(value, "expected two different names with one = between them")
+        == wrong_same(value, "expected two different names with one = between them")
     }
 
     first = "--same Pan=Chimpanzees"
     expect run_on(apes, moved_apes, "{first} --same pan=Homo")
-      == refusal("pan=Homo", "an earlier --same has this old name")
+      == wrong_same("pan=Homo", "an earlier --same has this old name")
     expect run_on(
       apes.replace("Hylobates", "Bonobo"),
       moved_apes,
       "{first} --same Bonobo=chimpanzees",
-    ) == refusal("Bonobo=chimpanzees", "an earlier --same has this new name")
+    ) == wrong_same("Bonobo=chimpanzees", "an earlier --same has this new name")
     expect run_on(apes, moved_apes, "--same Pan=Chimps")
-      == refusal("Pan=Chimps", "the new name is on no readable tree of the new file")
+      == wrong_same("Pan=Chimps", "the new name is on no readable tree of the new file")
     expect run_on(apes, moved_apes, "--same Chimpanzees=Pan")
-      == refusal("Chimpanzees=Pan", "the old name is on no readable tree of the old file")
+      == wrong_same("Chimpanzees=Pan", "the old name is on no readable tree of the old file")
   })
 }
 
@@ -212,7 +203,7 @@ test "a name in a caption, in prose or on a skipped tree is on no readable tree"
     `Prose {{clade|a|b|c}} {{clade|Small|b}} {{cladeR|Odd|b|c}}` + "\n -+-x\n  `-y\n Caption"
   name = each("Prose", "Small", "Odd", "Caption")
   with_tool(() => {
-    outcome = run_on(article, article + "s", "--wiki --same {name}=a")
+    outcome = run_on_articles(article, article + "s", "--same {name}=a")
     expect outcome.exit_code == 2 and outcome.stdout == ""
     expect outcome.stderr.ends_with(
       "\"{name}=a\": the old name is on no readable tree of the old file\n"
@@ -275,7 +266,7 @@ test "a rename applies throughout an article, and in pairing" with scenarios {
 
     """
   with_tool(() => {
-    expect run_on(before, after, "--wiki --same Pan=Chimpanzees --same Pongo=Orangutans")
+    expect run_on_articles(before, after, "--same Pan=Chimpanzees --same Pongo=Orangutans")
       == CommandResult { stdout }
   })
 }
@@ -286,8 +277,8 @@ test "a tree that keeps either name is still compared on it" with scenarios {
   here = "\n" + `{{clade|{{clade|#|a}}|b|c}}`.replace("#", name)
   there = "\n" + `{{clade|a|{{clade|#|b}}|c}}`.replace("#", name)
   with_tool(() => {
-    outcome = run_on(before + here, after + there, "--wiki --same Pan=Chimps")
-    expected = run_on(here, there, "--wiki")
+    outcome = run_on_articles(before + here, after + there, "--same Pan=Chimps")
+    expected = run_on_articles(here, there)
     expect outcome.exit_code == 1 and outcome.stdout.ends_with(expected.stdout)
   })
 }
@@ -356,7 +347,7 @@ test "a rename doesn't part an unedited tree from itself" with scenarios {
 
     """
   with_tool(() => {
-    expect run_on(before, after, "--wiki --same Pan=Chimp")
+    expect run_on_articles(before, after, "--same Pan=Chimp")
       == CommandResult { exit_code: 1, stdout }
   })
 }
@@ -425,7 +416,7 @@ test "a rename is withheld from an article's tree that has both names" with scen
     """
   stderr = withheld("\"Pan=Chimps\"", "the trees at old:1 and new:1")
   with_tool(() => {
-    expect run_on(before, after, "--wiki --same Pan=Chimps")
+    expect run_on_articles(before, after, "--same Pan=Chimps")
       == CommandResult { exit_code: 1, stdout, stderr }
   })
 }
@@ -471,11 +462,7 @@ fn as_it_was(clade: Clade, former: Map<Text, Text>) -> Clade {
   Clade { ..clade, name: former.get(clade.name) else clade.name, branches }
 }
 
-fn without_section(printed: Str, title: Str) -> Text {
-  printed.split_text("\n\n").filter(block => not block.starts_with(title)).join("\n\n")
-}
-
-test "renamed tips and inner names compare as if they had kept their names" (
+test "renamed tips and inner names compare as if both trees used the new names" (
   seed: Int,
   size: SpeciesCount,
   is_rooted: Bool,
@@ -525,7 +512,7 @@ fn could_mislead(former: Map<Text, Text>, older: [Tree], newer: [Tree]) -> Bool 
     or older.any(before => newer.any(after => pairing.are_alike(before.renamed(former), after)))
 }
 
-test "an article's trees are paired and compared as if they had kept their names" (seed: Int)
+test "an article's trees are paired and compared as if both trees used the new names" (seed: Int)
     with scenarios {
   var rng = random.new(seed)
   stock = List.filled_by(4, _ => {
@@ -553,13 +540,13 @@ test "an article's trees are paired and compared as if they had kept their names
   )
 
   with_tool(() => {
-    kept = run_on(pages[0], pages[2], "--wiki")
-    outcome = run_on(pages[1], pages[2], "--wiki {as_options(former)}")
+    kept = run_on_articles(pages[0], pages[2])
+    outcome = run_on_articles(pages[1], pages[2], "{as_options(former)}")
     expect (outcome.exit_code, outcome.stderr) == (kept.exit_code, "")
 
     // What's only in the old drawing is spelled as it was.
-    expect without_section(without_section(outcome.stdout, "Renamed"), "Species only in the old")
-      == without_section(kept.stdout, "Species only in the old")
+    expect without_sections(outcome, ["Renamed species", only_in_old]).stdout
+      == without_sections(kept, [only_in_old]).stdout
   })
 }
 
@@ -589,9 +576,9 @@ test "whatever is renamed, new prose and a new order leave each tree with itself
   rng.shuffle(edit trees)
   after = trees.join(prose(edit rng))
   with_tool(() => {
-    outcome = run_on(before, after, "--wiki --rooted {same}")
+    outcome = run_on_articles(before, after, "--rooted {same}")
     expect outcome.stdout.count("\nUnchanged:") == trees.size
-    expect outcome == run_on(before, after, "--wiki --rooted")
+    expect outcome == run_on_articles(before, after, "--rooted")
   })
 }
 
@@ -607,9 +594,9 @@ test "whatever is renamed, a tip whose name is on the other tree isn't left out"
   pages = trees.map(clade => "<pre>\n{clade.rows().join("\n")}\n</pre>")
   with_tool(() => {
     for mode in ["", "--wiki"] {
-      blocks = run_on(pages[0], pages[1], "{mode} {same}").stdout.split_text("\n\n")
-      left_out = blocks.filter(block => block.starts_with("Species only")).join("\n").lines()
-      expect not shared.any(name => left_out.has("  {name}"))
+      outcome = run_on(pages[0], pages[1], "{mode} {same}")
+      left_out = listed_under(outcome, only_in_old) + listed_under(outcome, only_in_new)
+      expect not shared.any(name => left_out.has(name))
     }
   })
 }

@@ -37,6 +37,8 @@ pub fn drawn(whole: Tree) -> Text {
   picture.draw(whole, Map.of(whole.tips(), species => (species, species)))
 }
 
+pub fn picture_of(notation: Str) -> Text { drawn(parse(notation)) }
+
 // The group whose species are these letters.
 pub fn group(letters: Str) -> Group { letters.char_list().map(letter => "{letter}") }
 

@@ -1,23 +1,11 @@
 // These tests run the real main with --wiki, on a simulated machine.
 import random
-import server/scenarios { CommandResult, run_command, write_file }
+import server/scenarios { CommandResult }
 import ./clades { Clade, random_clade }
-import ./main as tool
+import ./command { refusal, run_on, run_on_articles, with_tool }
 import ./samples { SpeciesCount, drawn, flipped, random_tree }
 import ./wikitext { as_block, as_template, dressed, in_any_form, one_of, prose, with_asides }
 import ./sketches
-
-fn with_tool(scene: fn()) { scenarios.run(tool.main, autostart: false, scene) }
-
-fn run_on(before: Str, after: Str, options: Str = "") -> CommandResult {
-  write_file("old", before)
-  write_file("new", after)
-  run_command("--wiki {options} old new")
-}
-
-fn refusal(message: Str) -> CommandResult {
-  CommandResult { exit_code: 2, stderr: "cladediff: {message}\n" }
-}
 
 test "a species that moves in a template is a change" with scenarios {
   before = """
@@ -98,7 +86,7 @@ test "a species that moves in a template is a change" with scenarios {
 
     """
   with_tool(() => {
-    expect run_on(before, after) == CommandResult { exit_code: 1, stdout }
+    expect run_on_articles(before, after) == CommandResult { exit_code: 1, stdout }
   })
 }
 
@@ -153,7 +141,9 @@ test "trees are paired whatever their order" with scenarios {
     == New line 5 only ==
 
     """
-  with_tool(() => { expect run_on(before, after) == CommandResult { stdout } })
+  with_tool(() => {
+    expect run_on_articles(before, after) == CommandResult { stdout }
+  })
 }
 
 test "a tie goes to the earliest tree, and the rest are leftovers" with scenarios {
@@ -198,7 +188,7 @@ test "a tie goes to the earliest tree, and the rest are leftovers" with scenario
 
     """
   with_tool(() => {
-    expect run_on(before, after) == CommandResult { exit_code: 1, stdout }
+    expect run_on_articles(before, after) == CommandResult { exit_code: 1, stdout }
   })
 }
 
@@ -238,7 +228,7 @@ test "an unreadable tree that both articles have is skipped" with scenarios {
 
     """
   with_tool(() => {
-    expect run_on(before, after) == CommandResult { stdout, stderr }
+    expect run_on_articles(before, after) == CommandResult { stdout, stderr }
   })
 }
 
@@ -259,7 +249,8 @@ test "any other unreadable tree stops the comparison" with scenarios {
     }}
     """
   with_tool(() => {
-    expect run_on(before, after) == refusal("new:5:2: the parameter \"newick2\" can't be read")
+    expect run_on_articles(before, after)
+      == refusal("new:5:2: the parameter \"newick2\" can't be read")
   })
 }
 
@@ -267,16 +258,18 @@ const plain = `{{clade|a|b|c}}`
 
 test "what can't be compared exits with 2, and has no report" with scenarios {
   with_tool(() => {
-    expect run_on("Prose.", plain) == refusal("old: the article has no readable tree")
-    expect run_on(plain, "") == refusal("new: the article has no readable tree")
-    expect run_on(plain, "{plain} <!--") == refusal("new:1:17: this comment is never closed")
-    expect run_on("{plain}\n<ref>", plain) == refusal("old:2:1: this <ref> is never closed")
-    expect run_on("{plain}\n\{\{clade|x|y|z}}", "\{\{clade|x|y}}\n\n{plain}")
+    expect run_on_articles("Prose.", plain) == refusal("old: the article has no readable tree")
+    expect run_on_articles(plain, "") == refusal("new: the article has no readable tree")
+    expect run_on_articles(plain, "{plain} <!--")
+      == refusal("new:1:17: this comment is never closed")
+    expect run_on_articles("{plain}\n<ref>", plain)
+      == refusal("old:2:1: this <ref> is never closed")
+    expect run_on_articles("{plain}\n\{\{clade|x|y|z}}", "\{\{clade|x|y}}\n\n{plain}")
       == refusal("the trees at old:2 and new:1 share 2 species, and it takes 3 to compare them")
-    expect run_on("{plain}\{\{cladeR|x}}", "{plain}\{\{cladeR|x<ref/>}}")
+    expect run_on_articles("{plain}\{\{cladeR|x}}", "{plain}\{\{cladeR|x<ref/>}}")
       == refusal("old:1:16: only the templates clade and cladex can be read as trees")
 
-    only_skipped = run_on(`{{cladeR}}`, `{{cladeR}}`)
+    only_skipped = run_on_articles(`{{cladeR}}`, `{{cladeR}}`)
     expect only_skipped.exit_code == 2 and only_skipped.stdout == ""
     expect only_skipped.stderr.ends_with("old: the article has no readable tree\n")
   })
@@ -314,21 +307,21 @@ test "a tree with fewer than three tips that both articles have is skipped" with
 
     """
   with_tool(() => {
-    expect run_on(before, after) == CommandResult { stdout, stderr }
+    expect run_on_articles(before, after) == CommandResult { stdout, stderr }
   })
 }
 
 test "a small tree is skipped in any form, but only if it's unedited" with scenarios {
   small = each(`{{clade|x}}`, `{{clade|label1=z|x|y}}`, "<pre>\n-+-x\n `-y\nFigure 1\n</pre>")
   with_tool(() => {
-    skipped = run_on("{plain}\n{small}", "{small}\n{plain}")
+    skipped = run_on_articles("{plain}\n{small}", "{small}\n{plain}")
     expect skipped.exit_code == 0 and skipped.stdout.count("== ") == 1
     expect skipped.stderr.lines().map(line => line.contains("skipped the tree")) == [true, true]
 
-    edited = run_on(plain + small, plain + small.replace("x", "x<ref/>"))
+    edited = run_on_articles(plain + small, plain + small.replace("x", "x<ref/>"))
     expect edited.exit_code == 2 and edited.stderr.ends_with("it takes 3 to compare them\n")
 
-    alone = run_on(small, small)
+    alone = run_on_articles(small, small)
     expect alone.exit_code == 2 and alone.stderr.ends_with("the article has no readable tree\n")
   })
 }
@@ -338,8 +331,8 @@ test "--rooted applies to each pair, and any one change decides the exit code" w
   balanced = `{{clade|{{clade|w|x}}|{{clade|y|z}}}}`
   (before, after) = each((ladder + plain, plain + balanced), (plain + ladder, plain + balanced))
   with_tool(() => {
-    expect run_on(before, after).exit_code == 0
-    expect run_on(before, after, "--rooted").exit_code == 1
+    expect run_on_articles(before, after).exit_code == 0
+    expect run_on_articles(before, after, "--rooted").exit_code == 1
   })
 }
 
@@ -381,7 +374,9 @@ test "a drawing with markup is compared with a template" with scenarios {
       └── Mesite
 
     """
-  with_tool(() => { expect run_on(before, after) == CommandResult { stdout } })
+  with_tool(() => {
+    expect run_on_articles(before, after) == CommandResult { stdout }
+  })
 }
 
 test "a label is compared with a tip of an indented drawing" with scenarios {
@@ -436,7 +431,7 @@ test "a label is compared with a tip of an indented drawing" with scenarios {
 
     """
   with_tool(() => {
-    expect run_on(before, after, "--rooted") == CommandResult { exit_code: 1, stdout }
+    expect run_on_articles(before, after, "--rooted") == CommandResult { exit_code: 1, stdout }
   })
 }
 
@@ -456,13 +451,14 @@ test "a drawing is refused at the article's own line and column" with scenarios 
     </pre>
     """
   with_tool(() => {
-    expect run_on(before, after) == refusal("new:8:6: \"Pan\" is at more than one tip")
+    expect run_on_articles(before, after) == refusal("new:8:6: \"Pan\" is at more than one tip")
   })
 }
 
 test "a drawing's stray text is warned about, and prose isn't" with scenarios {
   with_tool(() => {
-    outcome = run_on(" Prose\n<pre>\n-+-a<ref>x</ref>\n +-b\n `-c\nFigure 1\n</pre>", plain)
+    outcome =
+      run_on_articles(" Prose\n<pre>\n-+-a<ref>x</ref>\n +-b\n `-c\nFigure 1\n</pre>", plain)
     expect outcome.exit_code == 0 and outcome.stdout.starts_with("== Old line 2, new line 1 ==\n")
     expect outcome.stderr == "cladediff: old:6:1: ignored \"Figure 1\", since no line leads to it\n"
   })
@@ -471,7 +467,7 @@ test "a drawing's stray text is warned about, and prose isn't" with scenarios {
 test "a label that can't stand as a tip stops the comparison" with scenarios {
   reason = "but here it's an inner name with the shared species \"b\" beyond it"
   with_tool(() => {
-    expect run_on(plain, "Prose.\n\{\{clade|label1=a|b|c}}")
+    expect run_on_articles(plain, "Prose.\n\{\{clade|label1=a|b|c}}")
       == refusal("new:2:16: \"a\" is a tip in the other drawing, {reason}")
   })
 }
@@ -488,8 +484,8 @@ test "a citation that pushes a line onto another fork gives no verdict" with sce
   after = "Prose.\n" + before.replace("  +--a", each("<!-- x -->  +--a", `{{sfn|ab}}  +--a`))
   reason = "only markup tells this drawing from the one at old:1, but it traces as another tree"
   with_tool(() => {
-    expect run_on(before, after, "--rooted") == refusal("new:2: {reason}")
-    expect run_on(before, before.replace("--a", "--a<!-- x -->")).exit_code == 0
+    expect run_on_articles(before, after, "--rooted") == refusal("new:2: {reason}")
+    expect run_on_articles(before, before.replace("--a", "--a<!-- x -->")).exit_code == 0
   })
 }
 
@@ -543,8 +539,10 @@ test "a drawing in a syntaxhighlight or source block is read whole" with scenari
     """
   tag = each("syntaxhighlight", "source", "SyntaxHighlight")
   with_tool(() => {
-    expect run_on(before.replace("syntaxhighlight", tag), after.replace("syntaxhighlight", tag))
-      == CommandResult { exit_code: 1, stdout }
+    expect run_on_articles(
+      before.replace("syntaxhighlight", tag),
+      after.replace("syntaxhighlight", tag),
+    ) == CommandResult { exit_code: 1, stdout }
   })
 }
 
@@ -562,10 +560,11 @@ test "a drawing with only some of its rows indented is unreadable" with scenario
   after = before.replace("+--Human", "+--Frog").replace("|--Frog", "|--Human")
   reason = "only some rows of this drawing begin with a space"
   with_tool(() => {
-    expect run_on(before, after) == refusal("old:1:1: {reason}")
-    expect run_on("{before}\n{plain}", "{after}\n{plain}") == refusal("old:1:1: {reason}")
+    expect run_on_articles(before, after) == refusal("old:1:1: {reason}")
+    expect run_on_articles("{before}\n{plain}", "{after}\n{plain}") == refusal("old:1:1: {reason}")
 
-    skipped = run_on("Prose.\n{before}\n{plain}", "{plain}\nMore prose.\n{before}\nAnd more.")
+    skipped =
+      run_on_articles("Prose.\n{before}\n{plain}", "{plain}\nMore prose.\n{before}\nAnd more.")
     expect skipped.exit_code == 0 and skipped.stdout.count("== ") == 1
     expect skipped.stderr.count("{reason}; skipped the tree") == 2
   })
@@ -649,7 +648,7 @@ test "formulas and the prefix Template: hide no tree or branch" with scenarios {
 
     """
   with_tool(() => {
-    expect run_on(before, after) == CommandResult { exit_code: 1, stdout }
+    expect run_on_articles(before, after) == CommandResult { exit_code: 1, stdout }
   })
 }
 
@@ -692,14 +691,8 @@ test "a species that moves and is written with other markup is still compared" w
 
     """
   with_tool(() => {
-    expect run_on(before, after) == CommandResult { exit_code: 1, stdout }
+    expect run_on_articles(before, after) == CommandResult { exit_code: 1, stdout }
   })
-}
-
-fn without_wiki(before: Str, after: Str, options: Str = "") -> CommandResult {
-  write_file("old", before)
-  write_file("new", after)
-  run_command("{options} old new")
 }
 
 fn with_markup(edit rng: random.Rng, clade: Clade) -> Clade {
@@ -721,11 +714,11 @@ test "templates and drawings with markup give the report that plain drawings do"
 
   options = if is_rooted { "--rooted" } else { "" }
   with_tool(() => {
-    expected = without_wiki(trees[0].rows().join("\n"), trees[1].rows().join("\n"), options)
+    expected = run_on(trees[0].rows().join("\n"), trees[1].rows().join("\n"), options)
     heading = if expected.exit_code == 2 { "" } else { "== Old line 1, new line 1 ==\n" }
     for before in forms[0] {
       for after in forms[1] {
-        outcome = run_on(before, after, options)
+        outcome = run_on_articles(before, after, options)
         expect (outcome.exit_code, outcome.stdout)
           == (expected.exit_code, heading + expected.stdout)
       }
@@ -773,9 +766,9 @@ test "a name with any of its characters as entities gives the same report" (seed
   ]
 
   with_tool(() => {
-    expected = run_on(templates[0], templates[1])
+    expected = run_on_articles(templates[0], templates[1])
     expect expected.stdout.contains("Compared on 6 shared species.")
-    for form in forms { expect run_on(templates[0], form) == expected }
+    for form in forms { expect run_on_articles(templates[0], form) == expected }
   })
 }
 
@@ -790,8 +783,8 @@ test "comments and citations anywhere in a template, or after a row, change noth
   before = "\{{with_asides(edit rng, template[1..], 10)}"
   after = as_block(edit rng, cited)
   with_tool(() => {
-    expected = without_wiki(drawn(trees[0]), drawn(trees[1]))
-    expect run_on(before, after)
+    expected = run_on(drawn(trees[0]), drawn(trees[1]))
+    expect run_on_articles(before, after)
       == CommandResult { ..expected, stdout: "== Old line 1, new line 1 ==\n{expected.stdout}" }
   })
 }
@@ -829,7 +822,7 @@ test "each tree is in one pair, or a leftover, or warned about" (seed: Int) with
   })
 
   with_tool(() => {
-    outcome = run_on(articles[0].0, articles[1].0)
+    outcome = run_on_articles(articles[0].0, articles[1].0)
     expect outcome.exit_code == Int(outcome.stdout.contains("\nChanged:"))
     expect outcome.stderr.lines().size == 2 * unreadable.size
     for side, age in ["old", "new"] {
@@ -851,10 +844,10 @@ test "new prose, comments and citations, or a new order, never give a change" (s
   (reordered, _) = article_of(edit rng, trees)
   cited = with_asides(edit rng, reordered, 3)
   with_tool(() => {
-    expect run_on(before, reordered).stdout.count("\nUnchanged:") == trees.size
+    expect run_on_articles(before, reordered).stdout.count("\nUnchanged:") == trees.size
 
     // A citation within a drawing's row moves the rest of it.
-    outcome = run_on(before, cited)
+    outcome = run_on_articles(before, cited)
     expect outcome.stdout.count("\nUnchanged:") == trees.size
       or (outcome.exit_code == 2 and trees.any(written => not written.starts_with("\{\{")))
   })
