@@ -1,6 +1,6 @@
 import random
 import ./names
-import ./samples { SpeciesCount, random_tree }
+import ./samples { SpeciesCount, one_of, random_tree }
 import ./sketches { Style, sketch }
 import ./wikitext
 
@@ -118,7 +118,7 @@ test "prose right against an indented drawing is no part of it" (seed: Int, size
   for _ in 0..10 {
     whole = random_tree(edit rng, size)
     indented = flush_left(edit rng, whole).lines().map(row => " {row}\n").join("")
-    (above, below) = (wikitext.one_of(edit rng, neighbors), wikitext.one_of(edit rng, neighbors))
+    (above, below) = (one_of(edit rng, neighbors), one_of(edit rng, neighbors))
     expect figures("{above}\n{indented}{below}") is [figure]
       and figure.reading is :readable(drawing)
       and drawing.tree == whole
@@ -158,7 +158,7 @@ test "any text is read without a panic, and its trees are in order" (seed: Int) 
   var rng = random.new(seed)
   choices = scraps.split(',').list()
   for _ in 0..20 {
-    article = List.filled_by(rng.below(60), _ => choices[rng.below(choices.size)]).join("")
+    article = List.filled_by(rng.below(60), _ => one_of(edit rng, choices)).join("")
     expect figures(article).map(figure => figure.place.line).is_sorted()
   }
 }

@@ -1,6 +1,6 @@
 // Outlines whose names fall anywhere, and a slow model of which of them are compared.
 import random { Rng }
-import ./samples { random_tree }
+import ./samples { one_of, random_tree }
 import ./tree { Tree }
 
 // It's a tip if it has no branches.
@@ -23,11 +23,7 @@ fn named(edit rng: Rng, branch: Tree, renamed: [Text], prefix: Str, depth: Int) 
   }
 
   choices = renamed + ["s0"]
-  name: Text = if is_renamed or rng.below(12) == 0 {
-    choices[rng.below(choices.size)]
-  } else {
-    "clade"
-  }
+  name: Text = if is_renamed or rng.below(12) == 0 { one_of(edit rng, choices) } else { "clade" }
 
   branches = onward.map(inner => named(edit rng, inner, renamed, prefix, depth + 1))
   Clade { name, depth, branches }

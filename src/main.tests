@@ -7,7 +7,7 @@ import ./command {
 }
 import ./picture
 import ./samples {
-  SpeciesCount, annotated, drawn, grafted, parse, picture_of, random_tree, rerooted,
+  SpeciesCount, annotated, drawn, grafted, one_of, parse, picture_of, random_tree, rerooted,
 }
 import ./sketches { Style, sketch }
 
@@ -456,8 +456,7 @@ const extensions: List<Text> = ["# -- #a", "#──┬─#a\n    └─#b", "#\n
 
 fn extended(edit rng: random.Rng, branch: tree.Tree, chosen: [tree.Species]) -> tree.Tree {
   match branch {
-    :tip(name) if chosen.has(name) =>
-      :tip(extensions[rng.below(extensions.size)].replace("#", name))
+    :tip(name) if chosen.has(name) => :tip(one_of(edit rng, extensions).replace("#", name))
     :tip(_) => branch
     :fork(branches) => :fork(branches.map(inner => extended(edit rng, inner, chosen)))
   }

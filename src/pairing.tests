@@ -1,5 +1,5 @@
 import random
-import ./samples { flipped, parse, random_tree }
+import ./samples { flipped, one_of, parse, random_tree }
 
 fn paired(older: Str, newer: Str, same: [Text] = []) -> List<(Int, Int)> {
   trees = [older, newer].map(article => article.words().map(word => parse(word)))
@@ -109,7 +109,7 @@ test "trees are paired as the model says" (seed: Int) {
   })
 
   articles = List.filled_by(2, _ => {
-    List.filled_by(rng.below(7), _ => flipped(edit rng, stock[rng.below(stock.size)]))
+    List.filled_by(rng.below(7), _ => flipped(edit rng, one_of(edit rng, stock)))
   })
 
   expect pair_up(articles[0], articles[1], Map()) == model(articles[0], articles[1], Map())

@@ -7,7 +7,7 @@ import ./command {
   without_sections,
 }
 import ./pairing
-import ./samples { SpeciesCount, flipped, picture_of, random_tree }
+import ./samples { SpeciesCount, flipped, one_of, picture_of, random_tree }
 import ./tree { Tree }
 import ./wikitext { as_template, prose, unnamed }
 
@@ -521,7 +521,7 @@ test "an article's trees are paired and compared as if both trees used the new n
   })
 
   articles = List.filled_by(2, _ => {
-    List.filled_by(1 + rng.below(5), _ => flipped(edit rng, stock[rng.below(stock.size)]))
+    List.filled_by(1 + rng.below(5), _ => flipped(edit rng, one_of(edit rng, stock)))
   })
 
   tips = articles.map(trees => Set.of(trees.flat_map(whole => whole.tips())))

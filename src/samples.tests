@@ -42,6 +42,10 @@ pub fn picture_of(notation: Str) -> Text { drawn(parse(notation)) }
 // The group whose species are these letters.
 pub fn group(letters: Str) -> Group { letters.char_list().map(letter => "{letter}") }
 
+pub fn one_of<T: Copy>(edit rng: random.Rng, choices: [T]) -> T {
+  rng.choice(choices) else panic("there's something to choose")
+}
+
 pub type SpeciesCount = Int where 3 <= it <= 12
 
 // A tree of the species s0, s1 and so on, whose forks have from two to `widest` branches.
@@ -97,13 +101,14 @@ pub fn grafted(edit rng: random.Rng, stock: Tree, graft: Tree) -> Tree {
 const tags: List<Text> = ["<i>", "</i>", "<b>", "</b>", "<I>", "</I>", "<B>", "</B>"]
 
 fn footnote_or_tag(edit rng: random.Rng) -> Text {
-  if rng.below(2) == 0 { "[{rng.below(120)}]" } else { tags[rng.below(tags.size)] }
+  if rng.below(2) == 0 { "[{rng.below(120)}]" } else { one_of(edit rng, tags) }
 }
 
 fn branch_length(edit rng: random.Rng) -> Text {
   (whole, fraction) = (":{rng.below(20)}", ".{rng.below(200)}")
-  exponent = ["e", "E"][rng.below(2)] + ["", "+", "-"][rng.below(3)] + rng.below(12).zero_pad(2)
-  whole + [fraction, fraction, exponent, fraction + exponent][rng.below(4)]
+  exponent =
+    one_of(edit rng, ["e", "E"]) + one_of(edit rng, ["", "+", "-"]) + rng.below(12).zero_pad(2)
+  whole + one_of(edit rng, [fraction, fraction, exponent, fraction + exponent])
 }
 
 // A footnote mark, a tag or a branch length, to go after a name.

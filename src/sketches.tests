@@ -2,6 +2,7 @@
 // picture.stet, or with the code that reads drawings.
 import random { Rng }
 import unicode
+import ./samples { one_of }
 import ./tree { Tree }
 
 // How a fork is drawn. README.md shows each of these.
@@ -37,8 +38,6 @@ pub fn sketch(
   with_arm(sketch_branch(edit rng, whole, styles, room, arm_ends), "-".repeat(1 + rng.below(3)))
 }
 
-fn pick<T: Copy>(edit rng: Rng, choices: [T]) -> T { choices[rng.below(choices.size)] }
-
 fn sketch_branch(
   edit rng: Rng,
   branch: Tree,
@@ -48,14 +47,14 @@ fn sketch_branch(
 ) -> Sketch {
   branches = match branch {
     :tip(text) => {
-      gap = " ".repeat(pick(edit rng, [0, 1, 1, 6]))
+      gap = " ".repeat(one_of(edit rng, [0, 1, 1, 6]))
       return Sketch { rows: text.lines().map(row => gap + row), stem: 0 }
     }
     :fork(inner) => inner
   }
 
-  style = pick(edit rng, styles)
-  pen = pick(edit rng, pens_of(style)).char_list()
+  style = one_of(edit rng, styles)
+  pen = one_of(edit rng, pens_of(style)).char_list()
   var rows = List<Text>(), arms = List<Int>(), is_crowded = false
   for inner in branches {
     // An upright line between two slashes needs a row of its own.
@@ -64,11 +63,11 @@ fn sketch_branch(
     }
 
     beyond = sketch_branch(edit rng, inner, styles, room, arm_ends)
-    var arm = "{pen[0]}".repeat(room + pick(edit rng, [1, 2, 2, 2, 5]))
+    var arm = "{pen[0]}".repeat(room + one_of(edit rng, [1, 2, 2, 2, 5]))
     if inner is :fork(_) and not arm_ends.is_empty() {
-      arm = "{pen[0]}{pen[0]}{pick(edit rng, arm_ends)}"
+      arm = "{pen[0]}{pen[0]}{one_of(edit rng, arm_ends)}"
     } else if inner is :fork(_) and rng.below(5) == 0 {
-      arm += " {pick(edit rng, clade_names)} {pen[0]}{pen[0]}"
+      arm += " {one_of(edit rng, clade_names)} {pen[0]}{pen[0]}"
     }
 
     arms.push(rows.size + beyond.stem)
@@ -160,7 +159,7 @@ fn jointed(edit rng: Rng, rows: [Text], arms: [Int], pen: [Char]) -> Sketch {
 
 // The line hangs from any column of the name, or from the space before it.
 fn outlined(edit rng: Rng, rows: [Text], arms: [Int], pen: [Char]) -> Sketch {
-  heading = " {pick(edit rng, clade_names)}"
+  heading = " {one_of(edit rng, clade_names)}"
   indent = " ".repeat(rng.below(unicode.display_width(heading)))
   var below = with_margin(rows, 0, row => {
     if row > arms[arms.size - 1] { return "{indent} " }
@@ -174,7 +173,7 @@ fn outlined(edit rng: Rng, rows: [Text], arms: [Int], pen: [Char]) -> Sketch {
 
 // The first branch begins over the upright line, or just right of it.
 fn underscored(edit rng: Rng, rows: [Text], arms: [Int]) -> Sketch {
-  corner = pick(edit rng, [' ', '_'])
+  corner = one_of(edit rng, [' ', '_'])
   with_margin(rows, stem_row(edit rng, arms, 1, 0), row => match joint_at(row, arms) {
     none => " "
     some(:first) => "{Char(corner)}"

@@ -1,7 +1,7 @@
 import random
 import unicode
 import ./picture
-import ./samples { SpeciesCount, annotated, annotation, drawn, random_tree, written }
+import ./samples { SpeciesCount, annotated, annotation, drawn, one_of, random_tree, written }
 import ./sketches { Style, between, cells, overwritten, sketch }
 
 fn traced(drawing: Str) -> Text {
@@ -374,7 +374,7 @@ test "with one piece of line damaged, a drawing is read right or refused" (
   for at, character in original {
     if character is not '─'..='╿' { continue }
     var damaged = copy original
-    damaged[at] = damage[rng.below(damage.size)]
+    damaged[at] = one_of(edit rng, damage)
     found = read_drawing(damaged.map(c => "{c}").join("")) catch _ { continue }
     expect found.tree.groups().sorted() == whole.groups().sorted()
   }
@@ -464,7 +464,7 @@ test "with a letter or a number for any joint, a tree is refused" (seed: Int, si
 
   for at, byte in drawing.bytes {
     if byte != '+' { continue }
-    joint = rng.choice(["o", "X", "é", "7", "95", "0.9"]) else continue
+    joint = one_of(edit rng, ["o", "X", "é", "7", "95", "0.9"])
     expect read_drawing("{drawing[..at]}{joint}{drawing[at + 1..]}") fails Unreadable { .. }
   }
 }
@@ -481,9 +481,7 @@ test "any mixture of line endings gives the same tree" (seed: Int, styles: Style
   var rng = random.new(seed), page = ""
   whole = random_tree(edit rng, 5)
   endings = ["\n", "\r\n", "\r\r\n", "\r", "\u{b}", "\u{85}", "\u{2028}", "\u{2029}"]
-  for row in uncrowded_rows(edit rng, whole, styles) {
-    page += row + endings[rng.below(endings.size)]
-  }
+  for row in uncrowded_rows(edit rng, whole, styles) { page += row + one_of(edit rng, endings) }
 
   expect traced(page) == written(whole)
 }
@@ -500,8 +498,7 @@ test "notes in any layout are all reported, and change nothing" (
   var rows = uncrowded_rows(edit rng, whole, styles)
   for _ in 0..2 * rows.size {
     (row, column) = (rng.below(rows.size), rng.below(40))
-    text = rng.choice(["95", "0.98", "*", "?", "Fig. 1: apes", "non-avian", "(see [[a|b]])"])
-      else continue
+    text = one_of(edit rng, ["95", "0.98", "*", "?", "Fig. 1: apes", "non-avian", "(see [[a|b]])"])
     if not is_blank(between(rows[row], column - 3, column + text.size + 3)) { continue }
 
     rows[row] = overwritten(rows[row], column, text)

@@ -3,8 +3,8 @@ import random
 import server/scenarios { CommandResult }
 import ./clades { Clade, random_clade }
 import ./command { refusal, run_on, run_on_articles, with_tool }
-import ./samples { SpeciesCount, drawn, flipped, random_tree }
-import ./wikitext { as_block, as_template, dressed, in_any_form, one_of, prose, with_asides }
+import ./samples { SpeciesCount, drawn, flipped, one_of, random_tree }
+import ./wikitext { as_block, as_template, dressed, in_any_form, prose, with_asides }
 import ./sketches
 
 test "a species that moves in a template is a change" with scenarios {
@@ -751,7 +751,7 @@ test "a name with any of its characters as entities gives the same report" (seed
   var rng = random.new(seed), spelled = Map<Text, Text>(), escaped = Map<Text, Text>()
   trees = List.filled_by(2, _ => random_tree(edit rng, 6))
   for tip in trees[0].tips() {
-    pieces = List.filled_by(rng.below(5), _ => entities[rng.below(entities.size)])
+    pieces = List.filled_by(rng.below(5), _ => one_of(edit rng, entities))
       + "{tip} é鳥--+─🦤:".char_list()
         .map(character => (numbered(edit rng, character), "{character}"))
     spelled[tip] = pieces.map(piece => piece.1).join("")

@@ -1,10 +1,9 @@
 // Writes trees and prose at random, as editors of an article do.
 import random { Rng }
 import ./clades { Clade }
+import ./samples { one_of }
 import ./sketches { Style, sketch }
 import ./tree { Tree }
-
-pub fn one_of(edit rng: Rng, choices: [Text]) -> Text { choices[rng.below(choices.size)] }
 
 // A name is put in place of the #.
 const dressings: List<Text> = [
