@@ -116,6 +116,55 @@ test "stray text is reported, and a name with a comma is quoted" with scenarios 
   })
 }
 
+test "underscores are compared with slashes, and a caption is warned about" with scenarios {
+  before = """
+                ______ Homo
+          _____|
+      ___|     |______ Pan
+     |   |
+    _|   |____________ Gorilla
+     |
+     |         _______ Pongo
+     |________|
+              |_______ Hylobates
+    """
+  after = """
+       /-Hylobates
+    --|
+      |   /-Pongo
+       \\-|
+         |   /-Gorilla
+          \\-|
+            |   /-Pan
+             \\-|
+                \\-Homo
+
+    Figure 2
+    """
+  stdout = """
+    Rerooted: the branches join up as before, and only the root has moved.
+    Compared on 5 shared species.
+
+    Groups lost only by moving the root (1):
+      - Hylobates, Pongo
+
+    Groups gained only by moving the root (1):
+      + Gorilla, Homo, Pan, Pongo
+
+    What both drawings agree on:
+    ──┬──┬──┬── Homo
+      │  │  └── Pan
+      │  └── Gorilla
+      ├── Pongo
+      └── Hylobates
+
+    """
+  stderr = "cladediff: new:11:1: ignored \"Figure 2\", since no line leads to it\n"
+  with_tool(() => {
+    expect run_on(before, after) == CommandResult { stdout, stderr }
+  })
+}
+
 test "what can't be compared exits with 2, and has no report" with scenarios {
   with_tool(() => {
     expect run_on(picture_of(apes), "-+-a\n `--") == refusal("new:2:3: this line leads nowhere")

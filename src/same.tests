@@ -156,6 +156,47 @@ test "either name may be an inner name" with scenarios {
   })
 }
 
+test "two names may be swapped, and a tip may take the name of its fork" with scenarios {
+  before = """
+    --+--+--+-- Ursus
+      |  |  `-- Phoca
+      |  `-- Canis
+      |--Felis--+-- Cats
+      |         `-- Lynx
+      `-- Manis
+    """
+  after = """
+    --+--+--+-- Canis
+      |  |  `-- Phoca
+      |  `-- Ursus
+      |--+-- Felis
+      |  `-- Lynx
+      `-- Manis
+    """
+  stdout = """
+    Unchanged: both drawings claim the same groups.
+    Compared on 6 shared species.
+
+    Renamed species (3):
+      Ursus -> Canis
+      Cats -> Felis
+      Canis -> Ursus
+
+    What both drawings agree on:
+    ──┬──┬──┬── Canis
+      │  │  └── Phoca
+      │  └── Ursus
+      ├──┬── Felis
+      │  └── Lynx
+      └── Manis
+
+    """
+  same = "--same Ursus=Canis --same Canis=Ursus --same Cats=Felis"
+  with_tool(() => {
+    expect run_on(before, after, same) == CommandResult { stdout }
+  })
+}
+
 test "a rename between two inner names isn't compared" with scenarios {
   (before, after) = (picture_of("(a,b,c,Aves -- x)"), picture_of("(a,b,c,Birds -- y)"))
   with_tool(() => {
@@ -418,6 +459,95 @@ test "a rename is withheld from an article's tree that has both names" with scen
   with_tool(() => {
     expect run_on_articles(before, after, "--same Pan=Chimps")
       == CommandResult { exit_code: 1, stdout, stderr }
+  })
+}
+
+test "renames that hand a name on apply to one pair, and are withheld from another" with scenarios {
+  before = """
+    \{\{clade|\{\{clade|Felis|Puma}}|Lynx|Panthera}}
+    \{\{clade|\{\{clade|Felis|Lynx}}|Canis|Ursus|Phoca}}
+    """
+  after = """
+    \{\{clade|\{\{clade|Lynx|Puma}}|Caracal|Panthera}}
+    \{\{clade|\{\{clade|Felis|Lynx|Caracal}}|Canis|Ursus|Phoca}}
+    """
+  stdout = """
+    == Old line 1, new line 1 ==
+    Unchanged: both drawings claim the same groups.
+    Compared on 4 shared species.
+
+    Renamed species (2):
+      Lynx -> Caracal
+      Felis -> Lynx
+
+    What both drawings agree on:
+    ──┬──┬── Lynx
+      │  └── Puma
+      ├── Caracal
+      └── Panthera
+
+    == Old line 2, new line 2 ==
+    Unchanged: both drawings claim the same groups.
+    Compared on 5 shared species.
+
+    Species only in the new drawing (1):
+      Caracal
+
+    What both drawings agree on:
+    ──┬──┬── Felis
+      │  └── Lynx
+      ├── Canis
+      ├── Ursus
+      └── Phoca
+
+    """
+  stderr = withheld("\"Felis=Lynx\", \"Lynx=Caracal\"", "the trees at old:2 and new:2")
+  with_tool(() => {
+    expect run_on_articles(before, after, "--same Felis=Lynx --same Lynx=Caracal")
+      == CommandResult { stdout, stderr }
+  })
+}
+
+test "a tree that needs fewer renames chooses its partner first" with scenarios {
+  before = """
+    \{\{clade|\{\{clade|Pan|Homo}}|Gorilla|Pongo}}
+    \{\{clade|\{\{clade|Pan|Homo}}|Gorilla|Orangs}}
+    """
+  after = """
+    \{\{clade|\{\{clade|Chimps|Homo}}|Gorilla|Orangs}}
+    \{\{clade|\{\{clade|Chimps|Homo}}|Gorilla|Pongo}}
+    """
+  stdout = """
+    == Old line 1, new line 2 ==
+    Unchanged: both drawings claim the same groups.
+    Compared on 4 shared species.
+
+    Renamed species (1):
+      Pan -> Chimps
+
+    What both drawings agree on:
+    ──┬──┬── Chimps
+      │  └── Homo
+      ├── Gorilla
+      └── Pongo
+
+    == Old line 2, new line 1 ==
+    Unchanged: both drawings claim the same groups.
+    Compared on 4 shared species.
+
+    Renamed species (1):
+      Pan -> Chimps
+
+    What both drawings agree on:
+    ──┬──┬── Chimps
+      │  └── Homo
+      ├── Gorilla
+      └── Orangs
+
+    """
+  with_tool(() => {
+    expect run_on_articles(before, after, "--same Pan=Chimps --same Pongo=Orangs")
+      == CommandResult { stdout }
   })
 }
 

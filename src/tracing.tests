@@ -349,6 +349,30 @@ test "a broken drawing is refused, with the place" {
   expect traced("┬─pan\n└─''Pan''") == "2:3: \"Pan\" is at more than one tip"
 }
 
+test "of several flaws, the kind decides which is reported, and then the place" {
+  loose_end = "-+-a\n `--"
+  two_readings = "+--Gibbon\n|  +--a\n+--1\n   +--b"
+  doubtful_tip = "-+- Human <-- us\n `- Pan"
+  text_on_branch = "  ,- a\n--+- b\n95`- c"
+  two_names = "-+--Mosasauridae\n `-- Aves  +--a\n           `--b"
+  fork_in_name = "--o- Pan--a"
+  ranks: List<List<Text>> = [
+    [loose_end],
+    [two_readings, doubtful_tip],
+    [text_on_branch],
+    [two_names, fork_in_name],
+  ]
+
+  (upper_rank, lower_rank) = (each(0..4), each(0..4))
+  for upper in ranks[upper_rank] {
+    for lower in ranks[lower_rank] {
+      lower_alone = "\n".repeat(upper.lines().size + 1) + lower
+      expect traced("{upper}\n\n{lower}")
+        == traced(if upper_rank <= lower_rank { upper } else { lower_alone })
+    }
+  }
+}
+
 test "a species at any two tips is refused, however it's spelled" (seed: Int, size: SpeciesCount) {
   var rng = random.new(seed)
   whole = random_tree(edit rng, size)

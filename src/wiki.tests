@@ -275,6 +275,39 @@ test "what can't be compared exits with 2, and has no report" with scenarios {
   })
 }
 
+test "a tip that's only dropped markup stops the comparison" with scenarios {
+  before = """
+    \{\{clade|Homo|Pan|Gorilla}}
+    """
+  after = """
+    Apes:
+    \{\{clade
+    |1=Homo
+    |2= \{\{color|red|Pan}}
+    |3=Gorilla
+    }}
+    """
+  with_tool(() => {
+    expect run_on_articles(before, after)
+      == refusal("new:4:5: this tip's name has no letter or digit")
+  })
+}
+
+test "a citation isn't closed by a later one's tag" with scenarios {
+  before = """
+    \{\{clade|Homo|Pan|Gorilla}}
+    """
+  after = """
+    Apes.
+    See Smith.<ref>Smith 2004
+    \{\{clade|Homo|Pan|Gorilla}}
+    And Jones.<ref>Jones 2020</ref>
+    """
+  with_tool(() => {
+    expect run_on_articles(before, after) == refusal("new:2:11: this <ref> is never closed")
+  })
+}
+
 test "a tree with fewer than three tips that both articles have is skipped" with scenarios {
   before = """
     \{\{clade|Lion|Tiger}}
@@ -489,6 +522,31 @@ test "a citation that pushes a line onto another fork gives no verdict" with sce
   })
 }
 
+test "a comment that pushes a line onto another fork gives no verdict without --rooted"
+    with scenarios {
+  before = """
+    <pre>
+      +--Pongo
+    --+---------+--Homo
+      |         `--Pan
+      `--Gorilla
+    </pre>
+    """
+  after = """
+    Apes:
+    <pre>
+    <!-- x -->  +--Pongo
+    --+---------+--Homo
+      |         `--Pan
+      `--Gorilla
+    </pre>
+    """
+  reason = "only markup tells this drawing from the one at old:1, but it traces as another tree"
+  with_tool(() => {
+    expect run_on_articles(before, after) == refusal("new:2: {reason}")
+  })
+}
+
 test "a drawing in a syntaxhighlight or source block is read whole" with scenarios {
   before = """
     <syntaxhighlight lang="text">
@@ -567,6 +625,57 @@ test "a drawing with only some of its rows indented is unreadable" with scenario
       run_on_articles("Prose.\n{before}\n{plain}", "{plain}\nMore prose.\n{before}\nAnd more.")
     expect skipped.exit_code == 0 and skipped.stdout.count("== ") == 1
     expect skipped.stderr.count("{reason}; skipped the tree") == 2
+  })
+}
+
+test "entities are never lines, and a partly indented drawing is skipped where it is"
+    with scenarios {
+  before = """
+    Tetrapoda
+    |--Frog
+    `--Reptilia
+       |--Turtle
+       |--Lizard
+       `--Pigeon
+
+    \{\{clade|\{\{clade|Rh-|Rh+}}|K--12|A&#124;B}}
+    """
+  after = """
+    <source lang="text">
+    --+--+-- Rh-:1e-05
+      |  `-- Rh+:2E3
+      |-- K&#45;&#45;12
+      `-- A&#x7C;B
+    </source>
+    The older view:
+
+    Tetrapoda
+    |--Frog
+    `--Reptilia
+       |--Turtle
+       |--Lizard
+       `--Pigeon
+    """
+  stdout = """
+    == Old line 8, new line 1 ==
+    Unchanged: both drawings claim the same groups.
+    Compared on 4 shared species.
+
+    What both drawings agree on:
+    ──┬──┬── Rh-
+      │  └── Rh+
+      ├── K--12
+      └── A|B
+
+    """
+  reason = "only some rows of this drawing begin with a space; skipped the tree at line"
+  stderr = """
+    cladediff: old:1:1: {reason} 1, which is the same in both articles
+    cladediff: new:9:1: {reason} 9, which is the same in both articles
+
+    """
+  with_tool(() => {
+    expect run_on_articles(before, after) == CommandResult { stdout, stderr }
   })
 }
 
