@@ -2,19 +2,21 @@
 import ./blocks { Block }
 import ./comparison { min_shared_species }
 import ./markup { Element, Markup }
+import ./refusal { Place, Problem, Refusal }
 import ./source { Source, Span }
 import ./templates
-import ./tracing { Drawing, Place }
+import ./tracing { Drawing }
 import ./tree { Tree }
 
-pub data Refusal { place: Place, message: Text }
-
 pub type Reading = readable(Drawing) | unreadable(Refusal)
+
+// A drawing holds its source without the markup.
+pub type Form = template | drawing(Text)
 
 pub data Figure {
   place: Place,   // Where its template or block opens.
   written: Text,  // Its source, with any comments and citations.
-  shown: Text,    // Its source without markup, which leaves nothing of a template.
+  form: Form,
   reading: Reading,
 }
 
@@ -27,21 +29,20 @@ pub fn figures(article: Str) -> List<Figure> {
   for at in 0..markup.source.text.size {
     if at < template_end { continue }
     if partial.get(at) is some(span) {
-      message = "only some rows of this drawing begin with a space"
-      refusal = Refusal { place: markup.source.place(at), message }
-      found.push(figure_at(markup, span, :unreadable(refusal)))
+      refusal = markup.source.refusal(at, :partly_indented)
+      found.push(drawing_figure(markup, span, :unreadable(refusal)))
       partial_end = span.end
     } else if at >= partial_end
         and runs.get(at) is some(run)
         and Block.at(markup, run) is some(block) {
-      found.push(figure_at(markup, run, block_reading(block)))
+      found.push(drawing_figure(markup, run, reading_of(() => block.read())))
     }
 
     element = markup.element_at(at) else continue
     if element.kind == :pre and Block.at(markup, element.inside) is some(block) {
-      found.push(figure_at(markup, element.span, block_reading(block)))
+      found.push(drawing_figure(markup, element.span, reading_of(() => block.read())))
     } else if element.kind.is_tree() {
-      found.push(figure_at(markup, element.span, template_reading(markup, element)))
+      found.push(template_figure(markup, element))
       template_end = element.span.end
     }
   }
@@ -49,32 +50,21 @@ pub fn figures(article: Str) -> List<Figure> {
   found
 }
 
-fn figure_at(markup: Markup, span: Span, take reading: Reading) -> Figure {
-  Figure {
-    place: markup.source.place(span.start),
-    written: markup.source.as_written(span),
-    shown: markup.text_of(markup.parts(span)),
-    reading,
-  }
+fn drawing_figure(markup: Markup, span: Span, take reading: Reading) -> Figure {
+  figure_at(markup.source, span, :drawing(markup.text_of(markup.parts(span))), reading)
 }
 
-fn block_reading(block: Block) -> Reading {
-  drawing = block.read() catch e {
-    return :unreadable(Refusal { place: e.place, message: e.problem.message() })
-  }
-
-  :readable(drawing)
+fn template_figure(markup: Markup, template: Element) -> Figure {
+  reading = reading_of(() => templates.read_template(markup, template))
+  figure_at(markup.source, template.span, :template, reading)
 }
 
-fn template_reading(markup: Markup, template: Element) -> Reading {
-  drawing = templates.read_template(markup, template) catch e {
-    return :unreadable(match e {
-      templates.Malformed(why) => Refusal { place: why.place, message: why.problem.message() }
-      tracing.Unreadable(why) => Refusal { place: why.place, message: why.problem.message() }
-    })
-  }
+fn figure_at(source: Source, span: Span, take form: Form, take reading: Reading) -> Figure {
+  Figure { place: source.place(span.start), written: source.as_written(span), form, reading }
+}
 
-  :readable(drawing)
+fn reading_of(read_tree: fn() -> Drawing fails Refusal) -> Reading {
+  Reading.readable(read_tree()) catch e { :unreadable(e) }
 }
 
 // The source of each tree that both articles have, and that has too few tips for any verdict.
@@ -113,8 +103,8 @@ pub fn refuse_small(edit own: List<Figure>, small: Set<Text>) {
 
   for edit figure in own {
     if not small.has(figure.written) { continue }
-    message = "this tree has fewer than {min_shared_species} tips"
-    figure.reading = :unreadable(Refusal { place: figure.place, message })
+    problem: Problem = :fewer_tips_than(min_shared_species)
+    figure.reading = :unreadable(Refusal { place: figure.place, problem })
   }
 }
 
@@ -123,14 +113,15 @@ pub fn refuse_small(edit own: List<Figure>, small: Set<Text>) {
 pub fn moved_by_markup(older: [Figure], newer: [Figure]) -> (Int, Int)? {
   var readings = Map<Text, Map<Tree, Int>>()
   for figure in older {
+    :drawing(bare) = figure.form else continue
     :readable(drawing) = figure.reading else continue
-    if figure.shown.is_empty() { continue }
-    readings.get_or_insert(figure.shown, Map())[drawing.tree] = figure.place.line
+    readings.get_or_insert(bare, Map())[drawing.tree] = figure.place.line
   }
 
   for figure in newer {
+    :drawing(bare) = figure.form else continue
     :readable(drawing) = figure.reading else continue
-    for traced, line in readings.get(figure.shown) else continue {
+    for traced, line in readings.get(bare) else continue {
       if traced != drawing.tree { return (line, figure.place.line) }
     }
   }

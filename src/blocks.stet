@@ -3,8 +3,9 @@ import unicode
 import ./grid { Grid }
 import ./marks
 import ./markup { Markup }
+import ./refusal { Place, Refusal }
 import ./source { Span }
-import ./tracing { Drawing, Place, Unreadable }
+import ./tracing { Drawing }
 
 // The runs of rows that begin with a space, outside templates and `<pre>` blocks.
 pub fn indented_runs(markup: Markup) -> List<Span> { runs_in(markup, row_spans(markup)) }
@@ -121,7 +122,7 @@ fn layout_of(rows: [Row]) -> Grid {
 // Its places are the article's.
 pub fn Block.read(self) -> Drawing {
   var drawing = tracing.read_grid(@layout) catch e {
-    fail Unreadable { ..e, place: @in_article(e.place) }
+    fail Refusal { ..e, place: @in_article(e.place) }
   }
 
   drawing.relocate(place => @in_article(place))

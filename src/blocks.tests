@@ -59,7 +59,7 @@ test "markup of several lines doesn't cut a drawing, and places are the article'
   expect drawing.inner_names.map(name => (name.spelling, name.place.line, name.place.column))
     == [("Homo erectus", 1, 5), ("Aves", 5, 5)]
   expect drawing.stray_text is [note] and note.place == Place { line: 2, column: 18 }
-  expect drawing_of(["-+--a<!--", "-->", " `--b<!--", "-->--"]) fails Unreadable {
+  expect drawing_of(["-+--a<!--", "-->", " `--b<!--", "-->--"]) fails Refusal {
     place: Place { line: 4, column: 4 },
     problem: :loose_end,
   }

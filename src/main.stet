@@ -7,9 +7,10 @@ import ./comparison { Verdict }
 import ./inner_names
 import ./moves
 import ./pairing
+import ./refusal { Place, Refusal }
 import ./renames { Matched, Renames }
 import ./report
-import ./tracing { Drawing, Place }
+import ./tracing { Drawing }
 import ./tree { Species, Tree, has_no_repeats, tips_of }
 
 // Some of the comparison's claims are only about trees with no species at two tips. It gets no
@@ -47,6 +48,10 @@ fn located(file: cli.File, place: Place, message: Str) -> Text {
   "{location(file, place)}: {message}"
 }
 
+fn refused(file: cli.File, refusal: Refusal) -> Text {
+  located(file, refusal.place, refusal.problem.message())
+}
+
 fn read_text(file: cli.File) -> Text {
   contents = io.reader(file.path()).read_all() catch e { fail Trouble { message: e.unquoted() } }
   contents.into_text() else fail Trouble { message: "{file}: the text isn't UTF-8" }
@@ -56,9 +61,7 @@ fn load(file: cli.File) -> Drawing {
   claim if succeeds { warn.calls.size == result.stray_text.size }
 
   text = read_text(file)
-  drawing = tracing.read_drawing(text) catch e {
-    fail Trouble { message: located(file, e.place, e.problem.message()) }
-  }
+  drawing = tracing.read_drawing(text) catch e { fail Trouble { message: refused(file, e) } }
 
   warn_of_strays(file, drawing)
   drawing
@@ -248,9 +251,7 @@ fn names_in(trees: [Readable]) -> Set<Species> {
 
 fn load_article(file: cli.File) -> List<Figure> {
   text = read_text(file)
-  article.figures(text) catch e {
-    fail Trouble { message: located(file, e.place, "this {e.what} is never closed") }
-  }
+  article.figures(text) catch e { fail Trouble { message: refused(file, e) } }
 }
 
 spec fn warnings_due(figure: Figure) -> Int {
@@ -278,7 +279,7 @@ fn readable_trees(file: cli.File, own: [Figure], other: [Figure]) -> List<Readab
         trees.push(Readable { line: figure.place.line, drawing })
       }
       :unreadable(refusal) => {
-        message = located(file, refusal.place, refusal.message)
+        message = refused(file, refusal)
         if not excused.has(figure.written) { fail Trouble { message } }
         warn_of_skip(message, figure.place.line)
       }

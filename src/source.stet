@@ -1,8 +1,8 @@
 // Takes the comments and citations out of an article, and remembers where the rest was.
 import ./grid
 import ./marks
+import ./refusal { Place, Problem, Refusal }
 import ./tags
-import ./tracing { Place }
 
 // The bytes of a Source's text from `start` up to `end`.
 pub data Span { start: Int, end: Int }
@@ -12,8 +12,6 @@ pub fn Span.holds(self, inner: Span) -> Bool { @start <= inner.start and inner.e
 pub fn Span.joined(self, other: Span) -> Span {
   Span { start: min(@start, other.start), end: max(@end, other.end) }
 }
-
-pub data Unclosed { place: Place, what: Text }
 
 pub type Source {
   pub readonly text: Text,  // It has no comments or `<ref>`s, and its rows end with LF.
@@ -40,6 +38,10 @@ pub fn Source.new(article: Str) -> Source {
 
 pub fn Source.place(self, at: Int) -> Place { @places[@origins[at]] }
 
+pub fn Source.refusal(self, at: Int, take problem: Problem) -> Refusal {
+  Refusal { place: @place(at), problem }
+}
+
 pub fn Source.part(self, span: Span) -> Str { @text[span.start..span.end] }
 
 // The same part with the comments and citations that were inside it.
@@ -51,8 +53,7 @@ fn Source.comments(self) -> List<Span> {
   var spans = List<Span>(), at = 0
   while @text[at..].find_bytes("<!--") is some(distance) {
     start = at + distance
-    size = @text[start + 4..].find_bytes("-->")
-      else fail Unclosed { place: @place(start), what: "comment" }
+    size = @text[start + 4..].find_bytes("-->") else fail @refusal(start, :unclosed_comment)
     at = start + 4 + size + 3
     spans.push(Span { start, end: at })
   }
@@ -66,7 +67,7 @@ fn Source.citations(self) -> List<Span> {
   for at in 0..@text.size {
     if tags.name_at(@text, at) != "ref" { continue }
     if depth == 0 { start = at }
-    tag = tags.tag_at(@text, at) else fail Unclosed { place: @place(start), what: "<ref>" }
+    tag = tags.tag_at(@text, at) else fail @refusal(start, :unclosed_citation)
     match tag.role {
       :opens => depth += 1
       :closes if depth == 0 => continue
@@ -77,7 +78,7 @@ fn Source.citations(self) -> List<Span> {
     if depth == 0 { spans.push(Span { start, end: tag.end }) }
   }
 
-  if depth > 0 { fail Unclosed { place: @place(start), what: "<ref>" } }
+  if depth > 0 { fail @refusal(start, :unclosed_citation) }
   spans
 }
 

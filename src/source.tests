@@ -1,5 +1,8 @@
 fn left_of(article: Str) -> Text {
-  source = Source(article) catch e { return "{e.place.line}:{e.place.column}: {e.what}" }
+  source = Source(article) catch e {
+    return "{e.place.line}:{e.place.column}: {e.problem.message()}"
+  }
+
   source.text
 }
 
@@ -26,9 +29,9 @@ test "a row goes if nothing else is on it" {
 }
 
 test "an unclosed comment or citation is refused where it opens" {
-  expect left_of("a\nb <!--> c") == "2:3: comment"
+  expect left_of("a\nb <!--> c") == "2:3: this comment is never closed"
   expect left_of(each("a\nb <ref>c", "a\nb <ref name=c", "a\nb <ref>c\n<ref>d</ref>"))
-    == "2:3: <ref>"
+    == "2:3: this <ref> is never closed"
 }
 
 test "what's left keeps its own line and column" {

@@ -3,30 +3,7 @@ import ./blocks { Block }
 import ./markup { Element, Markup, Parameter }
 import ./names
 import ./source { Span }
-import ./tracing { Drawing, Node, Place }
-
-pub type Problem =
-  | unclosed
-  | other_template
-  | other_notation(Text)
-  | given_twice(Text)
-  | label_without_branch
-  | no_branches
-  | not_whole_branch
-
-pub fn Problem.message(self) -> Text {
-  match self {
-    :unclosed => "this tree is never closed"
-    :other_template => "only the templates clade and cladex can be read as trees"
-    :other_notation(name) => "the parameter \"{name}\" can't be read"
-    :given_twice(name) => "the parameter \"{name}\" is given twice"
-    :label_without_branch => "this label's branch is missing or empty"
-    :no_branches => "this template has no branches"
-    :not_whole_branch => "this tree is within another, but isn't a whole branch of it"
-  }
-}
-
-pub data Malformed { place: Place, problem: Problem }
+import ./tracing { Drawing, Node }
 
 const other_notations: List<Text> = ["subclade", "newick", "list"]
 const blanks = ascii_set(" \t\n")
@@ -41,27 +18,25 @@ pub fn read_template(markup: Markup, outermost: Element) -> Drawing {
     nested = markup.element_at(at) else continue
     is_drawing = nested.kind == :pre and Block.at(markup, nested.inside) is not none
     if (nested.kind.is_tree() or is_drawing) and not reader.nodes.has(at) {
-      fail reader.malformed(at, :not_whole_branch)
+      fail markup.source.refusal(at, :not_whole_branch)
     }
   }
 
   Drawing.of(reader.nodes, root, [])
 }
 
-fn Reader.malformed(self, at: Int, take problem: Problem) -> Malformed {
-  Malformed { place: @markup.source.place(at), problem }
-}
-
 fn Reader.add_fork(edit self, template: Element) -> Int {
   start = template.span.start
-  if template.kind == :unclosed_clade { fail @malformed(start, :unclosed) }
-  if template.kind == :other_clade { fail @malformed(start, :other_template) }
+  if template.kind == :unclosed_clade { fail @markup.source.refusal(start, :unclosed_tree) }
+  if template.kind == :other_clade { fail @markup.source.refusal(start, :other_template) }
 
   given = @branches_and_labels(template)
   for name, parameter in given {
     number = name.strip_prefix("label") else continue
     has_branch = given.get(number) is some(branch) and not @is_empty(branch.value)
-    if not has_branch { fail @malformed(parameter.start, :label_without_branch) }
+    if not has_branch {
+      fail @markup.source.refusal(parameter.start, :label_without_branch)
+    }
   }
 
   var branches = List<Int>()
@@ -72,7 +47,7 @@ fn Reader.add_fork(edit self, template: Element) -> Int {
     branches.push(branch)
   }
 
-  if branches.is_empty() { fail @malformed(start, :no_branches) }
+  if branches.is_empty() { fail @markup.source.refusal(start, :no_branches) }
   @nodes[start] = Node { place: @markup.source.place(start), branches }
   start
 }
@@ -84,11 +59,14 @@ fn Reader.branches_and_labels(self, template: Element) -> Map<Text, Parameter> {
     if parameter.name is none { unnamed += 1 }
     name = parameter.name else "{unnamed}"
     if other_notations.any(prefix => name.starts_with(prefix)) {
-      fail @malformed(parameter.start, :other_notation(name))
+      fail @markup.source.refusal(parameter.start, :other_notation(name))
     }
 
     if not is_number(name.trim_prefix("label")) { continue }
-    if given.has(name) { fail @malformed(parameter.start, :given_twice(name)) }
+    if given.has(name) {
+      fail @markup.source.refusal(parameter.start, :given_twice(name))
+    }
+
     given[name] = parameter
   }
 

@@ -9,11 +9,7 @@ fn drawing_of(article: Str) -> Drawing {
 // The tree, or the place and reason of its refusal.
 fn reading(article: Str) -> Text {
   drawing = drawing_of(article) catch e {
-    return match e {
-      Malformed(m) => "{m.place.line}:{m.place.column}: {m.problem.message()}"
-      tracing.Unreadable(u) => "{u.place.line}:{u.place.column}: {u.problem.message()}"
-      source.Unclosed(_) => panic("the article's comments and citations are closed")
-    }
+    return "{e.place.line}:{e.place.column}: {e.problem.message()}"
   }
 
   written(drawing.tree)

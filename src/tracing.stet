@@ -2,10 +2,8 @@
 import unicode
 import ./grid { Grid, Piece, is_source }
 import ./names
+import ./refusal { Place, Problem, Refusal }
 import ./tree { Species, Tree, has_no_repeats, key_of, renamed_tips, tips_of }
-
-// Both count from 1.
-pub data Place { line: Int, column: Int }
 
 pub data StrayText { place: Place, text: Text }
 
@@ -75,37 +73,6 @@ pub fn Drawing.relocate(edit self, moved: fn(Place) -> Place) {
   for edit stray in @stray_text { stray.place = moved(stray.place) }
 }
 
-pub type Problem =
-  | no_tree
-  | loose_end
-  | detached
-  | second_stem
-  | two_readings
-  | doubtful_tip
-  | text_on_branch
-  | two_names
-  | fork_in_name
-  | nameless_tip
-  | repeated_species(Text)
-
-pub fn Problem.message(self) -> Text {
-  match self {
-    :no_tree => "there's no drawn tree here"
-    :loose_end => "this line leads nowhere"
-    :detached => "this part isn't joined to the tree that begins before it"
-    :second_stem => "a second line leads into this fork from the left"
-    :two_readings => "this branch could hang from the name above, or belong to the fork below"
-    :doubtful_tip => "this name could be a tip, or lead into the line on its right"
-    :text_on_branch => "this text seems to run into a branch"
-    :two_names => "this branch could hang from the name above, or belong to the name on its left"
-    :fork_in_name => "this name seems to begin with a fork, and the branch to a tip"
-    :nameless_tip => "this tip's name has no letter or digit"
-    :repeated_species(name) => "\"{name}\" is at more than one tip"
-  }
-}
-
-pub data Unreadable { place: Place, problem: Problem }
-
 // A name, a bend or a fork. In a drawing it's a label, a level line or a whole upright line, and is
 // known by the position of its top piece.
 pub data Node { place: Place, label: Text? = none, stem: Int? = none, branches: List<Int> = [] }
@@ -174,17 +141,17 @@ fn find_root(nodes: Map<Int, Node>) -> Int {
   var root: Int? = none
   for top, node in nodes {
     if node.stem is not none or (node.label is not none and node.branches.is_empty()) { continue }
-    if root is not none { fail Unreadable { place: node.place, problem: :detached } }
+    if root is not none { fail Refusal { place: node.place, problem: :detached } }
     root = top
   }
 
-  root else fail Unreadable { place: Place { line: 1, column: 1 }, problem: :no_tree }
+  root else fail Refusal { place: Place { line: 1, column: 1 }, problem: :no_tree }
 }
 
 fn place_of(piece: Piece) -> Place { Place { line: piece.row + 1, column: piece.mark.start + 1 } }
 
-fn unreadable(piece: Piece, take problem: Problem) -> Unreadable {
-  Unreadable { place: place_of(piece), problem }
+fn unreadable(piece: Piece, take problem: Problem) -> Refusal {
+  Refusal { place: place_of(piece), problem }
 }
 
 fn connect(layout: Grid) -> Map<Int, Node> {
@@ -311,10 +278,10 @@ spec fn adds_each_once(
 
 fn add_species(tip: Node, edit spellings: Map<Species, Text>) -> Species {
   place = tip.place
-  label = tip.label else fail Unreadable { place, problem: :loose_end }
+  label = tip.label else fail Refusal { place, problem: :loose_end }
   name = names.plain(label)
-  species = names.species(name) else fail Unreadable { place, problem: :nameless_tip }
-  if spellings.has(species) { fail Unreadable { place, problem: :repeated_species(name) } }
+  species = names.species(name) else fail Refusal { place, problem: :nameless_tip }
+  if spellings.has(species) { fail Refusal { place, problem: :repeated_species(name) } }
 
   spellings[species] = name
   species

@@ -134,7 +134,7 @@ test "a support value in place of a plus doesn't pass for an outline" {
 test "a fork of two with any number for its plus is refused" (whole: u8, part: u8) {
   number = each("{whole}", "{whole}.{part}", "0,{part}", "{whole}%", "{whole}/0.{part}")
   tip = each("Gibbon", "7", "2.3.4")
-  expect read_drawing("+--{tip}\n|  +--a\n+--{number}\n   +--b") fails Unreadable {
+  expect read_drawing("+--{tip}\n|  +--a\n+--{number}\n   +--b") fails Refusal {
     problem: :two_readings,
     ..,
   }
@@ -381,7 +381,7 @@ test "a species at any two tips is refused, however it's spelled" (seed: Int, si
   var spellings = Map.of(tips, species => (species, species))
   spellings[tips[rng.below(second)]] = "Homo erectus"
   spellings[tips[second]] = each("Homo erectus", "†''HOMO_erectus''", "[[Java Man|Homo  erectus]]?")
-  expect read_drawing(picture.draw(whole, spellings)) fails Unreadable {
+  expect read_drawing(picture.draw(whole, spellings)) fails Refusal {
     place,
     problem: :repeated_species(_),
   } and place.line == second + 1
@@ -489,7 +489,7 @@ test "with a letter or a number for any joint, a tree is refused" (seed: Int, si
   for at, byte in drawing.bytes {
     if byte != '+' { continue }
     joint = one_of(edit rng, ["o", "X", "é", "7", "95", "0.9"])
-    expect read_drawing("{drawing[..at]}{joint}{drawing[at + 1..]}") fails Unreadable { .. }
+    expect read_drawing("{drawing[..at]}{joint}{drawing[at + 1..]}") fails Refusal { .. }
   }
 }
 
@@ -541,7 +541,7 @@ test "with an arrow pointing at any tip, any layout is refused" (seed: Int, styl
   tip = "s{rng.below(5)}"
   for arrow in ["<--", "<==", "<─", "←──", "◄──", "◀━"] {
     noted = page.replace(tip, "{tip}{" ".repeat(rng.below(5))}{arrow} new")
-    expect read_drawing(noted) fails Unreadable { .. }
+    expect read_drawing(noted) fails Refusal { .. }
   }
 }
 
@@ -673,7 +673,7 @@ test "any layout is read the same with annotations after its tips" (seed: Int, s
 test "a number in place of a plus is refused however it's annotated" (seed: Int) {
   var rng = random.new(seed)
   number = annotated(edit rng, each("7", "0.95", "95%"))
-  expect read_drawing("+--Gibbon\n|  +--a\n+--{number}\n   +--b") fails Unreadable {
+  expect read_drawing("+--Gibbon\n|  +--a\n+--{number}\n   +--b") fails Refusal {
     problem: :two_readings,
     ..,
   }
