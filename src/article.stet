@@ -1,11 +1,11 @@
 // Finds and reads the trees in an article's source.
 import ./blocks { Block }
 import ./comparison { min_shared_species }
+import ./drawing { Drawing }
 import ./markup { Element, Markup }
 import ./refusal { Place, Problem, Refusal }
 import ./source { Source, Span }
 import ./templates
-import ./tracing { Drawing }
 import ./tree { Tree }
 
 pub type Reading = readable(Drawing) | unreadable(Refusal)

@@ -1,11 +1,12 @@
 // Reads the drawings in an article's `<pre>` blocks and indented rows.
 import unicode
+import ./drawing { Drawing }
 import ./grid { Grid }
 import ./marks
 import ./markup { Markup }
 import ./refusal { Place, Refusal }
 import ./source { Span }
-import ./tracing { Drawing }
+import ./tracing
 
 // The runs of rows that begin with a space, outside templates and `<pre>` blocks.
 pub fn indented_runs(markup: Markup) -> List<Span> { runs_in(markup, row_spans(markup)) }

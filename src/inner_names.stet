@@ -1,6 +1,6 @@
 // Makes a tip of each inner name that the other drawing has as a species.
+import ./drawing { Drawing, InnerName }
 import ./refusal { Place }
-import ./tracing { Drawing, InnerName }
 import ./tree { Species, Tree, has_no_repeats, times_added, tips_of }
 
 pub type Reason =

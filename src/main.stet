@@ -4,13 +4,14 @@ import io
 import system
 import ./article { Figure }
 import ./comparison { Verdict }
+import ./drawing { Drawing }
 import ./inner_names
 import ./moves
 import ./pairing
 import ./refusal { Place, Refusal }
 import ./renames { Matched, Renames }
 import ./report
-import ./tracing { Drawing }
+import ./tracing
 import ./tree { Species, Tree, has_no_repeats, tips_of }
 
 // Some of the comparison's claims are only about trees with no species at two tips. It gets no

@@ -1,7 +1,7 @@
 // Reads the --same options, and decides which of them apply to two trees.
+import ./drawing { Drawing }
 import ./marks
 import ./names
-import ./tracing { Drawing }
 import ./tree { Species, key_of, tips_of }
 
 pub table Problem | message: Str {

@@ -1,4 +1,5 @@
 import ./samples { drawn, parse, written }
+import ./tracing
 
 test "a value's names are matched like any others" {
   value = each("Pan=Homo sp.", " ''PAN''[3] = †[[Man|homo_sp.]]:0.1", "<i>Pa\u{ad}n</i>=Homo  sp.?")

@@ -1,9 +1,9 @@
 // Reads a `{{clade}}` template as the drawing that it stands for.
 import ./blocks { Block }
+import ./drawing { Drawing, Node }
 import ./markup { Element, Markup, Parameter }
 import ./names
 import ./source { Span }
-import ./tracing { Drawing, Node }
 
 const other_notations: List<Text> = ["subclade", "newick", "list"]
 const blanks = ascii_set(" \t\n")

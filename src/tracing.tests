@@ -3,6 +3,7 @@ import unicode
 import ./picture
 import ./samples { SpeciesCount, annotated, annotation, drawn, one_of, random_tree, written }
 import ./sketches { Style, between, cells, overwritten, sketch }
+import ./tree { Tree }
 
 fn traced(drawing: Str) -> Text {
   found = read_drawing(drawing) catch e {

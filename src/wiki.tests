@@ -4,8 +4,8 @@ import server/scenarios { CommandResult }
 import ./clades { Clade, random_clade }
 import ./command { refusal, run_on, run_on_articles, with_tool }
 import ./samples { SpeciesCount, drawn, flipped, one_of, random_tree }
-import ./wikitext { as_block, as_template, dressed, in_any_form, prose, with_asides }
 import ./sketches
+import ./wikitext { as_block, as_template, dressed, in_any_form, prose, with_asides }
 
 test "a species that moves in a template is a change" with scenarios {
   before = """
