@@ -60,13 +60,12 @@ data Extent { whole: Span, branches: Span }
 fn extents(markup: Markup, span: Span) -> List<Extent> {
   rows = rows_of(markup, span)
   layout = layout_of(rows)
-  sources = layout.sources()
   spans = layout.pieces.map(piece => {
     Span { start: rows[piece.row].start, end: rows.get(piece.row + 1)?.start else span.end }
   })
 
   layout.joined_sets().filter_map(pieces => {
-    needed = pieces.filter(at => layout.is_tip_or_branch(at, sources))
+    needed = pieces.filter(at => layout.is_tip_or_branch(at))
     branches = try covering(needed.map(at => spans[at]))
     Extent { whole: try covering(pieces.map(at => spans[at])), branches }
   })

@@ -10,6 +10,7 @@ pub data Piece {
   source: Int? = none,  // The piece whose line leads to this one, from the root's side.
   above: Int? = none,
   below: Int? = none,
+  onward: Size = 0,  // How many it leads to. A `|` can lead to a corner as well as rightward.
 }
 
 // A label has no shape.
@@ -17,12 +18,19 @@ pub fn Piece.shape(self) -> Shape? {
   if @mark.content is :stroke(shape) { shape } else { none }
 }
 
-// Each piece that leads to others, with how many. A `|` can lead to a corner as well as rightward.
-pub type Sources = Map<Int, Int>
+pub fn Piece.leads_on(self) -> Bool { @onward > 0 }
+
+// Whether no line leads to it or from it.
+pub fn Piece.is_bare(self) -> Bool { @source is none and not @leads_on() }
+
+pub spec fn is_source(pieces: [Piece], at: Int) -> Bool {
+  any piece in pieces { piece.source is some(source) and source == at }
+}
 
 pub type Grid {
   pub readonly pieces: List<Piece>,  // In reading order.
 }
+  claim every at, piece in @pieces { piece.leads_on() == is_source(@pieces, at) }
 
 pub fn Grid.new(drawing: Str) -> Grid {
   rows = rows_of(drawing)
@@ -30,13 +38,16 @@ pub fn Grid.new(drawing: Str) -> Grid {
 }
 
 pub fn Grid.of(height: Int, marks_in: fn(Int) -> List<Mark>) -> Grid {
-  var grid = Grid { pieces: [] }
+  var pieces = List<Piece>()
   for row in 0..height {
-    for mark in marks_in(row) { grid.pieces.push(Piece { row, mark }) }
+    invariant every piece in pieces { piece.is_bare() }
+
+    for mark in marks_in(row) { pieces.push(Piece { row, mark }) }
   }
 
+  var grid = Grid { pieces }
   for at in 0..grid.pieces.size {
-    if at > 0 and leads_to(grid.pieces[at - 1], grid.pieces[at]) { grid.pieces[at].source = at - 1 }
+    if at > 0 and leads_to(grid.pieces[at - 1], grid.pieces[at]) { grid.lead(at - 1, at) }
     grid.join_upward(at)
   }
 
@@ -62,6 +73,13 @@ fn Grid.find(self, row: Int, column: Int) -> Int? {
   at = @pieces.partition_point(piece => (piece.row, piece.mark.end) <= (row, column))
   found = try @pieces.get(at)
   if found.row == row and found.mark.start <= column { at } else { none }
+}
+
+fn Grid.lead(edit self, source: Int, at: Int) {
+  require @pieces[at].source is none
+
+  @pieces[at].source = source
+  @pieces[source].onward += 1
 }
 
 // Whether a line runs from one piece to the next in its row.
@@ -97,7 +115,7 @@ fn Grid.join_upward(edit self, at: Int) {
 fn Grid.join_at_corner(edit self, at: Int) {
   piece = @pieces[at]
   if piece.source is not none or piece.above is not none or piece.below is not none { return }
-  @pieces[at].source = @upright_at_corner(at)
+  if @upright_at_corner(at) is some(upright) { @lead(upright, at) }
 }
 
 // `_`, `/` and `\` begin in a corner of their cell, where they can meet the end of an upright line
@@ -127,12 +145,11 @@ fn Grid.upright_bottom(self, row: Int, column: Int) -> Int? {
 // This parts them if there's just one way to give each a stem and at least two branches. There is,
 // when cutting as high as possible and as low as possible come to the same.
 fn Grid.part_stacked_forks(edit self) {
-  sources = @sources()
   for top in 0..@pieces.size {
     if @pieces[top].above is not none { continue }
     bar = @bar(top)
-    highest = @earliest_cuts(bar, sources) else continue
-    if @earliest_cuts(bar.reversed(), sources) != highest.reversed() { continue }
+    highest = @earliest_cuts(bar) else continue
+    if @earliest_cuts(bar.reversed()) != highest.reversed() { continue }
 
     for (upper, lower) in highest {
       @pieces[upper].below = none
@@ -143,12 +160,12 @@ fn Grid.part_stacked_forks(edit self) {
 
 // Goes along a bar in either direction, and cuts it as soon as it has passed a whole fork. Each cut
 // is the pieces above and below it. The result is none if some part is left that isn't one fork.
-fn Grid.earliest_cuts(self, bar: [Int], sources: Sources) -> List<(Int, Int)>? {
+fn Grid.earliest_cuts(self, bar: [Int]) -> List<(Int, Int)>? {
   var cuts = List<(Int, Int)>(), stems = 0, branches = 0
   for step, at in bar {
     if stems == 1 and branches >= 2 {
       (upper, lower) = (min(bar[step - 1], at), max(bar[step - 1], at))
-      if @can_part(upper, lower, sources) {
+      if @can_part(upper, lower) {
         cuts.push((upper, lower))
         stems = 0
         branches = 0
@@ -156,7 +173,7 @@ fn Grid.earliest_cuts(self, bar: [Int], sources: Sources) -> List<(Int, Int)>? {
     }
 
     if @pieces[at].source is not none { stems += 1 }
-    branches += sources.get(at) else 0
+    branches += @pieces[at].onward
   }
 
   if stems == 1 and branches >= 2 { cuts } else { none }
@@ -165,15 +182,14 @@ fn Grid.earliest_cuts(self, bar: [Int], sources: Sources) -> List<(Int, Int)>? {
 // An upright line that no other line leads to may belong to a name: one just to its left, or as in
 // an outline, one just above it. Only one line can leave a name.
 fn Grid.join_named_forks(edit self) {
-  var sources = Set.of(@sources().keys())
   for top in 0..@pieces.size {
     if @pieces[top].shape() is none or @pieces[top].above is not none or @has_stem(top) { continue }
 
     beside = @bar(top).filter(at => @follows_label(at)).map(at => (at - 1, at))
     overhead: List<(Int, Int)> = if @label_over(top) is some(label) { [(label, top)] } else { [] }
     for (label, at) in beside + overhead {
-      if not sources.add(label) { continue }
-      @pieces[at].source = label
+      if @pieces[label].leads_on() { continue }
+      @lead(label, at)
       break
     }
   }
@@ -198,17 +214,17 @@ fn Grid.label_over(self, at: Int) -> Int? {
 
 // Whether a fork's first branches could as well hang from the tip above them, and only happen to
 // touch the rest.
-pub fn Grid.has_two_readings(self, top: Int, sources: Sources) -> Bool {
+pub fn Grid.has_two_readings(self, top: Int) -> Bool {
   label = @label_over(top) else return false
   if @pieces[label].source is none { return false }
 
   bar = @bar(top)
-  if sources.has(label) {
+  if @pieces[label].leads_on() {
     // It does hang from the name, unless it's the top half of a numbered fork. A number over
     // several rows shows that this is an outline whose forks are named by their support.
     return @pieces[top].source == label
       and not (bar.size > 1 and @pieces[label].mark.is_number)
-      and @runs_into_number(bar[bar.size - 1], sources)
+      and @runs_into_number(bar[bar.size - 1])
   }
 
   // Only the name itself raises a doubt, or adding a footnote could get a drawing refused.
@@ -216,9 +232,7 @@ pub fn Grid.has_two_readings(self, top: Int, sources: Sources) -> Bool {
 
   stem = bar.find_where(at => @pieces[at].source is not none) else return false
   for cut in 1..=stem {
-    if @can_part(bar[cut - 1], bar[cut], sources) {
-      return bar[cut..].sum(at => sources.get(at) else 0) >= 2
-    }
+    if @can_part(bar[cut - 1], bar[cut]) { return bar[cut..].sum(at => @pieces[at].onward) >= 2 }
   }
 
   false
@@ -226,48 +240,48 @@ pub fn Grid.has_two_readings(self, top: Int, sources: Sources) -> Bool {
 
 // The joint of a fork's first branch, if the fork hangs from a name above, but only spaces part
 // that joint from another name on its left. Text that no line leads to is no name.
-pub fn Grid.joint_beside_other_name(self, top: Int, sources: Sources) -> Int? {
+pub fn Grid.joint_beside_other_name(self, top: Int) -> Int? {
   if @pieces[top].source != try @label_over(top) { return none }
-  joint = try @bar(top).first_where(at => sources.has(at))
+  joint = try @bar(top).first_where(at => @pieces[at].leads_on())
   left = @pieces[joint - 1]
   is_name = left.row == @pieces[joint].row and left.shape() is none and left.source is not none
   if is_name { joint } else { none }
 }
 
 // PHYLIP writes a number in place of a fork's `+`, which cuts the upright line in two.
-fn Grid.runs_into_number(self, bottom: Int, sources: Sources) -> Bool {
+fn Grid.runs_into_number(self, bottom: Int) -> Bool {
   piece = @pieces[bottom]
   lower = @find(piece.row + 1, piece.mark.start) else return false
-  is_on_branch = @pieces[lower].source is not none and sources.has(lower)
+  is_on_branch = @pieces[lower].source is not none and @pieces[lower].leads_on()
   piece.shape()?.down == :possible and is_on_branch and @pieces[lower].mark.is_number
 }
 
 // Whether a name that a line leads to could be a tip, and could as well lead into the line on its
 // right, which has another way in or points back at it.
-pub fn Grid.is_doubtful_tip(self, at: Int, sources: Sources) -> Bool {
+pub fn Grid.is_doubtful_tip(self, at: Int) -> Bool {
   if @pieces[at].shape() is not none or @pieces[at].source is none { return false }
   next = @pieces.get(at + 1) else return false
   if next.source == at {
     return @upright_at_corner(at + 1) is not none or @pieces[at].mark.ends_in_arrowhead()
   }
 
-  not sources.has(at) and @follows_label(at + 1) and not @is_in_smallest_fork(at + 1, sources)
+  not @pieces[at].leads_on() and @follows_label(at + 1) and not @is_in_smallest_fork(at + 1)
 }
 
 // Whether a piece is one of just two joints, each with a branch, that a line leads to. There's no
 // room there for a second fork.
-fn Grid.is_in_smallest_fork(self, at: Int, sources: Sources) -> Bool {
+fn Grid.is_in_smallest_fork(self, at: Int) -> Bool {
   top = @pieces[at].above else at
   if @pieces[top].above is not none { return false }
 
   bar = @bar(top)
   bar.size == 2
-    and bar.all(joint => sources.get(joint) == 1)
+    and bar.all(joint => @pieces[joint].onward == 1)
     and bar.any(joint => @pieces[joint].source is some(stem) and @pieces[stem].shape() is not none)
 }
 
 // The label that has taken in a joint of the upright line that ends at this piece, if there is one.
-pub fn Grid.label_hiding_joint(self, at: Int, sources: Sources) -> Int? {
+pub fn Grid.label_hiding_joint(self, at: Int) -> Int? {
   piece = @pieces[at]
   shape = try piece.shape()
   for (row, arm) in [(piece.row - 1, shape.up), (piece.row + 1, shape.down)] {
@@ -281,8 +295,7 @@ pub fn Grid.label_hiding_joint(self, at: Int, sources: Sources) -> Int? {
 
       // A name that's part of the tree may have underscores, or punctuation beside the line.
       is_in_line = column == piece.mark.start and joint != :underscore
-      is_stray = @pieces[label].source is none and not sources.has(label)
-      if is_in_line or (is_stray and joint.right == :drawn) { return label }
+      if is_in_line or (@pieces[label].is_bare() and joint.right == :drawn) { return label }
     }
   }
 
@@ -290,24 +303,9 @@ pub fn Grid.label_hiding_joint(self, at: Int, sources: Sources) -> Int? {
 }
 
 // Whether one fork could end at `upper`, and another begin right under it. ASCII doesn't show that.
-fn Grid.can_part(self, upper: Int, lower: Int, sources: Sources) -> Bool {
-  are_joints = [upper, lower].all(at => sources.has(at) or @pieces[at].source is not none)
+fn Grid.can_part(self, upper: Int, lower: Int) -> Bool {
+  are_joints = [upper, lower].all(at => not @pieces[at].is_bare())
   are_joints and @pieces[upper].shape()?.down == :possible and @pieces[lower].shape() == :plus
-}
-
-pub spec fn is_source(pieces: [Piece], at: Int) -> Bool {
-  any piece in pieces { piece.source is some(source) and source == at }
-}
-
-pub fn Grid.sources(self) -> Sources {
-  claim every at: Int { result.has(at) == is_source(@pieces, at) }
-
-  var sources = Map<Int, Int>()
-  for piece in @pieces {
-    if piece.source is some(source) { sources.increment(source) }
-  }
-
-  sources
 }
 
 // Whether this is meant as a tree, even if it's damaged. Prose has dashes, a table has joints, and
@@ -335,9 +333,9 @@ pub fn Grid.joined_sets(self) -> List<List<Int>> {
 
 // Whether a piece is a tip, or leaves an upright line of several rows. A tree needs all of those,
 // though it can do without its root's stem and name.
-pub fn Grid.is_tip_or_branch(self, at: Int, sources: Sources) -> Bool {
+pub fn Grid.is_tip_or_branch(self, at: Int) -> Bool {
   source = @pieces[@pieces[at].source else return false]
-  is_tip = @pieces[at].shape() is none and not sources.has(at)
+  is_tip = @pieces[at].shape() is none and not @pieces[at].leads_on()
   is_tip or source.above is not none or source.below is not none
 }
 

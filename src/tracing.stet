@@ -39,10 +39,9 @@ pub spec fn lists_every_stray(listed: [StrayText], pieces: [Piece]) -> Bool {
 fn stray_labels(layout: Grid) -> List<StrayText> {
   claim lists_every_stray(result, layout.pieces)
 
-  sources = layout.sources()
   var strays = List<StrayText>()
-  for at, piece in layout.pieces {
-    if piece.mark.content is :label(text) and piece.source is none and not sources.has(at) {
+  for piece in layout.pieces {
+    if piece.mark.content is :label(text) and piece.is_bare() {
       strays.push(StrayText { place: place_of(piece), text })
     }
   }
@@ -89,36 +88,32 @@ fn connect(layout: Grid) -> Map<Int, Node> {
 // A line that stops short means that a row is missing or has slipped sideways. What's left might
 // still trace as a tree, but not as the one that was meant.
 fn refuse_loose_ends(layout: Grid) {
-  sources = layout.sources()
   for at, piece in layout.pieces {
     shape = piece.shape() else continue
     source_row = if piece.source is some(source) { layout.pieces[source].row } else { piece.row }
     is_top = piece.above is none and source_row >= piece.row
     is_bottom = piece.below is none and source_row <= piece.row
-    is_bare = piece.source is none and not sources.has(at)
-    is_loose_right = shape.right == :drawn and not sources.has(at)
-    is_loose_below = is_bottom and (is_bare or shape.down == :drawn)
+    is_loose_right = shape.right == :drawn and not piece.leads_on()
+    is_loose_below = is_bottom and (piece.is_bare() or shape.down == :drawn)
 
     // A line with no stem is the root, which may come down from nowhere.
-    is_loose_above = is_top and (is_bare or shape.up == :drawn) and layout.has_stem(at)
+    is_loose_above = is_top and (piece.is_bare() or shape.up == :drawn) and layout.has_stem(at)
     if is_loose_right or is_loose_below or is_loose_above { fail unreadable(piece, :loose_end) }
   }
 }
 
 fn refuse_two_readings(layout: Grid) {
-  sources = layout.sources()
   for at, piece in layout.pieces {
     is_top = piece.shape() is not none and piece.above is none
-    if is_top and layout.has_two_readings(at, sources) { fail unreadable(piece, :two_readings) }
-    if layout.is_doubtful_tip(at, sources) { fail unreadable(piece, :doubtful_tip) }
+    if is_top and layout.has_two_readings(at) { fail unreadable(piece, :two_readings) }
+    if layout.is_doubtful_tip(at) { fail unreadable(piece, :doubtful_tip) }
   }
 }
 
 // Text that touches a joint can take it in, along with a short branch and its species.
 fn refuse_text_on_branches(layout: Grid) {
-  sources = layout.sources()
   for at in 0..layout.pieces.size {
-    if layout.label_hiding_joint(at, sources) is some(label) {
+    if layout.label_hiding_joint(at) is some(label) {
       fail unreadable(layout.pieces[label], :text_on_branch)
     }
   }
@@ -126,12 +121,11 @@ fn refuse_text_on_branches(layout: Grid) {
 
 // Either of these would give a fork to a name that's meant as a tip.
 fn refuse_wrong_names(layout: Grid) {
-  sources = layout.sources()
   for at, piece in layout.pieces {
-    if layout.joint_beside_other_name(at, sources) is some(joint) {
+    if layout.joint_beside_other_name(at) is some(joint) {
       fail unreadable(layout.pieces[joint], :two_names)
     }
 
-    if sources.has(at) and piece.mark.begins_like_fork() { fail unreadable(piece, :fork_in_name) }
+    if piece.leads_on() and piece.mark.begins_like_fork() { fail unreadable(piece, :fork_in_name) }
   }
 }
