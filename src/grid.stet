@@ -2,6 +2,7 @@
 import graph
 import unicode
 import ./marks { Mark, Shape }
+import ./refusal { Place, Problem, Refusal }
 
 // A mark and its joins. Each join is a position in the list of pieces.
 pub data Piece {
@@ -16,6 +17,12 @@ pub data Piece {
 // A label has no shape.
 pub fn Piece.shape(self) -> Shape? {
   if @mark.content is :stroke(shape) { shape } else { none }
+}
+
+pub fn Piece.place(self) -> Place { Place { line: @row + 1, column: @mark.start + 1 } }
+
+pub fn Piece.refusal(self, take problem: Problem) -> Refusal {
+  Refusal { place: @place(), problem }
 }
 
 pub fn Piece.leads_on(self) -> Bool { @onward > 0 }
@@ -69,7 +76,7 @@ fn is_line_ending(character: Char) -> Bool {
 }
 
 // The position of the piece that covers a cell.
-fn Grid.find(self, row: Int, column: Int) -> Int? {
+pub fn Grid.find(self, row: Int, column: Int) -> Int? {
   at = @pieces.partition_point(piece => (piece.row, piece.mark.end) <= (row, column))
   found = try @pieces.get(at)
   if found.row == row and found.mark.start <= column { at } else { none }
@@ -120,7 +127,7 @@ fn Grid.join_at_corner(edit self, at: Int) {
 
 // `_`, `/` and `\` begin in a corner of their cell, where they can meet the end of an upright line
 // in the next row.
-fn Grid.upright_at_corner(self, at: Int) -> Int? {
+pub fn Grid.upright_at_corner(self, at: Int) -> Int? {
   piece = @pieces[at]
   (row, column) = (piece.row, piece.mark.start)
   match piece.shape() {
@@ -195,7 +202,7 @@ fn Grid.join_named_forks(edit self) {
   }
 }
 
-fn Grid.follows_label(self, at: Int) -> Bool {
+pub fn Grid.follows_label(self, at: Int) -> Bool {
   piece = @pieces[at]
   label = @pieces.get(at - 1) else return false
   label.shape() is none
@@ -205,105 +212,15 @@ fn Grid.follows_label(self, at: Int) -> Bool {
 }
 
 // A line may hang from any letter of a name, or from the space before it.
-fn Grid.label_over(self, at: Int) -> Int? {
+pub fn Grid.label_over(self, at: Int) -> Int? {
   piece = @pieces[at]
   if piece.shape()?.up == :absent { return none }
   upper = try (@find(piece.row - 1, piece.mark.start) else @find(piece.row - 1, piece.mark.end))
   if @pieces[upper].shape() is none { upper } else { none }
 }
 
-// Whether a fork's first branches could as well hang from the tip above them, and only happen to
-// touch the rest.
-pub fn Grid.has_two_readings(self, top: Int) -> Bool {
-  label = @label_over(top) else return false
-  if @pieces[label].source is none { return false }
-
-  bar = @bar(top)
-  if @pieces[label].leads_on() {
-    // It does hang from the name, unless it's the top half of a numbered fork. A number over
-    // several rows shows that this is an outline whose forks are named by their support.
-    return @pieces[top].source == label
-      and not (bar.size > 1 and @pieces[label].mark.is_number)
-      and @runs_into_number(bar[bar.size - 1])
-  }
-
-  // Only the name itself raises a doubt, or adding a footnote could get a drawing refused.
-  if @pieces[top].mark.start >= @pieces[label].mark.name_end() { return false }
-
-  stem = bar.find_where(at => @pieces[at].source is not none) else return false
-  for cut in 1..=stem {
-    if @can_part(bar[cut - 1], bar[cut]) { return bar[cut..].sum(at => @pieces[at].onward) >= 2 }
-  }
-
-  false
-}
-
-// The joint of a fork's first branch, if the fork hangs from a name above, but only spaces part
-// that joint from another name on its left. Text that no line leads to is no name.
-pub fn Grid.joint_beside_other_name(self, top: Int) -> Int? {
-  if @pieces[top].source != try @label_over(top) { return none }
-  joint = try @bar(top).first_where(at => @pieces[at].leads_on())
-  left = @pieces[joint - 1]
-  is_name = left.row == @pieces[joint].row and left.shape() is none and left.source is not none
-  if is_name { joint } else { none }
-}
-
-// PHYLIP writes a number in place of a fork's `+`, which cuts the upright line in two.
-fn Grid.runs_into_number(self, bottom: Int) -> Bool {
-  piece = @pieces[bottom]
-  lower = @find(piece.row + 1, piece.mark.start) else return false
-  is_on_branch = @pieces[lower].source is not none and @pieces[lower].leads_on()
-  piece.shape()?.down == :possible and is_on_branch and @pieces[lower].mark.is_number
-}
-
-// Whether a name that a line leads to could be a tip, and could as well lead into the line on its
-// right, which has another way in or points back at it.
-pub fn Grid.is_doubtful_tip(self, at: Int) -> Bool {
-  if @pieces[at].shape() is not none or @pieces[at].source is none { return false }
-  next = @pieces.get(at + 1) else return false
-  if next.source == at {
-    return @upright_at_corner(at + 1) is not none or @pieces[at].mark.ends_in_arrowhead()
-  }
-
-  not @pieces[at].leads_on() and @follows_label(at + 1) and not @is_in_smallest_fork(at + 1)
-}
-
-// Whether a piece is one of just two joints, each with a branch, that a line leads to. There's no
-// room there for a second fork.
-fn Grid.is_in_smallest_fork(self, at: Int) -> Bool {
-  top = @pieces[at].above else at
-  if @pieces[top].above is not none { return false }
-
-  bar = @bar(top)
-  bar.size == 2
-    and bar.all(joint => @pieces[joint].onward == 1)
-    and bar.any(joint => @pieces[joint].source is some(stem) and @pieces[stem].shape() is not none)
-}
-
-// The label that has taken in a joint of the upright line that ends at this piece, if there is one.
-pub fn Grid.label_hiding_joint(self, at: Int) -> Int? {
-  piece = @pieces[at]
-  shape = try piece.shape()
-  for (row, arm) in [(piece.row - 1, shape.up), (piece.row + 1, shape.down)] {
-    if arm == :absent { continue }
-    for column in [piece.mark.start, piece.mark.end] {
-      label = @find(row, column) else continue
-      joint = @pieces[label].mark.hidden_joints.get(column) else continue
-
-      // An outline may hang from the end of a heading, such as `Aves:`.
-      if piece.source == label and column == @pieces[label].mark.name_end() - 1 { continue }
-
-      // A name that's part of the tree may have underscores, or punctuation beside the line.
-      is_in_line = column == piece.mark.start and joint != :underscore
-      if is_in_line or (@pieces[label].is_bare() and joint.right == :drawn) { return label }
-    }
-  }
-
-  none
-}
-
 // Whether one fork could end at `upper`, and another begin right under it. ASCII doesn't show that.
-fn Grid.can_part(self, upper: Int, lower: Int) -> Bool {
+pub fn Grid.can_part(self, upper: Int, lower: Int) -> Bool {
   are_joints = [upper, lower].all(at => not @pieces[at].is_bare())
   are_joints and @pieces[upper].shape()?.down == :possible and @pieces[lower].shape() == :plus
 }
