@@ -2,7 +2,7 @@
 import unicode
 import ./drawing { Drawing }
 import ./grid { Grid }
-import ./marks
+import ./marks { Glyph }
 import ./markup { Markup }
 import ./refusal { Place, Refusal }
 import ./source { Span }
@@ -113,10 +113,7 @@ pub fn Block.at(markup: Markup, span: Span) -> Block? {
 }
 
 fn layout_of(rows: [Row]) -> Grid {
-  Grid.of(
-    rows.size,
-    row => marks.split(rows[row].characters, rows[row].columns, rows[row].literals),
-  )
+  Grid.of(rows.size, row => marks.split(rows[row].glyphs, rows[row].columns))
 }
 
 // Its places are the article's.
@@ -136,11 +133,10 @@ fn Block.in_article(self, place: Place) -> Place {
 
 type Row {
   start: Int,  // Its position in the source.
-  characters: List<Char> = [],
-  columns: List<Int> = [0],  // Where each character is drawn, and then the column after the last.
+  glyphs: List<Glyph> = [],
+  columns: List<Int> = [0],  // Where each glyph is drawn, and then the column after the last.
   places: List<Place> = [],  // Where each is in the article.
   next: Place? = none,       // Where the next one will be, unless there's markup before it.
-  literals: List<Int> = [],  // The positions of the characters that are only ever text.
 }
 
 fn rows_of(markup: Markup, span: Span) -> List<Row> {
@@ -150,16 +146,14 @@ fn rows_of(markup: Markup, span: Span) -> List<Row> {
     match part {
       :text(text) => for (offset, character) in unicode.char_indices(source.part(text)) {
         place = source.place(text.start + offset)
-        row.add(character, place, marks.width(character, place.column - 1))
+        row.add(:plain(character), place, marks.width(character, place.column - 1))
         if character == '\n' {
           rows.push(replace(edit row, Row { start: text.start + offset + 1 }))
         }
       }
-      :space(at) => row.add(' ', source.place(at), 0)
-      :literal(written, character) => {
-        row.add(character, source.place(written.start), written.end - written.start)
-        row.literals.push(row.characters.size - 1)
-      }
+      :space(at) => row.add(:plain(' '), source.place(at), 0)
+      :literal(written, character) =>
+        row.add(:literal(character), source.place(written.start), written.end - written.start)
       :dropped(_) => {}
     }
   }
@@ -168,8 +162,8 @@ fn rows_of(markup: Markup, span: Span) -> List<Row> {
   rows
 }
 
-// Whatever the article has between this character and the last one is markup.
-fn Row.add(edit self, character: Char, place: Place, width: Int) {
+// Whatever the article has between this glyph and the last one is markup.
+fn Row.add(edit self, glyph: Glyph, place: Place, width: Int) {
   expected = @next else Place { line: place.line, column: 1 }
   if place != expected {
     // After markup of several lines, text keeps its own column if the row hasn't passed that.
@@ -179,17 +173,17 @@ fn Row.add(edit self, character: Char, place: Place, width: Int) {
       max(place.column - 1 - @width(), 0)
     }
 
-    @push(marks.markup, @next else place, skipped)
+    @push(:markup, @next else place, skipped)
   }
 
-  @push(character, place, width)
+  @push(glyph, place, width)
   @next = Place { line: place.line, column: place.column + width }
 }
 
-fn Row.push(edit self, character: Char, place: Place, width: Int) {
+fn Row.push(edit self, glyph: Glyph, place: Place, width: Int) {
   @columns.push(@width() + width)
-  @characters.push(character)
+  @glyphs.push(glyph)
   @places.push(place)
 }
 
-fn Row.width(self) -> Int { @columns[@characters.size] }
+fn Row.width(self) -> Int { @columns[@glyphs.size] }

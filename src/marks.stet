@@ -7,9 +7,25 @@ const tab_width = 8
 // Text after a gap this wide is a separate label, such as a note in the margin.
 const label_gap = 3
 
-// Stands for markup of any width. It's never a line or a gap, and is only part of a label that has
-// other text. No row has this character of its own, since it's invisible.
-pub const markup: Char = '\0'
+// What a row has at one position.
+pub type Glyph =
+  | plain(Char)    // It's a piece of line if it looks like one.
+  | literal(Char)  // It's part of a label whatever it looks like, as an entity is.
+  | markup         // It's never a line or a gap, and is only part of a label that has other text.
+
+fn Glyph.is_space(self) -> Bool { self is :plain(character) and character.is_space() }
+
+fn text_of(glyphs: [Glyph], for_markup: Str = "") -> Text {
+  var text = ""
+  for glyph in glyphs {
+    match glyph {
+      :plain(character) | :literal(character) => text.push_char(character)
+      :markup => text.add(for_markup)
+    }
+  }
+
+  text
+}
 
 // Whether a piece of line reaches one side of its cell. ASCII's `+` and `|` don't show which sides
 // they reach, so their neighbors decide.
@@ -76,29 +92,25 @@ pub fn Mark.begins_like_fork(self) -> Bool {
 
 pub fn split_row(row: Str) -> List<Mark> {
   characters = visible_characters(row)
-  split(characters, screen_columns(characters))
+  split(characters.map(character => Glyph.plain(character)), screen_columns(characters))
 }
 
-// `columns` has the column of each character, and then the column after the last. The characters at
-// `literals` are part of a label, whatever they look like.
-pub fn split(written: [Char], columns: [Int], literals: [Int] = []) -> List<Mark> {
-  var characters = copy written
-  for at in literals { characters[at] = 'x' }
-
+// `columns` has the column of each glyph, and then the column after the last.
+pub fn split(glyphs: [Glyph], columns: [Int]) -> List<Mark> {
   var marks = List<Mark>(), at = 0, last_end = 0
-  while at < characters.size {
+  while at < glyphs.size {
     first = at
     at += 1
-    if characters[first].is_space() or characters[first] == markup { continue }
+    if glyphs[first].is_space() or glyphs[first] == :markup { continue }
 
-    gap = widest_gap(characters[last_end..first], columns[last_end..first + 1])
-    if stroke_at(characters, first) is some(shape) {
-      while shape.is_level() and stroke_at(characters, at) == shape { at += 1 }
+    gap = widest_gap(glyphs[last_end..first], columns[last_end..first + 1])
+    if stroke_at(glyphs, first) is some(shape) {
+      while shape.is_level() and stroke_at(glyphs, at) == shape { at += 1 }
       marks.push(Mark { start: columns[first], end: columns[at], content: :stroke(shape), gap })
     } else {
-      start = last_end + leading_markup_start(characters[last_end..first])
-      at = label_end(characters, columns, first)
-      marks.push(label_mark(written[start..at], characters[start..at], columns[start..at + 1], gap))
+      start = last_end + leading_markup_start(glyphs[last_end..first])
+      at = label_end(glyphs, columns, first)
+      marks.push(label_mark(glyphs[start..at], columns[start..at + 1], gap))
     }
 
     last_end = at
@@ -107,10 +119,10 @@ pub fn split(written: [Char], columns: [Int], literals: [Int] = []) -> List<Mark
   marks
 }
 
-fn widest_gap(between: [Char], columns: [Int]) -> Int {
+fn widest_gap(between: [Glyph], columns: [Int]) -> Int {
   var widest = 0, start = 0
-  for at, character in between {
-    if character == markup { start = at + 1 }
+  for at, glyph in between {
+    if glyph == :markup { start = at + 1 }
     widest = max(widest, columns[at + 1] - columns[start])
   }
 
@@ -118,25 +130,23 @@ fn widest_gap(between: [Char], columns: [Int]) -> Int {
 }
 
 // Markup just before a name belongs to its label, so an outline may hang from `{{extinct}} Aves`.
-fn leading_markup_start(before: [Char]) -> Int {
+fn leading_markup_start(before: [Glyph]) -> Int {
   var start = before.size
-  while before[..start].last_items(2).find(markup) is some(at) { start = max(start - 2, 0) + at }
+  while before[..start].last_items(2).find(:markup) is some(at) { start = max(start - 2, 0) + at }
   start
 }
 
-fn label_mark(written: [Char], characters: [Char], columns: [Int], gap: Int) -> Mark {
-  text: Text = unicode.trim(Text.from_chars(written.filter(character => character != markup)))
-  spaced =
-    Text.from_chars(written.map(character => if character == markup { ' ' } else { character }))
-  name_size = names.before_annotations(spaced).char_count()
-  end = columns[characters.size]
+fn label_mark(glyphs: [Glyph], columns: [Int], gap: Int) -> Mark {
+  text: Text = unicode.trim(text_of(glyphs))
+  name_size = names.before_annotations(text_of(glyphs, for_markup: " ")).char_count()
+  end = columns[glyphs.size]
   Mark {
     start: columns[0],
     end,
     gap,
     annotation_width: end - columns[name_size],
     is_number: is_number(names.without_annotations(text)),
-    hidden_joints: joints_in(characters[..name_size], columns[..name_size]),
+    hidden_joints: joints_in(glyphs[..name_size], columns[..name_size]),
     content: :label(text),
   }
 }
@@ -146,7 +156,7 @@ fn is_number(text: Str) -> Bool {
   text.chars.any(c => c.is_digit()) and text.chars.all(c => c is '0'..='9' | '.' | ',' | '%' | '/')
 }
 
-fn joints_in(label: [Char], columns: [Int]) -> Map<Int, Shape> {
+fn joints_in(label: [Glyph], columns: [Int]) -> Map<Int, Shape> {
   var joints = Map<Int, Shape>()
   for at, column in columns {
     if joint_at(label, at) is some(shape) { joints[column] = shape }
@@ -155,7 +165,7 @@ fn joints_in(label: [Char], columns: [Int]) -> Map<Int, Shape> {
   joints
 }
 
-fn joint_at(label: [Char], at: Int) -> Shape? {
+fn joint_at(label: [Glyph], at: Int) -> Shape? {
   shape = try stroke_at(label, at)
   is_joint = match shape {
     :dash => false
@@ -196,38 +206,35 @@ pub fn width(character: Char, column: Int) -> Int {
   if character == '\t' { tab_width - column % tab_width } else { unicode.char_width(character) }
 }
 
-fn shape_at(characters: [Char], at: Int) -> Shape? { shapes.get(try characters.get(at)) }
-
 fn is_punctuation(character: Char) -> Bool {
   character is ',' | '.' | '`' | '\'' | '/' | '\\' | '?'
 }
 
 // Punctuation is only a piece of line if a line goes on from it.
-fn stroke_at(characters: [Char], at: Int) -> Shape? {
-  shape = try shape_at(characters, at)
-  if not is_punctuation(characters[at]) { return shape }
-  next = try shape_at(characters, at + 1)
-  if (next.is_level() or next == :plus) and not is_punctuation(characters[at + 1]) {
-    shape
-  } else {
-    none
-  }
+fn stroke_at(glyphs: [Glyph], at: Int) -> Shape? {
+  :plain(character) = try glyphs.get(at) else return none
+  shape = try shapes.get(character)
+  if not is_punctuation(character) { return shape }
+
+  :plain(following) = try glyphs.get(at + 1) else return none
+  next = try shapes.get(following)
+  if (next.is_level() or next == :plus) and not is_punctuation(following) { shape } else { none }
 }
 
-// The position after the last character of the label that begins at `first`.
-fn label_end(characters: [Char], columns: [Int], first: Int) -> Int {
+// The position after the last glyph of the label that begins at `first`.
+fn label_end(glyphs: [Glyph], columns: [Int], first: Int) -> Int {
   var end = first, open_brackets = 0
-  for at in first..characters.size {
-    character = characters[at]
-    if character == '\t' { break }  // Its width would depend on where the label happens to be.
-    if character.is_space() { continue }
+  for at in first..glyphs.size {
+    glyph = glyphs[at]
+    if glyph is :plain('\t') { break }  // Its width would depend on where the label happens to be.
+    if glyph.is_space() { continue }
     if columns[at] - columns[end] >= label_gap { break }
 
     // Wiki links and templates have a `|` that's no part of the drawing.
-    if character is '[' | '{' { open_brackets += 1 }
-    if character is ']' | '}' and open_brackets > 0 { open_brackets -= 1 }
-    is_markup = character == '|' and open_brackets > 0
-    if not is_markup and interrupts_label(characters, at) { break }
+    if glyph is :plain('[' | '{') { open_brackets += 1 }
+    if glyph is :plain(']' | '}') and open_brackets > 0 { open_brackets -= 1 }
+    is_in_brackets = glyph is :plain('|') and open_brackets > 0
+    if not is_in_brackets and interrupts_label(glyphs, at) { break }
     end = at + 1
   }
 
@@ -235,24 +242,33 @@ fn label_end(characters: [Char], columns: [Int], first: Int) -> Int {
 }
 
 // Whether a line begins here, in the middle of text. A name may have a lone hyphen, plus or colon.
-fn interrupts_label(characters: [Char], at: Int) -> Bool {
-  character = characters[at]
-  shape = stroke_at(characters, at) else return false
+fn interrupts_label(glyphs: [Glyph], at: Int) -> Bool {
+  :plain(character) = glyphs[at] else return false
+  shape = stroke_at(glyphs, at) else return false
   if character is '|' | '─'..='╿' { return true }
-  if is_punctuation(character) { return characters[at - 1].is_space() }
+  if is_punctuation(character) { return glyphs[at - 1].is_space() }
 
-  next = stroke_at(characters, at + 1) else return false
-  if begins_branch_length(characters, at + 1) { return false }
+  next = stroke_at(glyphs, at + 1) else return false
+  if begins_branch_length(glyphs, at + 1) { return false }
   if (shape == :underscore) != (next == :underscore) { return false }  // One alone is a space.
   if shape.is_level() { next.left != :absent } else { shape == :plus and next.is_level() }
 }
 
-fn begins_branch_length(characters: [Char], first: Int) -> Bool {
-  var end = first + 1
-  while characters.get(end) is some('0'..='9' | '.') { end += 1 }
+// Whether a length such as `:0.12` or `:1e-05` begins here, whatever comes after it.
+fn begins_branch_length(glyphs: [Glyph], colon: Int) -> Bool {
+  if glyphs[colon] is not :plain(':') { return false }
+  var number_end = colon + 1
+  while glyphs.get(number_end) is some(:plain('0'..='9' | '.')) { number_end += 1 }
+  end = exponent_end(glyphs, number_end) else number_end
+  names.is_branch_length(text_of(glyphs[colon..end]))
+}
 
-  // An exponent is known by its first digit, which may have a sign before it.
-  [end, end + 2, end + 3].any(last => {
-    names.is_branch_length(Text.from_chars(characters[first..].first_items(last - first)))
-  })
+// Returns none unless an exponent, such as `e5` or `E-05`, begins at `start`.
+fn exponent_end(glyphs: [Glyph], start: Int) -> Int? {
+  if glyphs.get(start) is not some(:plain('e' | 'E')) { return none }
+  has_sign = glyphs.get(start + 1) is some(:plain('+' | '-'))
+  first_digit = start + 1 + Int(has_sign)
+  var end = first_digit
+  while glyphs.get(end) is some(:plain('0'..='9')) { end += 1 }
+  if end > first_digit { end } else { none }
 }

@@ -72,8 +72,8 @@ test "each character of a row is in a label, or in a piece of line of its own sh
 
 // Each # is markup that's five columns wide.
 fn split_with_markup(row: Str) -> List<Mark> {
-  characters = row.char_list().map(character => if character == '#' { markup } else { character })
-  split(characters, List.filled_by(row.size + 1, at => at + 4 * row[..at].count("#")))
+  glyphs = row.char_list().map(c => if c == '#' { Glyph.markup } else { Glyph.plain(c) })
+  split(glyphs, List.filled_by(row.size + 1, at => at + 4 * row[..at].count("#")))
 }
 
 test "markup alone is no mark, and no gap" {

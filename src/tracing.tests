@@ -647,6 +647,7 @@ test "a fork doesn't hang from the annotations of the tip above it" {
 test "the colon of a branch length isn't a line" {
   expect traced("-+--Rh-:0.12\n `--Rh+:0.12") == "(rh-,rh+)"
   expect traced("-+--Rh-:1e-05\n `--Rh+:1E5") == "(rh-,rh+)"
+  expect traced("-+--Rh-:1.5e\n `--Rh+:2e+10x") == "(rh-:1.5e,rh+:2e+10x)"
   expect traced("Rh-:--a\n   `--b") == "(a,b)"
 }
 
