@@ -2,6 +2,7 @@
 import ./blocks { Block }
 import ./comparison { min_shared_species }
 import ./drawing { Drawing }
+import ./indented
 import ./markup { Element, Markup }
 import ./refusal { Place, Problem, Refusal }
 import ./source { Source, Span }
@@ -23,31 +24,44 @@ pub data Figure {
 // In the article's order.
 pub fn figures(article: Str) -> List<Figure> {
   markup = Markup(Source(article))
-  runs = Map.of(blocks.indented_runs(markup), run => (run.start, run))
-  partial = Map.of(blocks.partly_indented(markup), span => (span.start, span))
-  var found = List<Figure>(), template_end = 0, partial_end = 0
-  for at in 0..markup.source.text.size {
-    if at < template_end { continue }
-    if partial.get(at) is some(span) {
-      refusal = markup.source.refusal(at, :partly_indented)
-      found.push(drawing_figure(markup, span, :unreadable(refusal)))
-      partial_end = span.end
-    } else if at >= partial_end
-        and runs.get(at) is some(run)
-        and Block.at(markup, run) is some(block) {
-      found.push(drawing_figure(markup, run, reading_of(() => block.read())))
-    }
+  var found = indented_figures(markup)
+  found.append(marked_up_figures(markup))
+  found.sort_by(figure => (figure.place.line, figure.place.column))
+  found
+}
 
-    element = markup.element_at(at) else continue
-    if element.kind == :pre and Block.at(markup, element.inside) is some(block) {
-      found.push(drawing_figure(markup, element.span, reading_of(() => block.read())))
-    } else if element.kind.is_tree() {
+fn indented_figures(markup: Markup) -> List<Figure> {
+  drawings = indented.drawings(markup)
+  var found = drawings.wholly_indented.map(block => block_figure(markup, block.span, block))
+  for span in drawings.partly_indented {
+    refusal = markup.source.refusal(span.start, :partly_indented)
+    found.push(drawing_figure(markup, span, :unreadable(refusal)))
+  }
+
+  found
+}
+
+// The templates and the preformatted blocks. Whatever is inside a template's tree is part of it.
+fn marked_up_figures(markup: Markup) -> List<Figure> {
+  var found = List<Figure>(), at = 0
+  while at < markup.source.text.size {
+    opening = markup.element_at(at)
+    at += 1
+    element = opening else continue
+    if element.kind.is_tree() {
       found.push(template_figure(markup, element))
-      template_end = element.span.end
+      at = element.span.end
+    } else if element.kind == :pre and Block.at(markup, element.inside) is some(block) {
+      found.push(block_figure(markup, element.span, block))
     }
   }
 
   found
+}
+
+// The span includes any tags around the block.
+fn block_figure(markup: Markup, span: Span, block: Block) -> Figure {
+  drawing_figure(markup, span, reading_of(() => block.read()))
 }
 
 fn drawing_figure(markup: Markup, span: Span, take reading: Reading) -> Figure {

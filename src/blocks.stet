@@ -1,115 +1,21 @@
-// Reads the drawings in an article's `<pre>` blocks and indented rows.
+// Lays out rows of an article, whose markup keeps its columns, and reads the drawing in them.
 import unicode
 import ./drawing { Drawing }
 import ./grid { Grid }
 import ./marks { Glyph }
 import ./markup { Markup }
 import ./refusal { Place, Refusal }
-import ./source { Span }
+import ./source { Span, covering }
 import ./tracing
 
-// The runs of rows that begin with a space, outside templates and `<pre>` blocks.
-pub fn indented_runs(markup: Markup) -> List<Span> { runs_in(markup, row_spans(markup)) }
-
-fn runs_in(markup: Markup, rows: [Span]) -> List<Span> {
-  rows.split_where(row => not is_indented(markup, row.start)).filter_map(run => covering(run))
-}
-
-fn is_indented(markup: Markup, row_start: Int) -> Bool { markup.source.text[row_start] == ' ' }
-
-// The spans have to be in order.
-fn covering(spans: [Span]) -> Span? { (try spans.first()).joined(try spans.last()) }
-
-// Each drawing of which a run would pass for a tree, though it has tips or branches outside that
-// run. A span has all the drawing's rows, so that an edit of any of them counts, and whole runs.
-pub fn partly_indented(markup: Markup) -> List<Span> {
-  var found = List<Span>()
-  for passage in row_spans(markup).split_where(row => parts_drawings(markup, row)) {
-    if passage.all(row => is_indented(markup, row.start)) { continue }
-    runs = runs_in(markup, passage).filter(run => Block.at(markup, run) is not none)
-    if runs.is_empty() { continue }
-
-    for extent in extents(markup, covering(passage) else continue) {
-      first = runs.partition_point(run => run.end <= extent.whole.start)
-      end = runs.partition_point(run => run.start < extent.whole.end)
-      touched = covering(runs[first..end]) else continue
-      if end - first == 1 and touched.holds(extent.branches) { continue }
-
-      span = extent.whole.joined(touched)
-      if edit found.last() is some(last) and span.start < last.end {
-        last = last.joined(span)
-      } else {
-        found.push(span)
-      }
-    }
-  }
-
-  found
-}
-
-// No line runs through an empty row, or out of a `<pre>` block.
-fn parts_drawings(markup: Markup, row: Span) -> Bool {
-  if is_indented(markup, row.start) { return false }
-  markup.source.part(row) == "\n"
-    or any at in row.start..row.end { markup.element_at(at)?.kind == :pre }
-}
-
-// The rows of some lines and names that are joined, and the rows of their tips and branches.
-data Extent { whole: Span, branches: Span }
-
-fn extents(markup: Markup, span: Span) -> List<Extent> {
-  rows = rows_of(markup, span)
-  layout = layout_of(rows)
-  spans = layout.pieces.map(piece => {
-    Span { start: rows[piece.row].start, end: rows.get(piece.row + 1)?.start else span.end }
-  })
-
-  layout.joined_sets().filter_map(pieces => {
-    needed = pieces.filter(at => layout.is_tip_or_branch(at))
-    branches = try covering(needed.map(at => spans[at]))
-    Extent { whole: try covering(pieces.map(at => spans[at])), branches }
-  })
-}
-
-fn row_spans(markup: Markup) -> List<Span> {
-  var rows = List<Span>(), start = 0
-  while start < markup.source.text.size {
-    end = row_end(markup, start, is_indented(markup, start))
-    rows.push(Span { start, end })
-    start = end
-  }
-
-  rows
-}
-
-// A row goes on past the line breaks in its markup, but a `<pre>` block is no part of an indented
-// one.
-fn row_end(markup: Markup, start: Int, is_indented: Bool) -> Int {
-  var at = start
-  while at < markup.source.text.size {
-    if markup.source.text[at] == '\n' { return at + 1 }
-    at = match markup.element_at(at) {
-      none => at + 1
-      some(element) => match element.kind {
-        :pre if is_indented => return at
-        :picture if not is_indented => at + 1
-        :link => at + 1
-        else => element.span.end
-      }
-    }
-  }
-
-  at
-}
-
 // Rows that have a drawn tree, though perhaps an unreadable one.
-pub type Block { rows: List<Row>, layout: Grid }
+pub type Block { pub readonly span: Span, rows: List<Row>, layout: Grid }
 
 // Returns none for prose.
 pub fn Block.at(markup: Markup, span: Span) -> Block? {
   rows = rows_of(markup, span)
   layout = layout_of(rows)
-  if layout.has_branches() { Block { rows, layout } } else { none }
+  if layout.has_branches() { Block { span, rows, layout } } else { none }
 }
 
 fn layout_of(rows: [Row]) -> Grid {
@@ -129,6 +35,24 @@ pub fn Block.read(self) -> Drawing {
 fn Block.in_article(self, place: Place) -> Place {
   row = @rows[place.line - 1]
   row.places[row.columns[..row.places.size].partition_point(column => column < place.column) - 1]
+}
+
+// The rows of some lines and names that are joined, and the rows of their tips and branches.
+pub data Extent { whole: Span, branches: Span }
+
+// In the order of their first rows.
+pub fn extents(markup: Markup, span: Span) -> List<Extent> {
+  rows = rows_of(markup, span)
+  layout = layout_of(rows)
+  spans = layout.pieces.map(piece => {
+    Span { start: rows[piece.row].start, end: rows.get(piece.row + 1)?.start else span.end }
+  })
+
+  layout.joined_sets().filter_map(pieces => {
+    needed = pieces.filter(at => layout.is_tip_or_branch(at))
+    branches = try covering(needed.map(at => spans[at]))
+    Extent { whole: try covering(pieces.map(at => spans[at])), branches }
+  })
 }
 
 type Row {

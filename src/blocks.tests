@@ -64,10 +64,3 @@ test "markup of several lines doesn't cut a drawing, and places are the article'
     problem: :loose_end,
   }
 }
-
-test "a run is rows that begin with a space, outside templates and pre blocks" {
-  text = "a\n b\n \n<!-- -->\n<!-- --> c\{\{x\n}}\n\n d<pre>\n e\n</pre> f\n\{\{x\n g\n}}\n h"
-  markup = Markup(Source(text))
-  expect indented_runs(markup).map(run => markup.source.part(run))
-    == [" b\n \n c\{\{x\n}}\n", " d", " h\n"]
-}

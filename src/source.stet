@@ -13,6 +13,16 @@ pub fn Span.joined(self, other: Span) -> Span {
   Span { start: min(@start, other.start), end: max(@end, other.end) }
 }
 
+// The spans have to be in order.
+pub fn covering(spans: [Span]) -> Span? { (try spans.first()).joined(try spans.last()) }
+
+// The spans have to be in order, and apart.
+pub fn overlapping(spans: [Span], other: Span) -> [Span] {
+  first = spans.partition_point(span => span.end <= other.start)
+  end = spans.partition_point(span => span.start < other.end)
+  spans[first..end]
+}
+
 pub type Source {
   pub readonly text: Text,  // It has no comments or `<ref>`s, and its rows end with LF.
   whole: Text,              // It still has them.
