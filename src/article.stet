@@ -51,7 +51,7 @@ fn marked_up_figures(markup: Markup) -> List<Figure> {
     if element.kind.is_tree() {
       found.push(template_figure(markup, element))
       at = element.span.end
-    } else if element.kind == :pre and Block.at(markup, element.inside) is some(block) {
+    } else if element.kind == :preformatted and Block.at(markup, element.inside) is some(block) {
       found.push(block_figure(markup, element.span, block))
     }
   }

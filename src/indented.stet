@@ -22,11 +22,11 @@ pub fn drawings(markup: Markup) -> Drawings {
   found
 }
 
-// No line runs through an empty row, or out of a `<pre>` block.
+// No line runs through an empty row, or out of a preformatted block.
 fn parts_passages(markup: Markup, row: Span) -> Bool {
   if is_indented(markup, row.start) { return false }
   markup.source.part(row) == "\n"
-    or any at in row.start..row.end { markup.element_at(at)?.kind == :pre }
+    or any at in row.start..row.end { markup.element_at(at)?.kind == :preformatted }
 }
 
 fn runs_in(markup: Markup, rows: [Span]) -> List<Span> {
@@ -75,8 +75,8 @@ fn row_spans(markup: Markup) -> List<Span> {
   rows
 }
 
-// A row goes on past the line breaks in its markup, so none begins inside a template. But a `<pre>`
-// block is no part of an indented row.
+// A row goes on past the line breaks in its markup, so none begins inside a template. But a
+// preformatted block is no part of an indented row.
 fn row_end(markup: Markup, start: Int) -> Int {
   has_indent = is_indented(markup, start)
   var at = start
@@ -85,7 +85,7 @@ fn row_end(markup: Markup, start: Int) -> Int {
     at = match markup.element_at(at) {
       none => at + 1
       some(element) => match element.kind {
-        :pre if has_indent => return at
+        :preformatted if has_indent => return at
         :picture if not has_indent => at + 1
         :link => at + 1
         else => element.span.end

@@ -13,12 +13,12 @@ pub type Kind =
   | template  // Any other.
   | link
   | picture
-  | pre  // Any of `pre_tags`, from the opening tag to the closing one.
+  | preformatted  // A block in any of `preformatted_tags`, with both of its tags.
   | tag
   | space          // `<br>`, or an entity such as `&nbsp;`.
   | literal(Char)  // It's only ever text: any other entity, or a formula's brace or bar.
 
-const pre_tags: List<Text> = ["pre", "syntaxhighlight", "source"]
+const preformatted_tags: List<Text> = ["pre", "syntaxhighlight", "source"]
 
 pub fn Kind.is_tree(self) -> Bool { self is :clade | :unclosed_clade | :other_clade }
 
@@ -98,7 +98,7 @@ fn Markup.add_parts(self, span: Span, edit parts: List<Part>) {
       :space => parts.push(:space(at))
       :literal(character) if marks.is_invisible(character) => {}
       :literal(character) => parts.push(:literal(element.span, character))
-      :pre => @add_parts(element.inside, edit parts)
+      :preformatted => @add_parts(element.inside, edit parts)
       :nowrap if @first_value(element) is some(value) => @add_parts(value, edit parts)
       else => parts.push(:dropped(element))
     }
@@ -130,7 +130,7 @@ pub fn Markup.text_of(self, parts: [Part]) -> Text {
 }
 
 type OpenLink { start: Int, has_open_bracket: Bool = false }
-type OpenPre { name: Text, tag: Span }
+type OpenPreformatted { name: Text, tag: Span }
 
 // The elements found so far, and those that haven't closed yet, from the outermost in.
 type Scan {
@@ -138,14 +138,14 @@ type Scan {
   found: Map<Int, Element> = Map(),
   templates: List<Int> = [],
   links: List<OpenLink> = [],
-  pre: OpenPre? = none,  // Nothing inside it can close what's outside.
-  formula_end: Int = 0,  // Where the latest formula has its `</math>`.
+  preformatted: OpenPreformatted? = none,  // Nothing inside it can close what's outside.
+  formula_end: Int = 0,                    // Where the latest formula has its `</math>`.
 }
 
 fn elements_of(text: Str) -> Map<Int, Element> {
   var scan = Scan { text }, at = 0
   while at < text.size { at = scan.step(at) }
-  scan.close_pre(Span { start: at, end: at })
+  scan.close_preformatted(Span { start: at, end: at })
   scan.abandon(0, at)
   scan.found
 }
@@ -193,10 +193,10 @@ fn Scan.add_tag(edit self, tag: tags.Tag, span: Span) {
     @formula_end = end
   }
 
-  if pre_tags.has(tag.name) and tag.role == :opens and @pre is none {
-    @pre = OpenPre { name: tag.name, tag: span }
-  } else if tag.role == :closes and @pre is some(open) and open.name == tag.name {
-    @close_pre(span)
+  if preformatted_tags.has(tag.name) and tag.role == :opens and @preformatted is none {
+    @preformatted = OpenPreformatted { name: tag.name, tag: span }
+  } else if tag.role == :closes and @preformatted is some(open) and open.name == tag.name {
+    @close_preformatted(span)
   } else {
     @add_empty(if tag.name == "br" { :space } else { :tag }, span)
   }
@@ -208,7 +208,7 @@ fn formula_end(text: Str, start: Int) -> Int? {
   for at in start..text.size {
     tag = tags.tag_at(text, at) else continue
     if tag.name == "math" and tag.role == :closes { return at }
-    if tag.name == "math" or pre_tags.has(tag.name) { break }
+    if tag.name == "math" or preformatted_tags.has(tag.name) { break }
   }
 
   none
@@ -224,11 +224,11 @@ fn Scan.add_bracketed(edit self, kind: Kind, start: Int, at: Int) {
   @found[start] = Element { kind, span: Span { start, end: at + 2 }, inside }
 }
 
-fn Scan.close_pre(edit self, closing: Span) {
-  opening = @pre.take()?.tag else return
+fn Scan.close_preformatted(edit self, closing: Span) {
+  opening = @preformatted.take()?.tag else return
   @abandon(opening.start, closing.start)
   @found[opening.start] = Element {
-    kind: :pre,
+    kind: :preformatted,
     span: Span { start: opening.start, end: closing.end },
     inside: Span { start: opening.end, end: closing.start },
   }
@@ -236,7 +236,7 @@ fn Scan.close_pre(edit self, closing: Span) {
 
 fn Scan.close_template(edit self, at: Int) -> Bool {
   start = @templates.last() else return false
-  if @is_outside_pre(start) { return false }
+  if @is_outside_preformatted(start) { return false }
 
   @abandon(start + 1, at)
   _ = @templates.pop()
@@ -246,7 +246,8 @@ fn Scan.close_template(edit self, at: Int) -> Bool {
 
 fn Scan.close_link(edit self, at: Int) -> Bool {
   link = @links.last() else return false
-  if @is_outside_pre(link.start) or (@templates.last() is some(inner) and inner > link.start) {
+  if @is_outside_preformatted(link.start)
+      or (@templates.last() is some(inner) and inner > link.start) {
     return false
   }
 
@@ -258,7 +259,9 @@ fn Scan.close_link(edit self, at: Int) -> Bool {
   true
 }
 
-fn Scan.is_outside_pre(self, at: Int) -> Bool { @pre is some(open) and at < open.tag.start }
+fn Scan.is_outside_preformatted(self, at: Int) -> Bool {
+  @preformatted is some(open) and at < open.tag.start
+}
 
 // Whatever has opened since `start` will never close. It's only text, unless it's a tree.
 fn Scan.abandon(edit self, start: Int, end: Int) {

@@ -88,7 +88,7 @@ test "a block is closed only by its own tag" {
   (tag, other) = each(("pre", "source"), ("source", "syntaxhighlight"), ("syntaxhighlight", "pre"))
   markup = Markup(Source("<{tag}>a<{other}></{other}>b</{tag}>c"))
   expect markup.element_at(0) is some(block)
-    and block.kind == :pre
+    and block.kind == :preformatted
     and markup.source.part(block.inside) == "a<{other}></{other}>b"
 }
 

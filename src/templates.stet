@@ -16,7 +16,7 @@ pub fn read_template(markup: Markup, outermost: Element) -> Drawing {
   root = reader.add_fork(outermost)
   for at in outermost.span.start..outermost.span.end {
     nested = markup.element_at(at) else continue
-    is_drawing = nested.kind == :pre and Block.at(markup, nested.inside) is not none
+    is_drawing = nested.kind == :preformatted and Block.at(markup, nested.inside) is not none
     if (nested.kind.is_tree() or is_drawing) and not reader.nodes.has(at) {
       fail markup.source.refusal(at, :not_whole_branch)
     }
