@@ -335,7 +335,6 @@ fn run_wiki(options: Options) -> Verdict {
     newer.map(one => one.drawing.tree),
     same.new_names,
   )
-  no_renames = Renames.empty()
   var sections = List<Text>(), has_changed = false
   for pair in paired.pairs {
     invariant has_changed
@@ -343,10 +342,7 @@ fn run_wiki(options: Options) -> Verdict {
 
     (before, after) = (older[pair.before], newer[pair.after])
     subject = "the trees at {options.before}:{before.line} and {options.after}:{after.line}"
-    takes_renames =
-      not (same.new_names.is_empty() or pairing.are_alike(before.drawing.tree, after.drawing.tree))
-    offered = if takes_renames { same } else { no_renames }
-    judgment = judge(options, offered, before.drawing, after.drawing, subject)
+    judgment = judge(options, pair.renames_from(same), before.drawing, after.drawing, subject)
     sections.push("== Old line {before.line}, new line {after.line} ==\n{judgment.report}")
     if judgment.verdict == :changed { has_changed = true }
   }

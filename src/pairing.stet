@@ -1,21 +1,29 @@
 // Decides which tree of the new article is a version of which tree of the old one.
-import ./renames
+import ./renames { Names, NewNames, Renames }
 import ./tree { Group, Species, Tree }
 
-// Positions in the old and the new article's trees.
-pub data Pair { before: Int, after: Int }
+pub data Pair {
+  before: Int,             // A position in the old article's trees.
+  after: Int,              // One in the new article's.
+  is_alike: Bool = false,  // Whether the two are alike without any renaming.
+}
+
+// Trees that are already alike get no rename, so that none can make an unedited tree Changed.
+pub fn Pair.renames_from(self, same: Renames) -> read Renames {
+  if @is_alike { renames.no_renames } else { same }
+}
 
 // Each list is in its article's order, and the pairs are in the old one's.
 pub data Pairing { pairs: List<Pair>, old_only: List<Int>, new_only: List<Int> }
 
-// Two trees have the same outline if they have the same tips and groups.
-data Outline { tips: List<Species>, groups: List<Group> }
+// Two trees are alike if they have the same tips and groups.
+data Likeness { tips: List<Species>, groups: List<Group> }
 
-fn outline(whole: Tree) -> Outline {
-  Outline { tips: whole.tips().sorted(), groups: whole.groups().sorted() }
+fn likeness(whole: Tree) -> Likeness {
+  Likeness { tips: whole.tips().sorted(), groups: whole.groups().sorted() }
 }
 
-pub fn are_alike(before: Tree, after: Tree) -> Bool { outline(before) == outline(after) }
+pub fn are_alike(before: Tree, after: Tree) -> Bool { likeness(before) == likeness(after) }
 
 // How often a tree is listed, in a pair or as a leftover.
 spec fn Pairing.old_count(self, at: Int) -> Int {
@@ -28,7 +36,7 @@ spec fn Pairing.new_count(self, at: Int) -> Int {
 
 // Trees that are alike without renaming are paired first. After that, an old tip counts as its name
 // in `new_names`, against each new tree that has that tip, unless the rename is withheld there.
-pub fn pair_up(older: [Tree], newer: [Tree], new_names: Map<Species, Species>) -> Pairing {
+pub fn pair_up(older: [Tree], newer: [Tree], new_names: NewNames) -> Pairing {
   // Each tree is listed exactly once, and nothing else is.
   claim every at: Int { result.old_count(at) == Int(0 <= at < older.size) }
   claim every at: Int { result.new_count(at) == Int(0 <= at < newer.size) }
@@ -42,11 +50,14 @@ pub fn pair_up(older: [Tree], newer: [Tree], new_names: Map<Species, Species>) -
     new_only: List.filled_by(newer.size, at => at),
   }
 
-  pairing.accept(twins(older, newer, Map(), pairing))
-  if not new_names.is_empty() { pairing.accept(twins(older, newer, new_names, pairing)) }
+  pairing.accept(alike_pairs(older, newer, pairing))
+  if not new_names.is_empty() {
+    pairing.accept(pairs_alike_once_renamed(older, newer, new_names, pairing))
+  }
+
   prove every at: Int { pairing.old_count(at) == Int(0 <= at < older.size) }
   prove every at: Int { pairing.new_count(at) == Int(0 <= at < newer.size) }
-  pairing.accept(overlaps(older, newer, new_names, pairing))
+  pairing.accept(overlapping_pairs(older, newer, new_names, pairing))
 
   // The rest have no tips in common, so they all tie.
   while not pairing.old_only.is_empty() and not pairing.new_only.is_empty() {
@@ -99,82 +110,101 @@ fn Pairing.accept(edit self, offers: [Pair]) {
   @new_only.retain(at => free_new.has(at))
 }
 
-// Each free old tree goes with the first free new one that has its tips and groups.
-fn twins(
-  older: [Tree],
-  newer: [Tree],
-  new_names: Map<Species, Species>,
-  pairing: Pairing,
-) -> List<Pair> {
-  // Which renames apply depends on the pair, so trees are looked up with those names left blank.
-  blanks = Map.of(new_names.keys() + new_names.values(), name => (name, Species("")))
-  var waiting = Map<Outline, List<Int>>(), pairs = List<Pair>()
-  for after in reverse pairing.new_only {
-    waiting.get_or_insert(outline(newer[after].renamed(blanks)), []).push(after)
-  }
-
-  // A tree with more old names has more renamed forms to take, so it waits for those with fewer.
-  old_name_counts = older.map(whole => whole.tips().count(tip => new_names.has(tip)))
-  for before in pairing.old_only.sorted_by(at => old_name_counts[at]) {
-    whole = older[before]
-    edit alike = waiting.get(outline(whole.renamed(blanks))) else continue
-    at = alike.find_last_where(
-      after => blanks.is_empty() or are_twins(whole, newer[after], new_names)
-    ) else continue
-    pairs.push(Pair { before, after: alike.remove(at) })
+// Each free old tree goes with the first free new one that it's like.
+fn alike_pairs(older: [Tree], newer: [Tree], pairing: Pairing) -> List<Pair> {
+  // Each list has its earliest tree at the end.
+  var waiting = pairing.new_only.reversed().group_by(after => likeness(newer[after]))
+  var pairs = List<Pair>()
+  for before in pairing.old_only {
+    edit alike = waiting.get(likeness(older[before])) else continue
+    after = alike.pop() else continue
+    pairs.push(Pair { before, after, is_alike: true })
   }
 
   pairs
 }
 
-fn are_twins(before: Tree, after: Tree, new_names: Map<Species, Species>) -> Bool {
-  (old_tips, new_tips) = (Set.of(before.tips()), Set.of(after.tips()))
-  var offered = Map<Species, Species>()
-  for tip in old_tips {
-    if new_names.get(tip) is some(name) and new_tips.has(name) { offered[tip] = name }
+// Each free old tree goes with the first free new one that it's like under that pair's renames.
+fn pairs_alike_once_renamed(
+  older: [Tree],
+  newer: [Tree],
+  new_names: NewNames,
+  pairing: Pairing,
+) -> List<Pair> {
+  // Which renames apply depends on the pair, so trees are looked up with those names left blank.
+  blanks = Map.of(new_names.keys() + new_names.values(), name => (name, Species("")))
+  var waiting =
+    pairing.new_only.reversed().group_by(after => likeness(newer[after].renamed(blanks)))
+  var pairs = List<Pair>()
+
+  // A tree with more old names has more renamed forms to take, so it waits for those with fewer.
+  own_renames = older.map(whole => renames_of_tips(whole, new_names))
+  for before in pairing.old_only.sorted_by(at => own_renames[at].size) {
+    whole = older[before]
+    edit candidates = waiting.get(likeness(whole.renamed(blanks))) else continue
+    on_old = tips_only(whole)
+    at = candidates.find_last_where(after => {
+      on_new = tips_only(newer[after])
+      renamed = whole.renamed(renames.applied_to(on_old, on_new, own_renames[before]))
+      renamed.tips().all(tip => on_new.tips.has(tip)) and are_alike(renamed, newer[after])
+    }) else continue
+
+    pairs.push(Pair { before, after: candidates.remove(at) })
   }
 
-  renamed = before.renamed(renames.without_clashes(offered, old_tips, new_tips))
-  renamed.tips().all(tip => new_tips.has(tip)) and are_alike(renamed, after)
+  pairs
 }
 
 // Every two free trees with a tip in common, from the most tips to the fewest.
-fn overlaps(
+fn overlapping_pairs(
   older: [Tree],
   newer: [Tree],
-  new_names: Map<Species, Species>,
+  new_names: NewNames,
   pairing: Pairing,
 ) -> List<Pair> {
-  var holders = Map<Species, List<Int>>(), counted = List<(Int, Pair)>()
-  new_tips = newer.map(whole => Set.of(whole.tips()))
+  var holders = Map<Species, List<Int>>(), counted = List<(Int, Int, Int)>()
+  on_new = newer.map(whole => tips_only(whole))
   for after in pairing.new_only {
-    for tip in new_tips[after] { holders.get_or_insert(tip, []).push(after) }
+    for tip in on_new[after].tips { holders.get_or_insert(tip, []).push(after) }
   }
 
   for before in pairing.old_only {
-    var common = Map<Int, Int>(), offers = Map<Int, Map<Species, Species>>()
-    old_tips = Set.of(older[before].tips())
-    for tip in old_tips {
+    var common = Map<Int, Int>()
+    on_old = tips_only(older[before])
+    for tip in on_old.tips {
       for after in holders.get(tip) else continue { common.increment(after) }
     }
 
-    for tip in old_tips {
-      name = new_names.get(tip) else continue
-      for after in holders.get(name) else continue {
-        offers.get_or_insert(after, Map())[tip] = name
-      }
-    }
-
     // A renamed tip has been counted already if the new tree has its old name too.
-    for after, offered in offers {
-      for tip, _ in renames.without_clashes(offered, old_tips, new_tips[after]) {
-        if not new_tips[after].has(tip) { common.increment(after) }
+    for after, relevant in by_holder(renames_of_tips(older[before], new_names), holders) {
+      for tip, _ in renames.applied_to(on_old, on_new[after], relevant) {
+        if not on_new[after].tips.has(tip) { common.increment(after) }
       }
     }
 
-    for after, count in common { counted.push((count, Pair { before, after })) }
+    for after, count in common { counted.push((count, before, after)) }
   }
 
-  counted.sort_by(((count, pair)) => (-count, pair.before, pair.after))
-  counted.map(((_, pair)) => pair)
+  counted.sort_by(((count, before, after)) => (-count, before, after))
+  counted.map(((_, before, after)) => Pair { before, after })
+}
+
+// Inner names play no part in pairing.
+fn tips_only(whole: Tree) -> Names { Names { tips: Set.of(whole.tips()) } }
+
+// A tree may be tried against every other, and it would be slow to ask about every rename each
+// time. These two leave out the renames that name no tip, and so can't apply.
+fn renames_of_tips(whole: Tree, new_names: NewNames) -> NewNames {
+  Map.of_pairs(whole.tips().filter_map(tip => (tip, try new_names.get(tip))))
+}
+
+fn by_holder(new_names: NewNames, holders: Map<Species, List<Int>>) -> Map<Int, NewNames> {
+  var held = Map<Int, NewNames>()
+  for old_name, new_name in new_names {
+    for after in holders.get(new_name) else continue {
+      held.get_or_insert(after, Map())[old_name] = new_name
+    }
+  }
+
+  held
 }

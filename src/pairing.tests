@@ -93,7 +93,7 @@ fn model(older: [Tree], newer: [Tree], new_names: Map<Species, Species>) -> Pair
     })
 
     chosen = unedited else same else closest else break
-    pairs.push(chosen)
+    pairs.push(Pair { ..chosen, is_alike: unedited is not none })
     old_only.retain(at => at != chosen.before)
     new_only.retain(at => at != chosen.after)
   }

@@ -14,16 +14,20 @@ pub table Problem | message: Str {
 
 pub data Refused { value: Text, problem: Problem }
 
-// Both maps go by the old name.
+// The new name for each old one.
+pub type NewNames = Map<Species, Species>
+
 pub type Renames {
-  pub readonly new_names: Map<Species, Species>,
-  pub readonly values: Map<Species, Text>,  // As they were typed.
+  pub readonly new_names: NewNames,
+  pub readonly values: Map<Species, Text>,  // As they were typed, by the old name.
 }
+
+pub const no_renames = Renames { new_names: Map(), values: Map() }
 
 pub fn Renames.new(values: [Text]) -> Renames {
   claim if succeeds { result.new_names.size == values.size }
 
-  var new_names = Map<Species, Species>(), typed = Map<Species, Text>(), taken = Set<Species>()
+  var new_names = NewNames(), typed = Map<Species, Text>(), taken = Set<Species>()
   for value in values {
     (old_name, new_name) = two_names(value) else fail Refused { value, problem: :malformed }
     if new_names.has(old_name) { fail Refused { value, problem: :old_name_twice } }
@@ -34,8 +38,6 @@ pub fn Renames.new(values: [Text]) -> Renames {
 
   Renames { new_names, values: typed }
 }
-
-pub fn Renames.empty() -> Renames { Renames { new_names: Map(), values: Map() } }
 
 fn two_names(value: Str) -> (Species, Species)? {
   [left, right] = value.split('=').list() else return none
@@ -70,8 +72,8 @@ pub spec fn meet(before: Drawing, old_name: Species, after: Drawing, new_name: S
 // A shared species, and how the old drawing spells it.
 pub data Renamed { species: Species, was: Text }
 
-// An old drawing whose keys match a new one's. The withheld renames go by their old names.
-pub data Matched { drawing: Drawing, renamed: List<Renamed>, withheld: Map<Species, Species> }
+// An old drawing whose keys match a new one's.
+pub data Matched { drawing: Drawing, renamed: List<Renamed>, withheld: NewNames }
 
 pub fn Renames.matched(self, before: Drawing, after: Drawing) -> Matched {
   claim if @new_names.is_empty() { result.drawing == before and result.renamed.is_empty() }
@@ -118,12 +120,11 @@ pub fn Renames.matched(self, before: Drawing, after: Drawing) -> Matched {
     if before.shows(tip) { result.drawing.shows(tip) }
   }
 
-  offered = @between(before, after)
-  applied = without_clashes(offered, Set.of(before.tree.tips()), Set.of(after.tree.tips()))
-  withheld = offered.filter((old_name, _) => not applied.has(old_name))
-  prove every old_name: Species {
-    withheld.has(old_name) == (offered.has(old_name) and not applied.has(old_name))
-  }
+  (on_old, on_new) = (names_of(before), names_of(after))
+  applied = applied_to(on_old, on_new, @new_names)
+  withheld = @new_names.filter((old_name, new_name) => {
+    is_offered(on_old, old_name, on_new, new_name) and not applied.has(old_name)
+  })
 
   prove every old_name, new_name in applied {
     @new_names.get(old_name) == some(new_name) and meet(before, old_name, after, new_name)
@@ -156,28 +157,36 @@ pub fn Renames.matched(self, before: Drawing, after: Drawing) -> Matched {
   }
 }
 
-// The renames that give these drawings a shared species. Applying any other could only part a name
-// that both of them still use.
-fn Renames.between(self, before: Drawing, after: Drawing) -> Map<Species, Species> {
-  claim every old_name: Species {
-    result.has(old_name)
-      == (@new_names.has(old_name) and meet(before, old_name, after, @new_names[old_name]))
+// The names on a tree.
+pub data Names { tips: Set<Species>, inner: Set<Species> = Set() }
+
+fn Names.has(self, name: Species) -> Bool { @tips.has(name) or @inner.has(name) }
+
+fn names_of(drawing: Drawing) -> Names {
+  Names {
+    tips: Set.of(drawing.tree.tips()),
+    inner: Set.of(drawing.inner_names.map(name => name.species)),
   }
+}
 
-  claim every old_name, new_name in result { @new_names.get(old_name) == some(new_name) }
+// The renames that apply to two trees, both in pairing them and in comparing them.
+pub fn applied_to(before: Names, after: Names, new_names: NewNames) -> NewNames {
+  offered = new_names.filter((old_name, new_name) => is_offered(before, old_name, after, new_name))
+  without_clashes(offered, before.tips, after.tips)
+}
 
-  (in_old, in_new) = (before.names(), after.names())
-  @new_names.filter((old_name, new_name) => {
-    (before.spellings.has(old_name) and in_new.has(new_name))
-      or (in_old.has(old_name) and after.spellings.has(new_name))
-  })
+// Whether a rename would give two trees a shared species. Applying any other could only part a name
+// that both of them still use.
+fn is_offered(before: Names, old_name: Species, after: Names, new_name: Species) -> Bool {
+  (before.tips.has(old_name) and after.has(new_name))
+    or (before.inner.has(old_name) and after.tips.has(new_name))
 }
 
 // Whether a rename would leave a tip with one of its names, that no applied rename takes.
 spec fn clashes(
   old_name: Species,
   new_name: Species,
-  applied: Map<Species, Species>,
+  applied: NewNames,
   old_tips: Set<Species>,
   new_tips: Set<Species>,
 ) -> Bool {
@@ -186,20 +195,20 @@ spec fn clashes(
 }
 
 // Withholding one rename can leave a tip that the next clashes with. A swap is kept whole.
-pub fn without_clashes(
-  offered: Map<Species, Species>,
+fn without_clashes(
+  take offered: NewNames,
   old_tips: Set<Species>,
   new_tips: Set<Species>,
-) -> Map<Species, Species> {
-  claim every old_name, new_name in result { offered.get(old_name) == some(new_name) }
-  claim every old_name, new_name in offered {
+) -> NewNames {
+  claim every old_name, new_name in result { (old offered).get(old_name) == some(new_name) }
+  claim every old_name, new_name in old offered {
     result.has(old_name) == not clashes(old_name, new_name, result, old_tips, new_tips)
   }
 
-  var applied = copy offered
+  var applied = offered
   loop {
-    invariant every old_name, new_name in applied { offered.get(old_name) == some(new_name) }
-    invariant every old_name, new_name in offered {
+    invariant every old_name, new_name in applied { (old offered).get(old_name) == some(new_name) }
+    invariant every old_name, new_name in old offered {
       applied.has(old_name) or clashes(old_name, new_name, applied, old_tips, new_tips)
     }
 
@@ -218,7 +227,7 @@ pub fn without_clashes(
 //
 // A species whose name has gone to another gets a line break after its key. No name has one, so it
 // matches nothing.
-fn new_keys(applied: Map<Species, Species>) -> Map<Species, Species> {
+fn new_keys(applied: NewNames) -> Map<Species, Species> {
   claim every old_name, new_name in applied { key_of(old_name, result) == new_name }
   claim every species: Species {
     if result.has(species) {

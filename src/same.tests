@@ -508,6 +508,20 @@ test "renames that hand a name on apply to one pair, and are withheld from anoth
   })
 }
 
+test "an inner name plays no part in pairing, though a rename may apply through it" with scenarios {
+  before = `{{clade|a|b|x|y}}`
+  after = `{{clade|x|y|z}}` + "\n" + `{{clade|b|label2=c|note|x|y}}`
+  same = "--same a=b --same b=c"
+  with_tool(() => {
+    expect listed_under(run_on_articles(before, after, same), "Renamed species")
+      == ["a -> b", "b -> c"]
+
+    // These two tie, since a=b is withheld without the inner name c.
+    rival = after.replace("|z", "|b")
+    expect run_on_articles(before, rival, same).stdout.starts_with("== Old line 1, new line 1 ==")
+  })
+}
+
 test "a tree that needs fewer renames chooses its partner first" with scenarios {
   before = """
     \{\{clade|\{\{clade|Pan|Homo}}|Gorilla|Pongo}}
