@@ -1,14 +1,15 @@
 // cladediff [--rooted] [--wiki] [--same OLDNAME=NEWNAME]... OLD NEW
 import cli
 import io
-import system
 import ./article { Figure }
 import ./comparison { Verdict }
 import ./drawing { Drawing }
 import ./inner_names
+import ./messages { Trouble, warn }
 import ./moves
+import ./options { Options }
 import ./pairing
-import ./refusal { Place, Refusal }
+import ./refusal { Refusal }
 import ./renames { Matched, Renames }
 import ./report
 import ./tracing
@@ -20,22 +21,6 @@ claim before comparison.compare(before, after, _) {
   has_no_repeats(before) and has_no_repeats(after)
 }
 
-// Compares two evolutionary trees that are drawn sideways in text. Exits with 0 if the branches
-// were only flipped, reordered or rerooted, 1 if the relationships changed, and 2 if it can't tell.
-data Options {
-  before: cli.File,         // the drawing before the edit
-  after: cli.File,          // the drawing after the edit
-  rooted: Bool,             // count a new root as a change
-  wiki: Bool,               // OLD and NEW are an article's source: compare all its trees
-  same: List<cli.AnyText>,  // OLD's OLDNAME is NEW's NEWNAME
-}
-
-Options is cli.Cli {
-  before as "OLD", after as "NEW", same as "--same OLDNAME=NEWNAME"
-}
-
-type Trouble { message: Text }
-
 const trouble_exit_code: u8 = 2
 
 table exit_code(verdict: Verdict) -> u8 {
@@ -43,26 +28,18 @@ table exit_code(verdict: Verdict) -> u8 {
   :changed           => 1
 }
 
-fn location(file: cli.File, place: Place) -> Text { "{file}:{place.line}:{place.column}" }
-
-fn located(file: cli.File, place: Place, message: Str) -> Text {
-  "{location(file, place)}: {message}"
-}
-
-fn refused(file: cli.File, refusal: Refusal) -> Text {
-  located(file, refusal.place, refusal.problem.message())
-}
-
 fn read_text(file: cli.File) -> Text {
   contents = io.reader(file.path()).read_all() catch e { fail Trouble { message: e.unquoted() } }
-  contents.into_text() else fail Trouble { message: "{file}: the text isn't UTF-8" }
+  contents.into_text() else fail Trouble { message: messages.not_utf8(file) }
 }
 
 fn load(file: cli.File) -> Drawing {
   claim if succeeds { warn.calls.size == result.stray_text.size }
 
   text = read_text(file)
-  drawing = tracing.read_drawing(text) catch e { fail Trouble { message: refused(file, e) } }
+  drawing = tracing.read_drawing(text) catch e {
+    fail Trouble { message: messages.refused(file, e) }
+  }
 
   warn_of_strays(file, drawing)
   drawing
@@ -71,21 +48,7 @@ fn load(file: cli.File) -> Drawing {
 fn warn_of_strays(file: cli.File, drawing: Drawing) {
   claim warn.calls.size == drawing.stray_text.size
 
-  for stray in drawing.stray_text {
-    warn(located(file, stray.place, "ignored \"{stray.text}\", since no line leads to it"))
-  }
-}
-
-fn warn(message: Str) { Log.line("cladediff: {system.unquoted_line(message)}") }
-
-fn rename_trouble(refused: renames.Refused) -> Trouble {
-  Trouble { message: "--same \"{refused.value}\": {refused.problem.message}" }
-}
-
-fn withheld_message(same: Renames, withheld: Map<Species, Species>, subject: Str) -> Text {
-  values = withheld.map((old_name, _) => "\"{same.values[old_name]}\"").join(", ")
-  reason = "the new tree has the old name at a tip, or the old tree the new name"
-  "--same {values}: withheld from {subject}, since {reason}"
+  for stray in drawing.stray_text { warn(messages.ignored(file, stray)) }
 }
 
 fn names_on(drawing: Drawing) -> Set<Species> { Set.of(drawing.names().keys()) }
@@ -93,18 +56,14 @@ fn names_on(drawing: Drawing) -> Set<Species> { Set.of(drawing.names().keys()) }
 fn read_renames(options: Options) -> Renames {
   claim if succeeds { result.new_names.size == options.same.size }
 
-  Renames(options.same.map(value => value.text())) catch e { fail rename_trouble(e) }
+  Renames(options.same.map(value => value.text())) catch e {
+    fail Trouble { message: messages.wrong_rename(e) }
+  }
 }
 
 fn tree_to_compare(file: cli.File, own: Drawing, other: Drawing) -> Tree {
   inner_names.as_tips(own, other) catch e {
-    reason = match e.reason {
-      :also_at(place) => "is an inner name twice: here and at {location(file, place)}"
-      :holds_shared(name) => "here it's an inner name with the shared species \"{name}\" beyond it"
-    }
-
-    message = "\"{e.name.spelling}\" is a tip in the other drawing, but {reason}"
-    fail Trouble { message: located(file, e.name.place, message) }
+    fail Trouble { message: messages.unplaceable(file, e) }
   }
 }
 
@@ -157,7 +116,7 @@ fn judge(
 
   Matched { drawing: before, renamed, withheld } = same.matched(drawn, after)
   if not withheld.is_empty() {
-    message = withheld_message(same, withheld, subject)
+    message = messages.withheld(subject, same, withheld)
     if not options.wiki { fail Trouble { message } }
     warn(message)
   }
@@ -166,10 +125,7 @@ fn judge(
   tree_after = tree_to_compare(options.after, after, before)
   root: comparison.Root = if options.rooted { :fixed } else { :movable }
   found = comparison.compare(tree_before, tree_after, root) catch e {
-    needed = comparison.min_shared_species
-    fail Trouble {
-      message: "{subject} share {e.count} species, and it takes {needed} to compare them",
-    }
+    fail Trouble { message: messages.too_few_shared(subject, e) }
   }
 
   prove every name: Species {
@@ -188,9 +144,7 @@ fn judge(
 }
 
 fn print(text: Str) {
-  io.write_stdout(text) catch e {
-    fail Trouble { message: "the report is incomplete: {e.text()}" }
-  }
+  io.write_stdout(text) catch e { fail Trouble { message: messages.incomplete_report(e) } }
 }
 
 fn run(options: Options) -> Verdict {
@@ -237,8 +191,11 @@ fn run(options: Options) -> Verdict {
   same = read_renames(options)
   before = load(options.before)
   after = load(options.after)
-  same.refuse_missing(names_on(before), names_on(after)) catch e { fail rename_trouble(e) }
-  judgment = judge(options, same, before, after, "the drawings")
+  same.refuse_missing(names_on(before), names_on(after)) catch e {
+    fail Trouble { message: messages.wrong_rename(e) }
+  }
+
+  judgment = judge(options, same, before, after, messages.the_drawings)
   print(judgment.report)
   judgment.verdict
 }
@@ -252,7 +209,7 @@ fn names_in(trees: [Readable]) -> Set<Species> {
 
 fn load_article(file: cli.File) -> List<Figure> {
   text = read_text(file)
-  article.figures(text) catch e { fail Trouble { message: refused(file, e) } }
+  article.figures(text) catch e { fail Trouble { message: messages.refused(file, e) } }
 }
 
 spec fn warnings_due(figure: Figure) -> Int {
@@ -280,9 +237,11 @@ fn readable_trees(file: cli.File, own: [Figure], other: [Figure]) -> List<Readab
         trees.push(Readable { line: figure.place.line, drawing })
       }
       :unreadable(refusal) => {
-        message = refused(file, refusal)
-        if not excused.has(figure.written) { fail Trouble { message } }
-        warn_of_skip(message, figure.place.line)
+        if not excused.has(figure.written) {
+          fail Trouble { message: messages.refused(file, refusal) }
+        }
+
+        warn_of_skip(file, refusal, figure.place.line)
       }
     }
   }
@@ -290,8 +249,8 @@ fn readable_trees(file: cli.File, own: [Figure], other: [Figure]) -> List<Readab
   trees
 }
 
-fn warn_of_skip(reason: Str, line: Int) {
-  warn("{reason}; skipped the tree at line {line}, which is the same in both articles")
+fn warn_of_skip(file: cli.File, refusal: Refusal, line: Int) {
+  warn(messages.skipped(file, refusal, line))
 }
 
 // The verdict is Changed if any pair's is.
@@ -319,15 +278,15 @@ fn run_wiki(options: Options) -> Verdict {
   newer = readable_trees(options.after, new_figures, old_figures)
   if older.is_empty() or newer.is_empty() {
     file = if older.is_empty() { options.before } else { options.after }
-    fail Trouble { message: "{file}: the article has no readable tree" }
+    fail Trouble { message: messages.no_readable_tree(file) }
   }
 
-  same.refuse_missing(names_in(older), names_in(newer)) catch e { fail rename_trouble(e) }
+  same.refuse_missing(names_in(older), names_in(newer)) catch e {
+    fail Trouble { message: messages.wrong_rename(e) }
+  }
+
   if article.moved_by_markup(old_figures, new_figures) is some((old_line, new_line)) {
-    likeness = "only markup tells this drawing from the one at {options.before}:{old_line}"
-    fail Trouble {
-      message: "{options.after}:{new_line}: {likeness}, but it traces as another tree",
-    }
+    fail Trouble { message: messages.moved_by_markup(options, old_line, new_line) }
   }
 
   paired = pairing.pair_up(
@@ -341,7 +300,7 @@ fn run_wiki(options: Options) -> Verdict {
       == any comparison.compare returned outcome { outcome.verdict() == :changed }
 
     (before, after) = (older[pair.before], newer[pair.after])
-    subject = "the trees at {options.before}:{before.line} and {options.after}:{after.line}"
+    subject = messages.the_trees_at(options, before.line, after.line)
     judgment = judge(options, pair.renames_from(same), before.drawing, after.drawing, subject)
     sections.push("== Old line {before.line}, new line {after.line} ==\n{judgment.report}")
     if judgment.verdict == :changed { has_changed = true }
