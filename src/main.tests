@@ -5,11 +5,13 @@ import ./clades { obstacles, random_clade }
 import ./command {
   listed_under, only_in_new, only_in_old, refusal, run_on, with_tool, without_sections,
 }
+import ./moves
 import ./picture
 import ./samples {
   SpeciesCount, annotated, drawn, grafted, one_of, parse, picture_of, random_tree, rerooted,
 }
 import ./sketches { Style, sketch }
+import ./tracing
 
 const apes = "((((Human,Chimp),Gorilla),Orangutan),Gibbon)"
 

@@ -116,6 +116,11 @@ pub fn Renames.matched(self, before: Drawing, after: Drawing) -> Matched {
     if after.shows(tip) { after.shows(tips_of(result.drawing.tree)[at]) }
   }
 
+  claim every at, tip in tips_of(before.tree) {
+    key = tips_of(result.drawing.tree)[at]
+    key == tip or @new_names.get(tip) == some(key)
+  }
+
   claim every tip in tips_of(after.tree) {
     if before.shows(tip) { result.drawing.shows(tip) }
   }

@@ -1,8 +1,12 @@
-// Words a comparison for a reviewer.
+// Words a comparison for a reviewer, and prints it.
+import io
 import ./comparison { Comparison, Verdict }
+import ./drawing { Drawing }
+import ./inner_names
+import ./messages { Trouble }
 import ./moves { Move }
 import ./picture
-import ./renames { Renamed }
+import ./renames { Matched, Renamed }
 import ./tree { Group, Species }
 
 table headline(verdict: Verdict) -> Str {
@@ -13,25 +17,33 @@ table headline(verdict: Verdict) -> Str {
 
 type Report { spellings: read Map<Species, Text>, text: Text = "" }
 
-pub fn write(
-  found: Comparison,
-  renamed: [Renamed],
-  moved: [Move],
-  spellings: Map<Species, Text>,
-) -> Text {
+pub fn write(found: Comparison, before: Matched, after: Drawing) -> Text {
+  spellings = spellings_of(before.drawing, after)
   var report = Report { spellings }
   report.text.add("{headline(found.verdict())}\n")
   report.text.add("Compared on {found.shared.size.with_commas()} shared species.\n")
-  report.add_renamed(renamed)
+  report.add_renamed(before.renamed)
   report.add_species("Species only in the old drawing", found.lost.species)
   report.add_species("Species only in the new drawing", found.gained.species)
-  report.add_moves(moved)
+  report.add_moves(moves.likely_moves(found))
   report.add_groups("Lost groups", "-", found.lost.groups)
   report.add_groups("Gained groups", "+", found.gained.groups)
   report.add_groups("Groups lost only by moving the root", "-", found.lost.root_groups)
   report.add_groups("Groups gained only by moving the root", "+", found.gained.root_groups)
   report.text.add("\nWhat both drawings agree on:\n")
   report.text + picture.draw(found.agreement, spellings)
+}
+
+pub fn print(text: Str) {
+  io.write_stdout(text) catch e { fail Trouble { message: messages.incomplete_report(e) } }
+}
+
+// A species is shown as the new drawing spells it, if it's a species there.
+fn spellings_of(before: Drawing, after: Drawing) -> Map<Species, Text> {
+  var spellings = copy before.spellings
+  for species, name in after.spellings { spellings[species] = name }
+  for name in inner_names.shared(after, before) { spellings[name.species] = name.spelling }
+  spellings
 }
 
 fn Report.add_renamed(edit self, renamed: [Renamed]) {
