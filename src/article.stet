@@ -11,7 +11,7 @@ import ./tree { Tree }
 
 pub type Reading = readable(Drawing) | unreadable(Refusal)
 
-// A drawing holds its source without the markup.
+// The text is the drawing's source without its markup.
 pub type Form = template | drawing(Text)
 
 pub data Figure {

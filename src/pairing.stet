@@ -193,11 +193,12 @@ fn overlapping_pairs(
 fn tips_only(whole: Tree) -> Names { Names { tips: Set.of(whole.tips()) } }
 
 // A tree may be tried against every other, and it would be slow to ask about every rename each
-// time. These two leave out the renames that name no tip, and so can't apply.
+// time. So those that name none of its tips are left out.
 fn renames_of_tips(whole: Tree, new_names: NewNames) -> NewNames {
   Map.of_pairs(whole.tips().filter_map(tip => (tip, try new_names.get(tip))))
 }
 
+// For each new tree, the renames whose new names are at its tips.
 fn by_holder(new_names: NewNames, holders: Map<Species, List<Int>>) -> Map<Int, NewNames> {
   var held = Map<Int, NewNames>()
   for old_name, new_name in new_names {

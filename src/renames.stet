@@ -93,10 +93,12 @@ pub fn Renames.matched(self, before: Drawing, after: Drawing) -> Matched {
     }
   }
 
-  // It's only withheld if one of its names is at a tip of the wrong tree.
+  // It's only withheld if the drawings allow it, and one of its names is at a tip of the wrong
+  // tree.
   claim every old_name, new_name in @new_names {
     if result.withheld.has(old_name) {
-      tips_of(after.tree).has(old_name) or tips_of(before.tree).has(new_name)
+      meet(before, old_name, after, new_name)
+        and (tips_of(after.tree).has(old_name) or tips_of(before.tree).has(new_name))
     }
   }
 
@@ -116,13 +118,14 @@ pub fn Renames.matched(self, before: Drawing, after: Drawing) -> Matched {
     if after.shows(tip) { after.shows(tips_of(result.drawing.tree)[at]) }
   }
 
+  claim every tip in tips_of(after.tree) {
+    if before.shows(tip) { result.drawing.shows(tip) }
+  }
+
+  // A tip keeps its name, or takes its new one.
   claim every at, tip in tips_of(before.tree) {
     key = tips_of(result.drawing.tree)[at]
     key == tip or @new_names.get(tip) == some(key)
-  }
-
-  claim every tip in tips_of(after.tree) {
-    if before.shows(tip) { result.drawing.shows(tip) }
   }
 
   (on_old, on_new) = (names_of(before), names_of(after))
@@ -168,6 +171,9 @@ pub data Names { tips: Set<Species>, inner: Set<Species> = Set() }
 fn Names.has(self, name: Species) -> Bool { @tips.has(name) or @inner.has(name) }
 
 fn names_of(drawing: Drawing) -> Names {
+  claim every name: Species { result.tips.has(name) == tips_of(drawing.tree).has(name) }
+  claim every name: Species { result.has(name) == drawing.shows(name) }
+
   Names {
     tips: Set.of(drawing.tree.tips()),
     inner: Set.of(drawing.inner_names.map(name => name.species)),
@@ -176,6 +182,13 @@ fn names_of(drawing: Drawing) -> Names {
 
 // The renames that apply to two trees, both in pairing them and in comparing them.
 pub fn applied_to(before: Names, after: Names, new_names: NewNames) -> NewNames {
+  claim every old_name, new_name in result { new_names.get(old_name) == some(new_name) }
+  claim every old_name, new_name in new_names {
+    result.has(old_name)
+      == (is_offered(before, old_name, after, new_name)
+        and not clashes(old_name, new_name, result, before.tips, after.tips))
+  }
+
   offered = new_names.filter((old_name, new_name) => is_offered(before, old_name, after, new_name))
   without_clashes(offered, before.tips, after.tips)
 }
