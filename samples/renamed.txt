@@ -1,0 +1,11 @@
+Tetrapoda
+|--Frog
+`--Amniota
+   |--+--Human
+   |  `--Platypus
+   `--Reptilia
+      |--Turtle
+      `--+--+--Lizard
+         |  `--Tuatara
+         `--+--Crocodile
+            `--Rock dove
